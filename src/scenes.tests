@@ -1,0 +1,28 @@
+// Helpers for the tests that run the real server on a simulated network, disk and clock. Each scene
+// begins on Monday 2027-03-01, just after 09:00 UTC.
+import json
+import server/scenarios { TestClient, anonymous, as_user }
+import ./main
+
+pub fn with_server(scene: fn()) {
+  scenarios.run(main.main, settings: ["ADMIN_NAME=root", "ADMIN_PASSWORD=root password"], scene)
+}
+
+pub fn sign_up(name: Str) -> TestClient {
+  as_user(name).with_login(anonymous().post("/join", "name={name}&password={name}+password", :form))
+}
+
+pub fn log_in(name: Str) -> TestClient {
+  as_user(name)
+    .with_login(anonymous().post("/login", "name={name}&password={name}+password", :form))
+}
+
+// Returns the admin, who is also an editor, once they've added these topics.
+pub fn admin_with_topics(names: [Str]) -> TestClient {
+  admin = log_in("root")
+  for name in names {
+    expect admin.post("/topics", json.object().put("name", name).finish()).status() == 201
+  }
+
+  admin
+}

@@ -1,0 +1,24 @@
+// These tests break each rule in `State.rules` on purpose. The routes never do, so nothing else
+// would notice if a rule were weakened or removed.
+
+fn sample_state() -> State {
+  var sample = State {}
+  sample.topics.insert("news", Topic { description: "" })
+  sample
+}
+
+// Returns whether the rules let `user_id` make this edit to the sample. Ed is the only editor.
+fn is_allowed(user_id: Str, make_edit: fn(edit State)) -> Bool {
+  before = sample_state()
+  role = if user_id == "ed" { access.editor_role } else { 0 }
+  var after = copy before, tx = saved_state.fake_tx(user_id, Moment.epoch(), role)
+  make_edit(edit after)
+  saved_state.run_rules(before, after, edit tx)
+  tx.broken_rule is none
+}
+
+test "only an editor adds a topic, and it stays" {
+  expect is_allowed("ed", state => state.topics.insert("art", Topic { description: "" }))
+  expect not is_allowed("ann", state => state.topics.insert("art", Topic { description: "" }))
+  expect not is_allowed("ed", state => state.topics.remove("news"))
+}
