@@ -23,3 +23,7 @@ SPEC.md is silent on these. Each says what the service does until the owner deci
 6. I never lose an essential post to an ordinary one, or a topic's more discussed post to a less
    discussed one of the same kind.
 7. Nobody else can see or change my subscription or my editions.
+
+## Other rules
+- A member whose name looks like an email address can't be made an editor, since nothing confirms
+  that the address is theirs.

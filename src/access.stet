@@ -2,6 +2,7 @@
 // and an admin also appoints editors.
 import server/verbs
 
+pub const member_role = 0
 pub const editor_role = 1
 pub const admin_role = 2
 

@@ -1,11 +1,15 @@
-// Signing up, and logging in and out.
-import server/http { Anyone, NoLimit, Request, Response, SignedIn }
+// Signing up, logging in and out, and appointing editors.
+import error
+import server/http { Anyone, NoLimit, Request, Response, SignedIn, Staff }
 import server/members
 import server/verbs { Verbs }
+import ./access
 import ./state { database }
 
 pub fn add_routes(edit router: http.Router<Text>) {
   router.write("POST /logout", log_out)
+  router.write("PUT /editors/:name", appoint_editor)
+  router.write("DELETE /editors/:name", dismiss_editor)
 
   // These hash a password, so they get a longer time limit.
   router.with(members.slow, group => {
@@ -25,4 +29,21 @@ fn log_in(_: Anyone<NoLimit>, request: Request) -> Response {
 
 fn log_out(caller: SignedIn<Text>, request: Request) -> Response {
   members.log_out(request, caller, database)
+}
+
+fn appoint_editor(admin: Staff<Text>, request: Request, name: Str) -> Response {
+  set_role(admin, request, name, access.editor_role)
+}
+
+fn dismiss_editor(admin: Staff<Text>, request: Request, name: Str) -> Response {
+  set_role(admin, request, name, access.member_role)
+}
+
+fn set_role(admin: Staff<Text>, request: Request, name: Str, role: Int) -> Response {
+  permission = members.as_staff(admin)
+  database.write(request, admin, (_, tx) => {
+    member = error.found(tx.members.by_name(name))
+    members.set_role(edit tx, member.id, role, permission, database)
+    http.empty(204)
+  })
 }

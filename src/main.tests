@@ -10,10 +10,12 @@ with scenarios
 fn set_up_customer(name: Str) -> Customer {
   (member, spare) = (sign_up(name), log_in(name))
   admin = admin_with_topics(["{name}-news"])
+  _ = sign_up("{name}-editor")
+  expect admin.put("/editors/{name}-editor", "").status() == 204
   Customer {
     people: [member],
     staff: [admin],
-    staff_only: ["POST /topics"],
+    staff_only: ["POST /topics", "/editors/*"],
     leavers: [(spare, spare.new_request("POST", "/logout", ""))],
   }
 }
