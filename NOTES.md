@@ -27,3 +27,4 @@ SPEC.md is silent on these. Each says what the service does until the owner deci
 ## Other rules
 - A member whose name looks like an email address can't be made an editor, since nothing confirms
   that the address is theirs.
+- A day's quota runs from midnight to midnight in UTC.

@@ -3,7 +3,7 @@
 import server/access_test { Customer }
 import server/request_search
 import server/scenarios
-import ./scenes { admin_with_topics, log_in, sign_up, with_server }
+import ./scenes { admin_with_topics, log_in, sign_up, with_server, write_post }
 
 with scenarios
 
@@ -12,6 +12,7 @@ fn set_up_customer(name: Str) -> Customer {
   admin = admin_with_topics(["{name}-news"])
   _ = sign_up("{name}-editor")
   expect admin.put("/editors/{name}-editor", "").status() == 204
+  _ = write_post(member, "{name}-news", "By {name}")
   Customer {
     people: [member],
     staff: [admin],
@@ -22,7 +23,7 @@ fn set_up_customer(name: Str) -> Customer {
 
 test "each route keeps members apart, and keeps them from an editor's work" {
   set_time_limit(5m)
-  access_test.run(with_server, set_up_customer, [:shared("GET /topics")])
+  access_test.run(with_server, set_up_customer, [:shared("/topics/*"), :shared("/posts/*")])
 }
 
 test "no sequence of requests breaks a rule" (seed: request_search.Seed) {

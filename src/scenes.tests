@@ -26,3 +26,8 @@ pub fn admin_with_topics(names: [Str]) -> TestClient {
 
   admin
 }
+
+// Returns the new post's id.
+pub fn write_post(writer: TestClient, topic: Str, title: Str) -> Text {
+  writer.post("/topics/{topic}/posts", json.object().put("title", title).finish()).text_at("id")
+}

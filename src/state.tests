@@ -4,7 +4,14 @@
 fn sample_state() -> State {
   var sample = State {}
   sample.topics.insert("news", Topic { description: "" })
+  sample.posts.insert("first", post_by("ann"))
   sample
+}
+
+fn byline_of(member_id: Str) -> Byline { Byline { member_id, name: member_id, at: Moment.epoch() } }
+
+fn post_by(member_id: Str) -> Post {
+  Post { topic: "news", byline: byline_of(member_id), title: "Hi", body: "" }
 }
 
 // Returns whether the rules let `user_id` make this edit to the sample. Ed is the only editor.
@@ -21,4 +28,15 @@ test "only an editor adds a topic, and it stays" {
   expect is_allowed("ed", state => state.topics.insert("art", Topic { description: "" }))
   expect not is_allowed("ann", state => state.topics.insert("art", Topic { description: "" }))
   expect not is_allowed("ed", state => state.topics.remove("news"))
+}
+
+test "a post is added by its writer, and never changes" {
+  expect is_allowed("bo", state => state.posts.insert("second", post_by("bo")))
+  expect not is_allowed("bo", state => state.posts.insert("second", post_by("ann")))
+  expect not is_allowed("ann", state => state.posts.put("first", Post {
+    ..post_by("ann"),
+    body: "!",
+  }))
+
+  expect not is_allowed("ann", state => state.posts.remove("first"))
 }

@@ -1,0 +1,62 @@
+// Writing and reading posts.
+import error
+import json { Json }
+import server/http { Created, Reply, Request, Response, SignedIn }
+import server/verbs { Verbs }
+import ./paging { Listing, PageQuery, listing }
+import ./state { Body, Post, State, Title, TopicName, byline_for, database }
+
+pub fn add_routes(edit router: http.Router<Text>) {
+  router.write("POST /topics/:topic/posts", create)
+  router.read("GET /topics/:topic/posts", list)
+  router.read("GET /posts/:id", show)
+}
+
+data NewPost is Json { title: Title, body: Body = "" }
+
+data PostView is Json {
+  id: Text,
+  topic: Text,
+  writer: Text,
+  posted_at: Moment,
+  title: Text,
+  body: Text,
+}
+
+fn view(id: Str, post: Post) -> PostView {
+  PostView {
+    id,
+    topic: post.topic,
+    writer: post.byline.name,
+    posted_at: post.byline.at,
+    title: post.title,
+    body: post.body,
+  }
+}
+
+fn create(caller: SignedIn<Text>, request: Request, topic: TopicName, new: NewPost) -> Response {
+  database.write(request, caller, (state, tx) => {
+    _ = error.found(state.topics.get(topic))
+    id = tx.new_id()
+    post = Post { topic, byline: byline_for(tx), title: new.title, body: new.body }
+    state.posts.insert(id, post)
+    Created(view(id, post)).respond()
+  })
+}
+
+fn list(
+  _: SignedIn<Text>,
+  request: Request,
+  topic: TopicName,
+  query: PageQuery,
+) -> Listing<PostView> {
+  database.read(request, state => {
+    _ = error.found(state.topics.get(topic))
+    newest_first = state.posts.all_with_key(it => it.topic, topic).reversed()
+    listing(newest_first.page(query.from, query.limit, (id, post) => view(id, post)))
+  })
+}
+
+fn show(_: SignedIn<Text>, request: Request, id: Str) -> PostView {
+  database.read(request, state => view(id, error.found(state.posts.get(id))))
+}
