@@ -12,6 +12,7 @@ import server/saved_state
 import server/saved_state_disk
 import ./access
 import ./accounts
+import ./comments
 import ./posts
 import ./state { database }
 import ./topics
@@ -20,6 +21,7 @@ fn add_routes(edit router: http.Router<Text>) {
   accounts.add_routes(edit router)
   topics.add_routes(edit router)
   posts.add_routes(edit router)
+  comments.add_routes(edit router)
   router.health("/healthz", () => true)
 }
 

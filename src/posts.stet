@@ -21,9 +21,11 @@ data PostView is Json {
   posted_at: Moment,
   title: Text,
   body: Text,
+  discussion: Int,
 }
 
-fn view(id: Str, post: Post) -> PostView {
+fn view(state: State, id: Str, post: Post) -> PostView {
+  standing = state.standing(id)
   PostView {
     id,
     topic: post.topic,
@@ -31,6 +33,7 @@ fn view(id: Str, post: Post) -> PostView {
     posted_at: post.byline.at,
     title: post.title,
     body: post.body,
+    discussion: standing.discussion,
   }
 }
 
@@ -39,8 +42,8 @@ fn create(caller: SignedIn<Text>, request: Request, topic: TopicName, new: NewPo
     _ = error.found(state.topics.get(topic))
     id = tx.new_id()
     post = Post { topic, byline: byline_for(tx), title: new.title, body: new.body }
-    state.posts.insert(id, post)
-    Created(view(id, post)).respond()
+    state.add_post(id, post)
+    Created(view(state, id, post)).respond()
   })
 }
 
@@ -53,10 +56,10 @@ fn list(
   database.read(request, state => {
     _ = error.found(state.topics.get(topic))
     newest_first = state.posts.all_with_key(it => it.topic, topic).reversed()
-    listing(newest_first.page(query.from, query.limit, (id, post) => view(id, post)))
+    listing(newest_first.page(query.from, query.limit, (id, post) => view(state, id, post)))
   })
 }
 
 fn show(_: SignedIn<Text>, request: Request, id: Str) -> PostView {
-  database.read(request, state => view(id, error.found(state.posts.get(id))))
+  database.read(request, state => view(state, id, error.found(state.posts.get(id))))
 }

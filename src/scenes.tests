@@ -31,3 +31,7 @@ pub fn admin_with_topics(names: [Str]) -> TestClient {
 pub fn write_post(writer: TestClient, topic: Str, title: Str) -> Text {
   writer.post("/topics/{topic}/posts", json.object().put("title", title).finish()).text_at("id")
 }
+
+pub fn comment_on(post_id: Str, member: TestClient) {
+  expect member.post("/posts/{post_id}/comments", `{"text":"I agree."}`).status() == 201
+}

@@ -1,4 +1,5 @@
 // The stored data, and the rules that every change to it has to obey.
+import error
 import time
 import server/saved_state { Tx }
 import server/store
@@ -41,10 +42,36 @@ pub PostIndexes is store.Indexes<Text, Post> {
   }
 }
 
+// What ranks a post. It's kept apart from the post's text, since it changes, and every cutoff reads
+// many of them. `discussion` is how many members have commented, not counting the writer.
+pub data Standing { topic: TopicName, discussion: Size = 0 }
+
+pub type CommentText = Text
+  where not it.is_blank() and it.char_count() <= 2_000,
+    "must be 1 to 2,000 characters, and not blank"
+
+pub data Comment { byline: Byline, text: CommentText }
+
+// `commenter` is by post and member.
+pub data CommentIndexes {
+  commenter: store.Index<(Text, Text)>,
+  quota: store.Index<(Text, time.Date)>,
+}
+
+pub CommentIndexes is store.Indexes<(Text, Text), Comment> {
+  fn add_keys(edit self, key: (Text, Text), comment: Comment) {
+    @commenter.add((key.0, comment.byline.member_id))
+    @quota.add(comment.byline.quota_key())
+  }
+}
+
 // The tables that hold long texts, or that grow for every reader, are on disk.
 pub type State {
   pub topics: store.Table<Text, Topic> = store.Table(),  // by name
   pub posts: store.Table<Text, Post, store.OnDisk, PostIndexes> = store.Table(),
+  pub standings: store.Table<Text, Standing> = store.Table(),  // by post
+  // by post and id
+  pub comments: store.Table<(Text, Text), Comment, store.OnDisk, CommentIndexes> = store.Table(),
 }
 
 pub State is store.Tables
@@ -56,7 +83,7 @@ pub State is saved_state.Stored {
 
   fn rules(before: State, after: State, edit tx: Tx) {
     // A new table won't compile until it's listed here.
-    State { topics, posts } = after
+    State { topics, posts, standings, comments } = after
     is_editor = tx.role >= access.editor_role
 
     editors_add_topics = topics.all_changes(before.topics, (_, was, _) => is_editor and was is none)
@@ -78,5 +105,49 @@ pub State is saved_state.Stored {
       few_posts,
       message: "You may post 100 times a day.",
     )
+
+    standings_match = posts.all_changes(before.posts, (id, _, _) => standings.has(id))
+      and standings.all_changes(before.standings, (id, _, standing) => {
+        standing is some(kept) and posts.get(id)?.topic == kept.topic
+      })
+
+    tx.guard_rule("each post has a standing in its own topic", standings_match)
+
+    comments_stay = comments.all_changes(before.comments, ((post_id, _), was, comment) => {
+      was is none and comment?.byline.member_id == tx.user_id and standings.has(post_id)
+    })
+
+    tx.guard_rule("a comment is added to a post by its writer, and never changes", comments_stay)
+
+    few_comments = comments.all_new_values(
+      before.comments,
+      comment => comment.byline.quota_key(),
+      key => comments.count_by(it => it.quota, key) <= 1_000,
+    )
+    tx.guard_rule(
+      "a member's comments are limited",
+      few_comments,
+      message: "You may comment 1,000 times a day.",
+    )
   }
+}
+
+pub fn State.add_post(edit self, id: Str, take post: Post) {
+  @standings.insert(id, Standing { topic: post.topic })
+  @posts.insert(id, post)
+}
+
+pub fn State.add_comment(edit self, post_id: Str, id: Str, take comment: Comment) {
+  member_id = comment.byline.member_id
+  writer_id = error.found(@posts.read(post_id, post => post.byline.member_id))
+  is_first = @comments.count_by(it => it.commenter, (post_id, member_id)) == 0
+  if is_first and member_id != writer_id {
+    _ = @standings.update(post_id, standing => { standing.discussion += 1 })
+  }
+
+  @comments.insert((post_id, id), comment)
+}
+
+pub fn State.standing(self, post_id: Str) -> Standing {
+  @standings.get(post_id) else panic("each post has a standing")
 }

@@ -4,7 +4,8 @@
 fn sample_state() -> State {
   var sample = State {}
   sample.topics.insert("news", Topic { description: "" })
-  sample.posts.insert("first", post_by("ann"))
+  sample.add_post("first", post_by("ann"))
+  sample.comments.insert(("first", "1"), comment_by("bo"))
   sample
 }
 
@@ -13,6 +14,8 @@ fn byline_of(member_id: Str) -> Byline { Byline { member_id, name: member_id, at
 fn post_by(member_id: Str) -> Post {
   Post { topic: "news", byline: byline_of(member_id), title: "Hi", body: "" }
 }
+
+fn comment_by(member_id: Str) -> Comment { Comment { byline: byline_of(member_id), text: "Yes" } }
 
 // Returns whether the rules let `user_id` make this edit to the sample. Ed is the only editor.
 fn is_allowed(user_id: Str, make_edit: fn(edit State)) -> Bool {
@@ -31,12 +34,34 @@ test "only an editor adds a topic, and it stays" {
 }
 
 test "a post is added by its writer, and never changes" {
-  expect is_allowed("bo", state => state.posts.insert("second", post_by("bo")))
-  expect not is_allowed("bo", state => state.posts.insert("second", post_by("ann")))
+  expect is_allowed("bo", state => state.add_post("second", post_by("bo")))
+  expect not is_allowed("bo", state => state.add_post("second", post_by("ann")))
   expect not is_allowed("ann", state => state.posts.put("first", Post {
     ..post_by("ann"),
     body: "!",
   }))
 
   expect not is_allowed("ann", state => state.posts.remove("first"))
+}
+
+test "each post has a standing in its own topic" {
+  expect not is_allowed("bo", state => state.posts.insert("second", post_by("bo")))
+  expect not is_allowed("bo", state => state.standings.remove("first"))
+  expect not is_allowed("bo", state => state.standings.put("first", Standing { topic: "art" }))
+}
+
+test "a comment is added to a post by its writer, and never changes" {
+  expect is_allowed("bo", state => state.comments.insert(("first", "2"), comment_by("bo")))
+  expect not is_allowed("bo", state => state.comments.insert(("first", "2"), comment_by("ann")))
+  expect not is_allowed("bo", state => state.comments.insert(("nothing", "2"), comment_by("bo")))
+  expect not is_allowed("bo", state => state.comments.remove(("first", "1")))
+}
+
+test "a member may comment 1,000 times a day" {
+  count = each(1_000, 1_001)
+  is_within = is_allowed("cy", state => {
+    for i in 0..count { state.comments.insert(("first", "cy {i}"), comment_by("cy")) }
+  })
+
+  expect is_within == (count == 1_000)
 }

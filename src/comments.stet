@@ -1,0 +1,36 @@
+// The discussion under each post.
+import error
+import json { Json }
+import server/http { Created, Reply, Request, Response, SignedIn }
+import server/verbs { Verbs }
+import ./paging { Listing, PageQuery, listing }
+import ./state { Comment, CommentText, byline_for, database }
+
+pub fn add_routes(edit router: http.Router<Text>) {
+  router.write("POST /posts/:id/comments", create)
+  router.read("GET /posts/:id/comments", list)
+}
+
+data NewComment is Json { text: CommentText }
+data CommentView is Json { id: Text, writer: Text, posted_at: Moment, text: Text }
+
+fn view(id: Str, comment: Comment) -> CommentView {
+  CommentView { id, writer: comment.byline.name, posted_at: comment.byline.at, text: comment.text }
+}
+
+fn create(caller: SignedIn<Text>, request: Request, id: Str, new: NewComment) -> Response {
+  database.write(request, caller, (state, tx) => {
+    comment_id = tx.new_id()
+    comment = Comment { byline: byline_for(tx), text: new.text }
+    state.add_comment(id, comment_id, comment)
+    Created(view(comment_id, comment)).respond()
+  })
+}
+
+fn list(_: SignedIn<Text>, request: Request, id: Str, query: PageQuery) -> Listing<CommentView> {
+  database.read(request, state => {
+    if not state.posts.has(id) { fail error.not_found() }
+    oldest_first = state.comments.all().under(id)
+    listing(oldest_first.page(query.from, query.limit, (key, comment) => view(key.1, comment)))
+  })
+}

@@ -1,0 +1,40 @@
+import tasks
+import server/scenarios
+import ./scenes { admin_with_topics, comment_on, sign_up, with_server, write_post }
+
+with scenarios
+
+test "a post's discussion counts each member once, and never its writer" {
+  with_server(() => {
+    writer = admin_with_topics(["news"])
+    (ann, bo) = (sign_up("ann"), sign_up("bo"))
+    (id, other) = (write_post(writer, "news", "Hi"), write_post(writer, "news", "Other"))
+    comment_on(other, ann)
+    for member in [ann, writer, ann, bo] { comment_on(id, member) }
+
+    expect bo.get("/posts/{id}").int_at("discussion") == 2
+    comments = bo.get("/posts/{id}/comments")
+    expect comments.int_at("items.size") == 4
+    expect comments.text_at("items.0.writer") == "ann"
+      and comments.text_at("items.3.writer") == "bo"
+  })
+}
+
+test "members who comment at the same time are each counted once" {
+  with_server(() => {
+    id = write_post(admin_with_topics(["news"]), "news", "Hi")
+    members = [sign_up("ann"), sign_up("bo")]
+    _ = simulate(only: [], () => tasks.map_index(4, i => comment_on(id, members[i % 2])))
+    expect members[0].get("/posts/{id}").int_at("discussion") == 2
+  })
+}
+
+test "a comment needs a post that exists, and some text" {
+  with_server(() => {
+    admin = admin_with_topics(["news"])
+    id = write_post(admin, "news", "Hi")
+    expect admin.post("/posts/{id}/comments", `{"text":""}`).status() == 400
+    expect admin.post("/posts/nothing/comments", `{"text":"Yes"}`).status() == 404
+    expect admin.get("/posts/nothing/comments").status() == 404
+  })
+}
