@@ -16,7 +16,7 @@ fn set_up_customer(name: Str) -> Customer {
   Customer {
     people: [member],
     staff: [admin],
-    staff_only: ["POST /topics", "/editors/*"],
+    staff_only: ["POST /topics", "/editors/*", "/posts/:id/essential"],
     leavers: [(spare, spare.new_request("POST", "/logout", ""))],
   }
 }

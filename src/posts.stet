@@ -1,8 +1,9 @@
-// Writing and reading posts.
+// Writing, reading and flagging posts.
 import error
 import json { Json }
 import server/http { Created, Reply, Request, Response, SignedIn }
 import server/verbs { Verbs }
+import ./access { Editor }
 import ./paging { Listing, PageQuery, listing }
 import ./state { Body, Post, State, Title, TopicName, byline_for, database }
 
@@ -10,6 +11,8 @@ pub fn add_routes(edit router: http.Router<Text>) {
   router.write("POST /topics/:topic/posts", create)
   router.read("GET /topics/:topic/posts", list)
   router.read("GET /posts/:id", show)
+  router.write("PUT /posts/:id/essential", flag)
+  router.write("DELETE /posts/:id/essential", unflag)
 }
 
 data NewPost is Json { title: Title, body: Body = "" }
@@ -22,6 +25,7 @@ data PostView is Json {
   title: Text,
   body: Text,
   discussion: Int,
+  essential: Bool,
 }
 
 fn view(state: State, id: Str, post: Post) -> PostView {
@@ -34,6 +38,7 @@ fn view(state: State, id: Str, post: Post) -> PostView {
     title: post.title,
     body: post.body,
     discussion: standing.discussion,
+    essential: standing.is_essential(),
   }
 }
 
@@ -62,4 +67,18 @@ fn list(
 
 fn show(_: SignedIn<Text>, request: Request, id: Str) -> PostView {
   database.read(request, state => view(state, id, error.found(state.posts.get(id))))
+}
+
+fn flag(editor: Editor, request: Request, id: Str) -> Response {
+  database.write(request, editor.caller, (state, _) => {
+    state.set_essential(id, true)
+    http.empty(204)
+  })
+}
+
+fn unflag(editor: Editor, request: Request, id: Str) -> Response {
+  database.write(request, editor.caller, (state, _) => {
+    state.set_essential(id, false)
+    http.empty(204)
+  })
 }

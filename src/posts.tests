@@ -41,3 +41,21 @@ test "a member may post 100 times a day" {
     _ = write_post(admin, "news", "Hi")
   })
 }
+
+test "an editor flags a post as essential, and takes the flag off" {
+  with_server(() => {
+    (editor, ann) = (admin_with_topics(["news"]), sign_up("ann"))
+    id = write_post(ann, "news", "Hi")
+    expect ann.put("/posts/{id}/essential", "").status() == 403
+    expect editor.put("/posts/nothing/essential", "").status() == 404
+    for _ in 0..2 {
+      expect editor.put("/posts/{id}/essential", "").status() == 204
+    }
+
+    expect ann.get("/posts/{id}").json_at("essential") == "true"
+
+    expect ann.delete("/posts/{id}/essential").status() == 403
+    expect editor.delete("/posts/{id}/essential").status() == 204
+    expect ann.get("/posts/{id}").json_at("essential") == "false"
+  })
+}

@@ -42,9 +42,20 @@ pub PostIndexes is store.Indexes<Text, Post> {
   }
 }
 
+// A place in the one sequence of posting and flagging. Editions go by these and not by times, so
+// that a change of schedule or of the machine's clock can't skip a post.
+pub type Position = Int where it >= 0
+
 // What ranks a post. It's kept apart from the post's text, since it changes, and every cutoff reads
 // many of them. `discussion` is how many members have commented, not counting the writer.
-pub data Standing { topic: TopicName, discussion: Size = 0 }
+pub data Standing {
+  topic: TopicName,
+  posted: Position,
+  flagged: Position? = none,
+  discussion: Size = 0,
+}
+
+pub fn Standing.is_essential(self) -> Bool { @flagged is not none }
 
 pub type CommentText = Text
   where not it.is_blank() and it.char_count() <= 2_000,
@@ -72,6 +83,7 @@ pub type State {
   pub standings: store.Table<Text, Standing> = store.Table(),  // by post
   // by post and id
   pub comments: store.Table<(Text, Text), Comment, store.OnDisk, CommentIndexes> = store.Table(),
+  pub readonly latest: Position = 0,
 }
 
 pub State is store.Tables
@@ -83,7 +95,7 @@ pub State is saved_state.Stored {
 
   fn rules(before: State, after: State, edit tx: Tx) {
     // A new table won't compile until it's listed here.
-    State { topics, posts, standings, comments } = after
+    State { topics, posts, standings, comments, latest: _ } = after
     is_editor = tx.role >= access.editor_role
 
     editors_add_topics = topics.all_changes(before.topics, (_, was, _) => is_editor and was is none)
@@ -113,6 +125,12 @@ pub State is saved_state.Stored {
 
     tx.guard_rule("each post has a standing in its own topic", standings_match)
 
+    editors_flag = standings.all_changes(before.standings, (_, was, standing) => {
+      is_editor or was?.flagged == standing?.flagged
+    })
+
+    tx.guard_rule("only an editor flags a post, or takes the flag off", editors_flag)
+
     comments_stay = comments.all_changes(before.comments, ((post_id, _), was, comment) => {
       was is none and comment?.byline.member_id == tx.user_id and standings.has(post_id)
     })
@@ -133,8 +151,19 @@ pub State is saved_state.Stored {
 }
 
 pub fn State.add_post(edit self, id: Str, take post: Post) {
-  @standings.insert(id, Standing { topic: post.topic })
+  @latest += 1
+  @standings.insert(id, Standing { topic: post.topic, posted: @latest })
   @posts.insert(id, post)
+}
+
+pub fn State.set_essential(edit self, post_id: Str, is_essential: Bool) {
+  standing = error.found(@standings.get(post_id))
+  if standing.is_essential() == is_essential { return }
+  @latest += 1
+  @standings.put(post_id, Standing {
+    ..standing,
+    flagged: if is_essential { @latest } else { none },
+  })
 }
 
 pub fn State.add_comment(edit self, post_id: Str, id: Str, take comment: Comment) {

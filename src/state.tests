@@ -47,7 +47,15 @@ test "a post is added by its writer, and never changes" {
 test "each post has a standing in its own topic" {
   expect not is_allowed("bo", state => state.posts.insert("second", post_by("bo")))
   expect not is_allowed("bo", state => state.standings.remove("first"))
-  expect not is_allowed("bo", state => state.standings.put("first", Standing { topic: "art" }))
+  expect not is_allowed("bo", state => state.standings.put("first", Standing {
+    topic: "art",
+    posted: 1,
+  }))
+}
+
+test "only an editor flags a post" {
+  expect is_allowed("ed", state => state.set_essential("first", true))
+  expect not is_allowed("ann", state => state.set_essential("first", true))
 }
 
 test "a comment is added to a post by its writer, and never changes" {
