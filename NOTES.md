@@ -28,3 +28,5 @@ SPEC.md is silent on these. Each says what the service does until the owner deci
 - A member whose name looks like an email address can't be made an editor, since nothing confirms
   that the address is theirs.
 - A day's quota runs from midnight to midnight in UTC.
+- If the clocks skip a reader's hour, that day's cutoff is as they jump. If they repeat it, it's the
+  first time.

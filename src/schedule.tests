@@ -1,0 +1,54 @@
+fn next(repeat: Repeat, hour: Hour, time_zone: ZoneName, after: Str) -> Text {
+  moment = time.parse(after) else panic("that's a time")
+  zone.format("%F %R", Schedule { repeat, hour, time_zone }.next_cutoff(moment))
+}
+
+test "a daily cutoff is the next time that the local clock shows the hour" {
+  expect next(:daily, 8, "UTC", "2027-03-01T07:59:59Z") == "2027-03-01 08:00"
+  expect next(:daily, 8, "UTC", "2027-03-01T08:00:00Z") == "2027-03-02 08:00"
+  expect next(:daily, 8, "Asia/Kolkata", "2027-03-01T00:00:00Z") == "2027-03-01 02:30"
+  expect next(:daily, 23, "America/Los_Angeles", "2027-03-01T00:00:00Z") == "2027-03-01 07:00"
+}
+
+test "a weekly cutoff goes by the local day of the week" {
+  expect next(:mondays, 8, "UTC", "2027-03-01T08:00:00Z") == "2027-03-08 08:00"
+  expect next(:mondays, 8, "Pacific/Auckland", "2027-03-01T00:00:00Z") == "2027-03-07 19:00"
+  for i, repeat in Repeat.all[1..] {
+    expect next(repeat, 8, "UTC", "2027-03-01T00:00:00Z") == "2027-03-0{i + 1} 08:00"
+  }
+}
+
+test "an hour that the clocks skip is met as they jump" {
+  expect next(:daily, 2, "America/New_York", "2027-03-13T07:00:00Z") == "2027-03-14 07:00"
+  expect next(:daily, 2, "America/New_York", "2027-03-14T07:00:00Z") == "2027-03-15 06:00"
+
+  // Nuuk goes from 23:00 on Saturday straight to Sunday.
+  expect next(:saturdays, 23, "America/Nuuk", "2027-03-27T12:00:00Z") == "2027-03-28 01:00"
+
+  // Samoa had no Friday 2011-12-30.
+  expect next(:fridays, 8, "Pacific/Apia", "2011-12-30T12:00:00Z") == "2011-12-30 18:00"
+}
+
+test "an hour that the clocks repeat has one cutoff" {
+  expect next(:daily, 1, "America/New_York", "2027-11-06T05:00:00Z") == "2027-11-07 05:00"
+  expect next(:daily, 1, "America/New_York", "2027-11-07T05:00:00Z") == "2027-11-08 06:00"
+}
+
+test "in every zone, cutoffs are a day or a week apart, give or take a clock change" (
+  repeat: Repeat,
+  hour: Hour,
+  zone_number: u16,
+  days_from_now: u16,
+) {
+  names = tzdata.names()
+  schedule = Schedule { repeat, hour, time_zone: names[Int(zone_number) % names.size] }
+  period = if repeat is :daily { 24h } else { 168h }
+  now = Moment.from_seconds(1_800_000_000) + 24h * Int(days_from_now)
+  var cutoff = schedule.next_cutoff(now)
+  expect cutoff - now <= period + 2h
+  for _ in 0..60 {
+    following = schedule.next_cutoff(cutoff)
+    expect period - 2h <= following - cutoff <= period + 2h
+    cutoff = following
+  }
+}
