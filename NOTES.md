@@ -30,3 +30,7 @@ SPEC.md is silent on these. Each says what the service does until the owner deci
 - A day's quota runs from midnight to midnight in UTC.
 - If the clocks skip a reader's hour, that day's cutoff is as they jump. If they repeat it, it's the
   first time.
+- Essential posts take their places first, and don't use up their topic's share.
+- A topic isn't owed places that it had no posts for. What it was owed before, it keeps.
+- Of two topics that are owed the same, the one that the reader listed first gets the place. Of two
+  equally discussed posts, the older one does.

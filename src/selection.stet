@@ -1,0 +1,82 @@
+// Choosing an edition's posts from those on offer.
+import ./shares { Award, Bid, Weight }
+
+// `position` says when it was posted or flagged. The earlier of two equally discussed posts wins.
+pub data Candidate { post_id: Text, discussion: Size, position: Int }
+
+// What one topic has for an edition.
+pub data Offer { weight: Weight, owed: Int, essential: List<Candidate>, ordinary: List<Candidate> }
+
+// Both lists have the best first.
+pub data Split { picked: List<Candidate>, left_out: List<Candidate> }
+
+// What became of an Offer.
+pub data Selection { essential: Split, ordinary: Split, owed: Int }
+
+// Returns a selection for each offer. Essential posts take their places first, and the topics then
+// share the rest.
+pub fn select(length: Size, offers: [Offer]) -> List<Selection> {
+  claim result.size == offers.size
+
+  // The edition is full, or else has everything, and is never too long.
+  claim result.sum(it => it.essential.picked.size + it.ordinary.picked.size)
+    == min(length, offers.sum(it => it.essential.size + it.ordinary.size))
+
+  // No essential post gives up its place to an ordinary one.
+  claim result.sum(it => it.essential.picked.size)
+    == min(length, offers.sum(it => it.essential.size))
+
+  claim every i in 0..offers.size {
+    has_best_of(result[i].essential, offers[i].essential)
+      and has_best_of(result[i].ordinary, offers[i].ordinary)
+  }
+
+  first = shares.divide(length, offers.map(it => Bid {
+    weight: it.weight,
+    supply: it.essential.size,
+    owed: it.owed,
+  }))
+
+  var bids = List<Bid>()
+  for i, offer in offers {
+    invariant bids.size == i and every j in 0..i { bids[j].supply == offers[j].ordinary.size }
+    invariant bids.sum(bid => bid.supply) == offers[..i].sum(it => it.ordinary.size)
+
+    bids.push(Bid { weight: offer.weight, supply: offer.ordinary.size, owed: first[i].owed })
+  }
+
+  second = shares.divide(length - first.sum(award => award.places), bids)
+
+  var selections = List<Selection>()
+  for i, offer in offers {
+    invariant selections.size == i
+    invariant selections.sum(it => it.essential.picked.size) == first[..i].sum(it => it.places)
+    invariant selections.sum(it => it.essential.picked.size + it.ordinary.picked.size)
+      == first[..i].sum(it => it.places) + second[..i].sum(it => it.places)
+
+    selections.push(Selection {
+      essential: pick(first[i].places, offer.essential),
+      ordinary: pick(second[i].places, offer.ordinary),
+      owed: second[i].owed,
+    })
+  }
+
+  selections
+}
+
+// Each candidate is either picked or left out, and none that's left out was more discussed than
+// one that was picked.
+spec fn has_best_of(split: Split, candidates: [Candidate]) -> Bool {
+  is_permutation(split.picked + split.left_out, candidates) and every winner in split.picked {
+    every loser in split.left_out { winner.discussion >= loser.discussion }
+  }
+}
+
+fn pick(places: Size, candidates: [Candidate]) -> Split {
+  require places <= candidates.size
+  claim result.picked.size == places and has_best_of(result, candidates)
+
+  var ranked = candidates.sorted_by(it => (-it.discussion, it.position))
+  left_out = ranked.split_off(places)
+  Split { picked: ranked, left_out }
+}
