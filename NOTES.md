@@ -34,3 +34,5 @@ SPEC.md is silent on these. Each says what the service does until the owner deci
 - A topic isn't owed places that it had no posts for. What it was owed before, it keeps.
 - Of two topics that are owed the same, the one that the reader listed first gets the place. Of two
   equally discussed posts, the older one does.
+- A subscription begins with the posts that come after it, and so does one that was stopped and
+  begun again.

@@ -8,6 +8,7 @@ import server/auth
 import server/config
 import server/http
 import server/members
+import server/private_rows
 import server/saved_state
 import server/saved_state_disk
 import ./access
@@ -15,13 +16,18 @@ import ./accounts
 import ./comments
 import ./posts
 import ./state { database }
+import ./subscriptions
 import ./topics
+
+// A private row is only read for its owner: when they've signed in, or in a change made for them.
+claim never uses private_rows.read_as except [access.viewer_for, access.writer_for]
 
 fn add_routes(edit router: http.Router<Text>) {
   accounts.add_routes(edit router)
   topics.add_routes(edit router)
   posts.add_routes(edit router)
   comments.add_routes(edit router)
+  subscriptions.add_routes(edit router)
   router.health("/healthz", () => true)
 }
 

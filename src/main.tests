@@ -3,7 +3,8 @@
 import server/access_test { Customer }
 import server/request_search
 import server/scenarios
-import ./scenes { admin_with_topics, log_in, sign_up, with_server, write_post }
+import server/two_worlds
+import ./scenes { admin_with_topics, log_in, sign_up, subscribe, with_server, write_post }
 
 with scenarios
 
@@ -13,6 +14,7 @@ fn set_up_customer(name: Str) -> Customer {
   _ = sign_up("{name}-editor")
   expect admin.put("/editors/{name}-editor", "").status() == 204
   _ = write_post(member, "{name}-news", "By {name}")
+  subscribe(member, [("{name}-news", 1)], 5)
   Customer {
     people: [member],
     staff: [admin],
@@ -23,9 +25,27 @@ fn set_up_customer(name: Str) -> Customer {
 
 test "each route keeps members apart, and keeps them from an editor's work" {
   set_time_limit(5m)
-  access_test.run(with_server, set_up_customer, [:shared("/topics/*"), :shared("/posts/*")])
+
+  // Topics and posts are for all members, so anyone may follow any topic.
+  access_test.run(with_server, set_up_customer, [
+    :shared("/topics/*"),
+    :shared("/posts/*"),
+    :shared_input("PUT /subscription", "topic"),
+  ])
 }
 
 test "no sequence of requests breaks a rule" (seed: request_search.Seed) {
   request_search.run(with_server, seed, set_up_customer)
+}
+
+// Ann subscribes in only one of two worlds, and the others have to be sent the same in both.
+test "nobody else can tell what Ann subscribes to" {
+  two_worlds.run(with_server, worlds => {
+    (ann, bo) = (sign_up("ann"), set_up_customer("bo"))
+    _ = worlds.secretly(
+      owner: ann,
+      outsiders: [bo.people[0], bo.staff[0], scenarios.anonymous()],
+      () => ann.put("/subscription", scenes.subscription([("bo-news", 7)], 3)),
+    )
+  })
 }

@@ -35,3 +35,23 @@ pub fn write_post(writer: TestClient, topic: Str, title: Str) -> Text {
 pub fn comment_on(post_id: Str, member: TestClient) {
   expect member.post("/posts/{post_id}/comments", `{"text":"I agree."}`).status() == 201
 }
+
+// Returns the body of a PUT /subscription. Each topic comes with its weight.
+pub fn subscription(
+  topics: [(Str, Int)],
+  length: Int,
+  hour: Int = 12,
+  repeat: Str = "daily",
+  time_zone: Str = "UTC",
+) -> Text {
+  interests = topics.map(
+    ((topic, weight)) => json.object().put("topic", topic).put("weight", weight).finish()
+  )
+  schedule =
+    json.object().put("repeat", repeat).put("hour", hour).put("time_zone", time_zone).finish()
+  "\{\"topics\":[{interests.join(",")}],\"length\":{length},\"schedule\":{schedule}}"
+}
+
+pub fn subscribe(reader: TestClient, topics: [(Str, Int)], length: Int, hour: Int = 12) {
+  expect reader.put("/subscription", subscription(topics, length, hour)).status() == 200
+}

@@ -1,9 +1,11 @@
 // The stored data, and the rules that every change to it has to obey.
 import error
 import time
+import server/private_rows { Private }
 import server/saved_state { Tx }
 import server/store
 import ./access
+import ./digest { Digest }
 
 const topic_characters = ascii_set("abcdefghijklmnopqrstuvwxyz0123456789-")
 
@@ -83,6 +85,7 @@ pub type State {
   pub standings: store.Table<Text, Standing> = store.Table(),  // by post
   // by post and id
   pub comments: store.Table<(Text, Text), Comment, store.OnDisk, CommentIndexes> = store.Table(),
+  pub digests: store.Table<Text, Private<Digest>> = store.Table(),  // by reader
   pub readonly latest: Position = 0,
 }
 
@@ -95,7 +98,7 @@ pub State is saved_state.Stored {
 
   fn rules(before: State, after: State, edit tx: Tx) {
     // A new table won't compile until it's listed here.
-    State { topics, posts, standings, comments, latest: _ } = after
+    State { topics, posts, standings, comments, digests, latest: _ } = after
     is_editor = tx.role >= access.editor_role
 
     editors_add_topics = topics.all_changes(before.topics, (_, was, _) => is_editor and was is none)
@@ -147,6 +150,12 @@ pub State is saved_state.Stored {
       few_comments,
       message: "You may comment 1,000 times a day.",
     )
+
+    own_digest = digests.all_changes(before.digests, (reader, _, digest) => {
+      reader == tx.user_id and (digest is none or digest?.owner == reader)
+    })
+
+    tx.guard_rule("a digest is changed only for its reader", own_digest)
   }
 }
 

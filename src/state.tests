@@ -1,11 +1,14 @@
 // These tests break each rule in `State.rules` on purpose. The routes never do, so nothing else
 // would notice if a rule were weakened or removed.
+import ./digest { Interest, Subscription }
+import ./schedule { Schedule }
 
 fn sample_state() -> State {
   var sample = State {}
   sample.topics.insert("news", Topic { description: "" })
   sample.add_post("first", post_by("ann"))
   sample.comments.insert(("first", "1"), comment_by("bo"))
+  sample.digests.insert("ann", digest_of("ann"))
   sample
 }
 
@@ -16,6 +19,16 @@ fn post_by(member_id: Str) -> Post {
 }
 
 fn comment_by(member_id: Str) -> Comment { Comment { byline: byline_of(member_id), text: "Yes" } }
+
+fn digest_of(owner: Str) -> Private<Digest> {
+  subscription = Subscription {
+    topics: [Interest { topic: "news", weight: 1 }],
+    length: 2,
+    schedule: Schedule { repeat: :daily, hour: 8, time_zone: "UTC" },
+  }
+
+  Private(owner, Digest(subscription, Moment.epoch(), 0))
+}
 
 // Returns whether the rules let `user_id` make this edit to the sample. Ed is the only editor.
 fn is_allowed(user_id: Str, make_edit: fn(edit State)) -> Bool {
@@ -72,4 +85,11 @@ test "a member may comment 1,000 times a day" {
   })
 
   expect is_within == (count == 1_000)
+}
+
+test "a digest is changed only for its reader" {
+  expect is_allowed("ann", state => state.digests.remove("ann"))
+  expect is_allowed("bo", state => state.digests.insert("bo", digest_of("bo")))
+  expect not is_allowed(each("bo", "ed", ""), state => state.digests.remove("ann"))
+  expect not is_allowed("bo", state => state.digests.insert("bo", digest_of("ann")))
 }

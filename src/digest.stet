@@ -1,0 +1,30 @@
+// What a reader has asked for, and where their digest has got to.
+import json { Json }
+import ./schedule { Schedule }
+import ./shares { Weight }
+import ./state { Position, TopicName }
+
+pub type Length = Int where 1 <= it <= 100
+
+pub data Interest { topic: TopicName, weight: Weight }
+
+pub type Interests = List<Interest>
+  where 1 <= it.size <= 50 and Set.of(it.map(interest => interest.topic)).size == it.size,
+    "must be 1 to 50 different topics"
+
+pub data Subscription { topics: Interests, length: Length, schedule: Schedule }
+pub Subscription is Json
+
+// Whatever was posted or flagged after `seen_through` is new to the next edition.
+pub data Digest { subscription: Subscription, next_cutoff: Moment, seen_through: Position }
+
+pub fn Digest.new(take subscription: Subscription, now: Moment, latest: Position) -> Digest {
+  next_cutoff = subscription.schedule.next_cutoff(now)
+  Digest { subscription, next_cutoff, seen_through: latest }
+}
+
+// The next edition still begins where the last one ended, whenever it now falls.
+pub fn Digest.changed_to(self, take subscription: Subscription, now: Moment) -> Digest {
+  next_cutoff = subscription.schedule.next_cutoff(now)
+  Digest { ..self, subscription, next_cutoff }
+}

@@ -1,0 +1,61 @@
+// Each reader's choice of topics, length and schedule.
+import error
+import json { Json }
+import server/http { Request, Response, SignedIn }
+import server/private_rows { Private }
+import server/saved_state { Tx }
+import server/verbs { Verbs }
+import ./access
+import ./digest { Digest, Interest, Subscription }
+import ./schedule { Schedule }
+import ./state { State, database }
+
+pub fn add_routes(edit router: http.Router<Text>) {
+  router.read("GET /subscription", show)
+  router.write("PUT /subscription", save)
+  router.write("DELETE /subscription", stop)
+}
+
+data SubscriptionView is Json {
+  topics: List<Interest>,
+  length: Int,
+  schedule: Schedule,
+  next_cutoff: Moment,
+}
+
+fn view(digest: Digest) -> SubscriptionView {
+  Subscription { topics, length, schedule } = digest.subscription
+  SubscriptionView { topics, length, schedule, next_cutoff: digest.next_cutoff }
+}
+
+fn show(caller: SignedIn<Text>, request: Request) -> SubscriptionView {
+  database.read(request, state => view(error.found(access.viewer_for(caller).digest(state))))
+}
+
+fn save(caller: SignedIn<Text>, request: Request, wanted: Subscription) -> Response {
+  database.write(request, caller, (state, tx) => {
+    http.json_of(200, view(subscribe(edit state, tx, wanted)))
+  })
+}
+
+fn stop(caller: SignedIn<Text>, request: Request) -> Response {
+  database.write(request, caller, (state, tx) => {
+    unsubscribe(edit state, tx)
+    http.empty(204)
+  })
+}
+
+pub fn subscribe(edit state: State, tx: Tx, wanted: Subscription) -> Digest {
+  all_exist = wanted.topics.all(interest => state.topics.has(interest.topic))
+  error.check(all_exist, "One of those topics doesn't exist.", code: "unknown_topic")
+
+  digest = match access.writer_for(tx).digest(state) {
+    some(current) => current.changed_to(wanted, tx.now)
+    none => Digest(wanted, tx.now, state.latest)
+  }
+
+  state.digests.put(tx.user_id, Private(tx.user_id, digest))
+  digest
+}
+
+pub fn unsubscribe(edit state: State, tx: Tx) { state.digests.remove(tx.user_id) }
