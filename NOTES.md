@@ -36,3 +36,8 @@ SPEC.md is silent on these. Each says what the service does until the owner deci
   equally discussed posts, the older one does.
 - A subscription begins with the posts that come after it, and so does one that was stopped and
   begun again.
+- Every cutoff has an edition, even an empty one. After an outage, one edition covers all the cutoffs
+  that were missed.
+- An edition goes by the posts, comments and flags as they are when it's issued, which may be a
+  little after its cutoff.
+- A post that's flagged late still goes to each follower of its topic who hasn't had it.

@@ -5,6 +5,7 @@ import server/private_rows { Private, Reader }
 import server/saved_state { Tx }
 import server/verbs
 import ./digest { Digest }
+import ./edition { Edition }
 import ./state { State }
 
 pub const member_role = 0
@@ -40,3 +41,7 @@ pub fn Viewer.open<T: Copy + Owned>(self, stored: Private<T>) -> T? {
 
 // Returns none if they don't subscribe.
 pub fn Viewer.digest(self, state: State) -> Digest? { @open(try state.digests.get(@id())) }
+
+pub fn Viewer.edition(self, state: State, number: Int) -> Edition? {
+  @open(try state.editions.get((@id(), number)))
+}

@@ -15,16 +15,29 @@ pub type Interests = List<Interest>
 pub data Subscription { topics: Interests, length: Length, schedule: Schedule }
 pub Subscription is Json
 
+// What one edition hands on to the next about a topic. `owed` is in millionths of a place.
+pub data TopicMemory { owed: Int }
+
 // Whatever was posted or flagged after `seen_through` is new to the next edition.
-pub data Digest { subscription: Subscription, next_cutoff: Moment, seen_through: Position }
+pub data Digest {
+  subscription: Subscription,
+  next_cutoff: Moment,
+  seen_through: Position,
+  memory: Map<Text, TopicMemory>,
+}
 
 pub fn Digest.new(take subscription: Subscription, now: Moment, latest: Position) -> Digest {
   next_cutoff = subscription.schedule.next_cutoff(now)
-  Digest { subscription, next_cutoff, seen_through: latest }
+  Digest { subscription, next_cutoff, seen_through: latest, memory: Map() }
 }
 
 // The next edition still begins where the last one ended, whenever it now falls.
 pub fn Digest.changed_to(self, take subscription: Subscription, now: Moment) -> Digest {
   next_cutoff = subscription.schedule.next_cutoff(now)
   Digest { ..self, subscription, next_cutoff }
+}
+
+// A topic that wasn't in the last edition starts afresh.
+pub fn Digest.memory_of(self, topic: Str) -> TopicMemory {
+  @memory.get(topic) else TopicMemory { owed: 0 }
 }

@@ -14,6 +14,7 @@ import server/saved_state_disk
 import ./access
 import ./accounts
 import ./comments
+import ./editions
 import ./posts
 import ./state { database }
 import ./subscriptions
@@ -28,6 +29,7 @@ fn add_routes(edit router: http.Router<Text>) {
   posts.add_routes(edit router)
   comments.add_routes(edit router)
   subscriptions.add_routes(edit router)
+  editions.add_routes(edit router)
   router.health("/healthz", () => true)
 }
 

@@ -13,8 +13,10 @@ fn set_up_customer(name: Str) -> Customer {
   admin = admin_with_topics(["{name}-news"])
   _ = sign_up("{name}-editor")
   expect admin.put("/editors/{name}-editor", "").status() == 204
-  _ = write_post(member, "{name}-news", "By {name}")
   subscribe(member, [("{name}-news", 1)], 5)
+  _ = write_post(member, "{name}-news", "By {name}")
+  scenes.skip_ahead(24h)
+  expect member.get("/editions/1").status() == 200
   Customer {
     people: [member],
     staff: [admin],

@@ -55,3 +55,20 @@ pub fn subscription(
 pub fn subscribe(reader: TestClient, topics: [(Str, Int)], length: Int, hour: Int = 12) {
   expect reader.put("/subscription", subscription(topics, length, hour)).status() == 200
 }
+
+// Moves the clock, and gives the server time to issue what's due.
+pub fn skip_ahead(time: Duration) {
+  scenarios.move_clock(time - 5s)
+  scenarios.wait(5s)
+}
+
+// Returns an edition's titles, in order.
+pub fn titles(reader: TestClient, number: Int) -> Text {
+  edition = json.parse(reader.get("/editions/{number}").body)
+  var found = List<Text>()
+  for section in edition.at("sections").items() {
+    for item in section.at("items").items() { found.push(item.at("title").text()) }
+  }
+
+  found.join(" ")
+}

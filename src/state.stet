@@ -6,6 +6,7 @@ import server/saved_state { Tx }
 import server/store
 import ./access
 import ./digest { Digest }
+import ./edition { Edition }
 
 const topic_characters = ascii_set("abcdefghijklmnopqrstuvwxyz0123456789-")
 
@@ -59,6 +60,18 @@ pub data Standing {
 
 pub fn Standing.is_essential(self) -> Bool { @flagged is not none }
 
+// A flag makes a post new again, so that it reaches the readers whose editions passed it over.
+pub fn Standing.position(self) -> Position { @flagged else @posted }
+
+// Each topic has a queue of essential posts and one of ordinary posts, in order of position.
+pub data StandingIndexes { queue: store.Index<(Text, Bool, Int)> }
+
+pub StandingIndexes is store.Indexes<Text, Standing> {
+  fn add_keys(edit self, _id: Text, standing: Standing) {
+    @queue.add((standing.topic, standing.is_essential(), standing.position()))
+  }
+}
+
 pub type CommentText = Text
   where not it.is_blank() and it.char_count() <= 2_000,
     "must be 1 to 2,000 characters, and not blank"
@@ -78,14 +91,28 @@ pub CommentIndexes is store.Indexes<(Text, Text), Comment> {
   }
 }
 
+pub data DigestIndexes { cutoff: store.Due }
+
+pub DigestIndexes is store.Indexes<Text, Private<Digest>> {
+  fn add_keys(edit self, _reader: Text, stored: Private<Digest>) {
+    @cutoff.add(stored.read_for_index(@cutoff).next_cutoff)
+  }
+}
+
 // The tables that hold long texts, or that grow for every reader, are on disk.
 pub type State {
   pub topics: store.Table<Text, Topic> = store.Table(),  // by name
   pub posts: store.Table<Text, Post, store.OnDisk, PostIndexes> = store.Table(),
-  pub standings: store.Table<Text, Standing> = store.Table(),  // by post
+  // by post
+  pub standings: store.Table<Text, Standing, store.InMemory, StandingIndexes> = store.Table(),
   // by post and id
   pub comments: store.Table<(Text, Text), Comment, store.OnDisk, CommentIndexes> = store.Table(),
-  pub digests: store.Table<Text, Private<Digest>> = store.Table(),  // by reader
+  // by reader
+  pub digests: store.Table<Text, Private<Digest>, store.InMemory, DigestIndexes> = store.Table(),
+  // by reader and number
+  pub editions: store.Table<(Text, Int), Private<Edition>, store.OnDisk> = store.Table(),
+  // The number of the edition in which a reader had a post, by reader and post.
+  pub deliveries: store.Table<(Text, Text), Int, store.OnDisk> = store.Table(),
   pub readonly latest: Position = 0,
 }
 
@@ -98,7 +125,8 @@ pub State is saved_state.Stored {
 
   fn rules(before: State, after: State, edit tx: Tx) {
     // A new table won't compile until it's listed here.
-    State { topics, posts, standings, comments, digests, latest: _ } = after
+    State { topics, posts, standings, comments, digests, editions: _, deliveries: _, latest: _ } =
+      after
     is_editor = tx.role >= access.editor_role
 
     editors_add_topics = topics.all_changes(before.topics, (_, was, _) => is_editor and was is none)
@@ -188,4 +216,11 @@ pub fn State.add_comment(edit self, post_id: Str, id: Str, take comment: Comment
 
 pub fn State.standing(self, post_id: Str) -> Standing {
   @standings.get(post_id) else panic("each post has a standing")
+}
+
+pub fn State.add_edition(edit self, reader: Str, take edition: Edition) {
+  last = @editions.all().under(reader).reversed().limit(1).keys().first()
+  number = if last is some((_, last_number)) { last_number + 1 } else { 1 }
+  for post_id in edition.post_ids() { @deliveries.insert((reader, post_id), number) }
+  @editions.insert((reader, number), Private(reader, edition))
 }

@@ -1,0 +1,19 @@
+// An edition as it's issued. It has its own copy of all that it shows, so nothing that happens to a
+// post later can change it.
+import ./digest { Length }
+import ./shares { Weight }
+
+pub data Item { post_id: Text, title: Text, writer: Text, discussion: Size, is_essential: Bool }
+
+// `owed` is the topic's debt after this edition, in millionths of a place.
+pub data Section { topic: Text, weight: Weight, items: List<Item>, left_out: Size, owed: Int }
+
+pub data Edition { cutoff: Moment, issued_at: Moment, length: Length, sections: List<Section> }
+  where sections.sum(section => section.items.size) <= length
+
+pub fn Edition.size(self) -> Int { @sections.sum(section => section.items.size) }
+pub fn Edition.left_out(self) -> Int { @sections.sum(section => section.left_out) }
+
+pub fn Edition.post_ids(self) -> List<Text> {
+  @sections.flat_map(section => section.items.map(item => item.post_id))
+}

@@ -1,0 +1,98 @@
+// Issuing editions on time, and fetching them.
+import error
+import json { Json }
+import server/http { Request, SignedIn }
+import server/jobs
+import server/verbs { Verbs }
+import ./access
+import ./edition { Edition, Item, Section }
+import ./issuing
+import ./paging { Listing, PageQuery, listing }
+import ./state { database }
+
+pub fn add_routes(edit router: http.Router<Text>) {
+  router.read("GET /editions", list)
+  router.read("GET /editions/:number", show)
+
+  database.background(edit router, operator => {
+    jobs.when_due(
+      database,
+      state => state.digests.times(it => it.cutoff),
+      (state, tx, reader) => {
+        tx.act_for(operator, reader)
+        issuing.issue_if_due(edit state, tx)
+      },
+    )
+  })
+}
+
+type Places = Decimal(6)
+
+data ItemView is Json { post: Text, title: Text, writer: Text, discussion: Int, essential: Bool }
+
+data SectionView is Json {
+  topic: Text,
+  weight: Int,
+  items: List<ItemView>,
+  left_out: Int,
+  owed: Places,
+}
+
+// A list of editions leaves out `sections`.
+data EditionView is Json {
+  number: Int,
+  cutoff: Moment,
+  issued_at: Moment,
+  length: Int,
+  size: Int,
+  left_out: Int,
+  sections: List<SectionView>? = none,
+}
+
+fn summary(number: Int, edition: Edition) -> EditionView {
+  EditionView {
+    number,
+    cutoff: edition.cutoff,
+    issued_at: edition.issued_at,
+    length: edition.length,
+    size: edition.size(),
+    left_out: edition.left_out(),
+  }
+}
+
+fn section_view(section: Section) -> SectionView {
+  SectionView {
+    topic: section.topic,
+    weight: section.weight,
+    items: section.items.map(item_view),
+    left_out: section.left_out,
+    owed: Places.units(section.owed),
+  }
+}
+
+fn item_view(item: Item) -> ItemView {
+  ItemView {
+    post: item.post_id,
+    title: item.title,
+    writer: item.writer,
+    discussion: item.discussion,
+    essential: item.is_essential,
+  }
+}
+
+fn list(caller: SignedIn<Text>, request: Request, query: PageQuery) -> Listing<EditionView> {
+  database.read(request, state => {
+    viewer = access.viewer_for(caller)
+    newest_first = state.editions.all().under(viewer.id()).reversed()
+    listing(newest_first.page(query.from, query.limit, ((_, number), stored) => {
+      summary(number, try viewer.open(stored))
+    }))
+  })
+}
+
+fn show(caller: SignedIn<Text>, request: Request, number: Int) -> EditionView {
+  database.read(request, state => {
+    edition = error.found(access.viewer_for(caller).edition(state, number))
+    EditionView { ..summary(number, edition), sections: edition.sections.map(section_view) }
+  })
+}

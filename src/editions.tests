@@ -1,0 +1,77 @@
+import server/scenarios { day, kill, move_clock, start, wait }
+import ./scenes {
+  admin_with_topics, comment_on, sign_up, skip_ahead, subscribe, subscription, titles, with_server,
+  write_post,
+}
+
+with scenarios
+
+test "an edition comes at the cutoff, and says how much was left out" {
+  with_server(() => {
+    (editor, ann) = (admin_with_topics(["news", "art", "cars"]), sign_up("ann"))
+    _ = write_post(editor, "news", "earlier")
+    subscribe(ann, [("news", 2), ("art", 1)], 4)
+    news = ["n1", "n2", "n3", "n4", "n5"].map(title => write_post(editor, "news", title))
+    for title in ["a1", "a2"] { _ = write_post(editor, "art", title) }
+    _ = write_post(editor, "cars", "unfollowed")
+    comment_on(news[2], ann)
+    expect editor.put("/posts/{news[4]}/essential", "").status() == 204
+
+    wait(2h + 59m)
+    expect ann.get("/editions/1").status() == 404
+    wait(1m)
+    expect titles(ann, 1) == "n5 n3 n1 a1"
+    first = ann.get("/editions/1")
+    expect first.text_at("cutoff") == "2027-03-01T12:00:00.000Z"
+    expect first.int_at("size") == 4 and first.int_at("left_out") == 3
+    expect first.int_at("sections.0.left_out") == 2 and first.int_at("sections.1.left_out") == 1
+    expect first.json_at("sections.0.items.0.essential") == "true"
+    expect first.int_at("sections.0.items.1.discussion") == 1
+    expect first.text_at("sections.0.items.1.post") == news[2]
+    expect editor.get("/editions/1").status() == 404
+  })
+}
+
+test "the topic that was shortchanged gets the next place, even after a restart" {
+  with_server(() => {
+    (writer, ann) = (admin_with_topics(["news", "art"]), sign_up("ann"))
+    subscribe(ann, [("news", 1), ("art", 1)], 1)
+    for number in 1..=4 {
+      for topic in ["news", "art"] { _ = write_post(writer, topic, "{topic}{number}") }
+      skip_ahead(day)
+      kill()
+      start([])
+    }
+
+    expect [1, 2, 3, 4].map(number => titles(ann, number)).join(" ") == "news1 art2 news3 art4"
+    expect ann.get("/editions/1").json_at("sections.1.owed") == "0.500000"
+  })
+}
+
+test "a weekly reader gets an edition each week, even if it's empty" {
+  with_server(() => {
+    ann = admin_with_topics(["news"])
+    expect ann.put("/subscription", subscription([("news", 1)], 5, 8, "fridays")).status() == 200
+    _ = write_post(ann, "news", "only")
+    for _ in 0..14 { skip_ahead(day) }
+
+    listed = ann.get("/editions")
+    expect listed.int_at("items.size") == 2
+    expect listed.int_at("items.0.number") == 2 and listed.int_at("items.0.size") == 0
+    expect listed.text_at("items.1.cutoff") == "2027-03-05T08:00:00.000Z"
+  })
+}
+
+test "one edition covers the cutoffs that an outage missed" {
+  with_server(() => {
+    ann = admin_with_topics(["news"])
+    subscribe(ann, [("news", 1)], 5)
+    _ = write_post(ann, "news", "only")
+    kill()
+    move_clock(day * 3)
+    start([])
+    wait(5s)
+    expect ann.get("/editions").int_at("items.size") == 1 and titles(ann, 1) == "only"
+    expect ann.get("/subscription").text_at("next_cutoff") == "2027-03-04T12:00:00.000Z"
+  })
+}
