@@ -16,7 +16,8 @@ pub data Subscription { topics: Interests, length: Length, schedule: Schedule }
 pub Subscription is Json
 
 // What one edition hands on to the next about a topic. `owed` is in millionths of a place.
-pub data TopicMemory { owed: Int }
+// The next edition looks for leftovers of each kind after these positions.
+pub data TopicMemory { owed: Int, essential_after: Position, ordinary_after: Position }
 
 // Whatever was posted or flagged after `seen_through` is new to the next edition.
 pub data Digest {
@@ -39,5 +40,9 @@ pub fn Digest.changed_to(self, take subscription: Subscription, now: Moment) -> 
 
 // A topic that wasn't in the last edition starts afresh.
 pub fn Digest.memory_of(self, topic: Str) -> TopicMemory {
-  @memory.get(topic) else TopicMemory { owed: 0 }
+  @memory.get(topic)
+    else TopicMemory { owed: 0, essential_after: @seen_through, ordinary_after: @seen_through }
 }
+
+// Returns whether a post at this position was already on offer to an earlier edition.
+pub fn Digest.is_leftover(self, position: Int) -> Bool { position <= @seen_through }

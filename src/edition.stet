@@ -3,7 +3,14 @@
 import ./digest { Length }
 import ./shares { Weight }
 
-pub data Item { post_id: Text, title: Text, writer: Text, discussion: Size, is_essential: Bool }
+pub data Item {
+  post_id: Text,
+  title: Text,
+  writer: Text,
+  discussion: Size,
+  is_essential: Bool,
+  is_carried: Bool,
+}
 
 // `owed` is the topic's debt after this edition, in millionths of a place.
 pub data Section { topic: Text, weight: Weight, items: List<Item>, left_out: Size, owed: Int }

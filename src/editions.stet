@@ -28,7 +28,14 @@ pub fn add_routes(edit router: http.Router<Text>) {
 
 type Places = Decimal(6)
 
-data ItemView is Json { post: Text, title: Text, writer: Text, discussion: Int, essential: Bool }
+data ItemView is Json {
+  post: Text,
+  title: Text,
+  writer: Text,
+  discussion: Int,
+  essential: Bool,
+  carried: Bool,
+}
 
 data SectionView is Json {
   topic: Text,
@@ -77,6 +84,7 @@ fn item_view(item: Item) -> ItemView {
     writer: item.writer,
     discussion: item.discussion,
     essential: item.is_essential,
+    carried: item.is_carried,
   }
 }
 

@@ -1,3 +1,4 @@
+import arrays
 import server/scenarios { day, kill, move_clock, start, wait }
 import ./scenes {
   admin_with_topics, comment_on, sign_up, skip_ahead, subscribe, subscription, titles, with_server,
@@ -73,5 +74,56 @@ test "one edition covers the cutoffs that an outage missed" {
     wait(5s)
     expect ann.get("/editions").int_at("items.size") == 1 and titles(ann, 1) == "only"
     expect ann.get("/subscription").text_at("next_cutoff") == "2027-03-04T12:00:00.000Z"
+  })
+}
+
+test "a leftover is carried once, if it's been discussed by then" {
+  with_server(() => {
+    (writer, ann) = (admin_with_topics(["news"]), sign_up("ann"))
+    subscribe(ann, [("news", 1)], 1)
+    [best, good, late, _] =
+      arrays.map(["best", "good", "late", "dull"], it => write_post(writer, "news", it))
+    for id in [best, good] { comment_on(id, ann) }
+    skip_ahead(day)
+    expect titles(ann, 1) == "best" and ann.get("/editions/1").int_at("left_out") == 3
+    expect ann.get("/editions/1").json_at("sections.0.items.0.carried") == "false"
+
+    for member in [ann, sign_up("bo")] { comment_on(late, member) }
+    skip_ahead(day)
+    expect titles(ann, 2) == "late" and ann.get("/editions/2").int_at("left_out") == 1
+    expect ann.get("/editions/2").json_at("sections.0.items.0.carried") == "true"
+
+    skip_ahead(day)
+    expect titles(ann, 3) == "" and ann.get("/editions/3").int_at("left_out") == 0
+  })
+}
+
+test "essential posts wait until each has had a place" {
+  with_server(() => {
+    editor = admin_with_topics(["news"])
+    subscribe(editor, [("news", 1)], 1)
+    for title in ["e1", "e2", "e3", "e4"] {
+      expect editor.put("/posts/{write_post(editor, "news", title)}/essential", "").status() == 204
+    }
+
+    for _ in 0..5 { skip_ahead(day) }
+    expect [1, 2, 3, 4, 5].map(number => titles(editor, number)) == ["e1", "e2", "e3", "e4", ""]
+  })
+}
+
+test "a late flag reaches those who missed the post, and leaves old editions alone" {
+  with_server(() => {
+    (editor, ann, bo) = (admin_with_topics(["news"]), sign_up("ann"), sign_up("bo"))
+    subscribe(ann, [("news", 1)], 1)
+    subscribe(bo, [("news", 1)], 2)
+    [_, second] = arrays.map(["first", "second"], title => write_post(editor, "news", title))
+    for _ in 0..3 { skip_ahead(day) }
+    issued = bo.get("/editions/1").body
+
+    comment_on(second, ann)
+    expect editor.put("/posts/{second}/essential", "").status() == 204
+    skip_ahead(day)
+    expect titles(ann, 4) == "second" and titles(bo, 4) == ""
+    expect titles(bo, 1) == "first second" and bo.get("/editions/1").body == issued
   })
 }

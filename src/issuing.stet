@@ -5,7 +5,7 @@ import ./access
 import ./digest { Digest, Interest, TopicMemory }
 import ./edition { Edition, Item, Section }
 import ./selection { Candidate, Offer, Selection }
-import ./state { Position, State }
+import ./state { Position, Standing, State }
 
 // Issues the next edition of whoever the change is for, if their cutoff has come. If several have,
 // as after an outage, one edition covers them all.
@@ -34,62 +34,74 @@ fn compose(
 
   var sections = List<Section>(), memory = Map<Text, TopicMemory>()
   for i, chosen in selection.select(length, offers) {
-    sections.push(section_for(state, interests[i], chosen))
-    memory[interests[i].topic] = TopicMemory { owed: chosen.owed }
+    sections.push(section_for(state, digest, interests[i], chosen))
+    memory[interests[i].topic] = memory_after(chosen, digest, state.latest)
   }
 
   (Edition { cutoff: digest.next_cutoff, issued_at: now, length, sections }, memory)
 }
 
 fn offer_for(state: State, reader: Str, digest: Digest, interest: Interest) -> Offer {
-  topic = interest.topic
   Offer {
     weight: interest.weight,
-    owed: digest.memory_of(topic).owed,
-    essential: unseen(state, reader, topic, is_essential: true, after: digest.seen_through),
-    ordinary: unseen(state, reader, topic, is_essential: false, after: digest.seen_through),
+    owed: digest.memory_of(interest.topic).owed,
+    essential: candidates(state, reader, digest, interest.topic, is_essential: true),
+    ordinary: candidates(state, reader, digest, interest.topic, is_essential: false),
   }
 }
 
-// Returns the topic's posts of one kind that come after a position, and that the reader hasn't had.
-fn unseen(
+// Returns the topic's new posts and good leftovers of one kind, apart from any that the reader has
+// had. A leftover is judged now and not when it was left out, since a post that came just before a
+// cutoff hadn't had time to be discussed.
+fn candidates(
   state: State,
   reader: Str,
+  digest: Digest,
   topic: Str,
   is_essential: Bool,
-  after: Position,
 ) -> List<Candidate> {
-  var candidates = List<Candidate>()
-  queue = (topic, is_essential)
-  for row in state.standings
-      .all_by(it => it.queue)
-      .under(queue)
-      .after((topic, is_essential, after)) {
-    post_id = row.key()
+  memory = digest.memory_of(topic)
+  start = if is_essential { memory.essential_after } else { memory.ordinary_after }
+  queue = state.standings.all_by(it => it.queue).under((topic, is_essential))
+
+  var found = List<Candidate>()
+  for row in queue.after((topic, is_essential, start)) {
+    (post_id, standing) = (row.key(), row.value())
+    position = standing.position()
+    if digest.is_leftover(position) and not is_good_leftover(standing) { continue }
     if state.deliveries.has((reader, post_id)) { continue }
-    standing = row.value()
-    candidates.push(Candidate {
-      post_id,
-      discussion: standing.discussion,
-      position: standing.position(),
-    })
+    found.push(Candidate { post_id, discussion: standing.discussion, position })
   }
 
-  candidates
+  found
 }
 
-fn section_for(state: State, interest: Interest, chosen: Selection) -> Section {
+fn is_good_leftover(standing: Standing) -> Bool {
+  standing.is_essential() or standing.discussion > 0
+}
+
+// An essential post is carried until it has a place, and an ordinary one is carried once.
+fn memory_after(chosen: Selection, digest: Digest, latest: Position) -> TopicMemory {
+  oldest_waiting = chosen.essential.left_out.map(it => it.position).min()
+  TopicMemory {
+    owed: chosen.owed,
+    essential_after: if oldest_waiting is some(position) { position - 1 } else { latest },
+    ordinary_after: digest.seen_through,
+  }
+}
+
+fn section_for(state: State, digest: Digest, interest: Interest, chosen: Selection) -> Section {
   Section {
     topic: interest.topic,
     weight: interest.weight,
-    items: chosen.essential.picked.map(it => item_for(state, it, is_essential: true))
-      + chosen.ordinary.picked.map(it => item_for(state, it, is_essential: false)),
+    items: chosen.essential.picked.map(it => item_for(state, digest, it, is_essential: true))
+      + chosen.ordinary.picked.map(it => item_for(state, digest, it, is_essential: false)),
     left_out: chosen.essential.left_out.size + chosen.ordinary.left_out.size,
     owed: chosen.owed,
   }
 }
 
-fn item_for(state: State, candidate: Candidate, is_essential: Bool) -> Item {
+fn item_for(state: State, digest: Digest, candidate: Candidate, is_essential: Bool) -> Item {
   post = state.posts.get(candidate.post_id) else panic("a post with a standing exists")
   Item {
     post_id: candidate.post_id,
@@ -97,5 +109,6 @@ fn item_for(state: State, candidate: Candidate, is_essential: Bool) -> Item {
     writer: post.byline.name,
     discussion: candidate.discussion,
     is_essential,
+    is_carried: digest.is_leftover(candidate.position),
   }
 }
