@@ -7,6 +7,7 @@ import server/saved_state { Tx }
 import server/verbs { Verbs }
 import ./access
 import ./digest { Digest, Interest, Subscription }
+import ./issuing
 import ./schedule { Schedule }
 import ./state { State, database }
 
@@ -34,21 +35,23 @@ fn show(caller: SignedIn<Text>, request: Request) -> SubscriptionView {
 
 fn save(caller: SignedIn<Text>, request: Request, wanted: Subscription) -> Response {
   database.write(request, caller, (state, tx) => {
-    http.json_of(200, view(subscribe(edit state, tx, wanted)))
+    http.json_of(200, view(set_subscription(edit state, tx, wanted)))
   })
 }
 
 fn stop(caller: SignedIn<Text>, request: Request) -> Response {
   database.write(request, caller, (state, tx) => {
-    unsubscribe(edit state, tx)
+    end_subscription(edit state, tx)
     http.empty(204)
   })
 }
 
-pub fn subscribe(edit state: State, tx: Tx, wanted: Subscription) -> Digest {
+pub fn set_subscription(edit state: State, tx: Tx, wanted: Subscription) -> Digest {
   all_exist = wanted.topics.all(interest => state.topics.has(interest.topic))
   error.check(all_exist, "One of those topics doesn't exist.", code: "unknown_topic")
 
+  // A cutoff that has passed belongs to the old subscription, and moving it would lose an edition.
+  issuing.issue_if_due(edit state, tx)
   digest = match access.writer_for(tx).digest(state) {
     some(current) => current.changed_to(wanted, tx.now)
     none => Digest(wanted, tx.now, state.latest)
@@ -58,4 +61,7 @@ pub fn subscribe(edit state: State, tx: Tx, wanted: Subscription) -> Digest {
   digest
 }
 
-pub fn unsubscribe(edit state: State, tx: Tx) { state.digests.remove(tx.user_id) }
+pub fn end_subscription(edit state: State, tx: Tx) {
+  issuing.issue_if_due(edit state, tx)
+  state.digests.remove(tx.user_id)
+}

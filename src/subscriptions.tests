@@ -1,5 +1,8 @@
-import server/scenarios
-import ./scenes { admin_with_topics, sign_up, subscription, with_server }
+import server/scenarios { day, move_clock, wait }
+import ./scenes {
+  admin_with_topics, comment_on, sign_up, skip_ahead, subscribe, subscription, titles, with_server,
+  write_post,
+}
 
 with scenarios
 
@@ -42,5 +45,59 @@ test "a subscription that makes no sense is refused" {
     }
 
     expect ann.get("/subscription").status() == 404
+  })
+}
+
+test "a new schedule neither repeats a post nor skips one" {
+  with_server(() => {
+    (writer, ann) = (admin_with_topics(["news"]), sign_up("ann"))
+    subscribe(ann, [("news", 1)], 5)
+    comment_on(write_post(writer, "news", "morning"), ann)
+    skip_ahead(3h + 30m)
+
+    _ = write_post(writer, "news", "noon")
+    subscribe(ann, [("news", 1)], 5, hour: 13)
+    skip_ahead(1h)
+
+    _ = write_post(writer, "news", "afternoon")
+    weekly = subscription([("news", 1)], 5, 0, "thursdays", "Pacific/Kiritimati")
+    expect ann.put("/subscription", weekly).status() == 200
+    skip_ahead(day * 2)
+    expect [1, 2, 3].map(number => titles(ann, number)) == ["morning", "noon", "afternoon"]
+  })
+}
+
+test "a reader who stops and begins again keeps their editions, and gets no repeats" {
+  with_server(() => {
+    ann = admin_with_topics(["news"])
+    subscribe(ann, [("news", 1)], 5)
+    id = write_post(ann, "news", "first")
+    skip_ahead(day)
+    expect ann.delete("/subscription").status() == 204
+    _ = write_post(ann, "news", "away")
+    skip_ahead(day * 2)
+
+    subscribe(ann, [("news", 1)], 5)
+    expect ann.put("/posts/{id}/essential", "").status() == 204
+    _ = write_post(ann, "news", "back")
+    skip_ahead(day)
+    expect titles(ann, 1) == "first" and titles(ann, 2) == "back"
+  })
+}
+
+test "a change that comes just after the cutoff doesn't cost the reader that edition" {
+  with_server(() => {
+    ann = admin_with_topics(["news"])
+    subscribe(ann, [("news", 1)], 2)
+    for title in ["one", "two"] { _ = write_post(ann, "news", title) }
+    move_clock(3h)
+    if each(true, false) {
+      subscribe(ann, [("news", 1)], 1, hour: 8)
+    } else {
+      expect ann.delete("/subscription").status() == 204
+    }
+
+    wait(5s)
+    expect titles(ann, 1) == "one two" and ann.get("/editions").int_at("items.size") == 1
   })
 }
