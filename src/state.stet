@@ -125,8 +125,7 @@ pub State is saved_state.Stored {
 
   fn rules(before: State, after: State, edit tx: Tx) {
     // A new table won't compile until it's listed here.
-    State { topics, posts, standings, comments, digests, editions: _, deliveries: _, latest: _ } =
-      after
+    State { topics, posts, standings, comments, digests, editions, deliveries, latest: _ } = after
     is_editor = tx.role >= access.editor_role
 
     editors_add_topics = topics.all_changes(before.topics, (_, was, _) => is_editor and was is none)
@@ -184,6 +183,39 @@ pub State is saved_state.Stored {
     })
 
     tx.guard_rule("a digest is changed only for its reader", own_digest)
+
+    editions_stay = editions.all_old_rows(before.editions, _ => false)
+    kept_editions_stay = tx.keeps_rule("an edition never changes once issued", editions_stay)
+    proved require kept_editions_stay
+
+    in_sequence = editions.all_changes(before.editions, ((reader, number), _, stored) => {
+      reader == tx.user_id
+        and stored?.owner == reader
+        and (number == 1 or editions.has((reader, number - 1)))
+    })
+
+    tx.guard_rule("an edition is issued for its reader, with the next number", in_sequence)
+
+    viewer = access.writer_for(tx)
+    within_length = editions.all_changes(before.editions, (key, _, _) => {
+      viewer.edition(after, key.1) is some(edition)
+        and viewer.digest(before) is some(digest)
+        and edition.size() <= digest.subscription.length
+    })
+
+    tx.guard_rule("an edition is no longer than its reader asked for", within_length)
+
+    deliveries_stay = deliveries.all_old_rows(before.deliveries, _ => false)
+    kept_deliveries_stay = tx.keeps_rule("a delivery is never forgotten", deliveries_stay)
+    proved require kept_deliveries_stay
+
+    no_repeats = editions.all_changes(before.editions, ((reader, number), _, _) => {
+      viewer.edition(after, number) is some(edition) and edition.post_ids().all(post_id => {
+        not before.deliveries.has((reader, post_id)) and deliveries.get((reader, post_id)) == number
+      })
+    })
+
+    tx.guard_rule("an edition delivers only posts that its reader hasn't had", no_repeats)
   }
 }
 

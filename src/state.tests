@@ -1,6 +1,7 @@
 // These tests break each rule in `State.rules` on purpose. The routes never do, so nothing else
 // would notice if a rule were weakened or removed.
 import ./digest { Interest, Subscription }
+import ./edition { Item, Section }
 import ./schedule { Schedule }
 
 fn sample_state() -> State {
@@ -9,6 +10,7 @@ fn sample_state() -> State {
   sample.add_post("first", post_by("ann"))
   sample.comments.insert(("first", "1"), comment_by("bo"))
   sample.digests.insert("ann", digest_of("ann"))
+  sample.add_edition("ann", edition_of(["first"]))
   sample
 }
 
@@ -28,6 +30,25 @@ fn digest_of(owner: Str) -> Private<Digest> {
   }
 
   Private(owner, Digest(subscription, Moment.epoch(), 0))
+}
+
+fn edition_of(post_ids: [Str]) -> Edition {
+  items = post_ids.map(post_id => Item {
+    post_id,
+    title: "Hi",
+    writer: "ann",
+    discussion: 0,
+    is_essential: false,
+    is_carried: false,
+  })
+
+  section = Section { topic: "news", weight: 1, items, left_out: 0, owed: 0 }
+  Edition { cutoff: Moment.epoch(), issued_at: Moment.epoch(), length: 9, sections: [section] }
+}
+
+// Saves an edition without recording its deliveries.
+fn force_edition(edit state: State, number: Int, post_ids: [Str]) {
+  state.editions.put(("ann", number), Private("ann", edition_of(post_ids)))
 }
 
 // Returns whether the rules let `user_id` make this edit to the sample. Ed is the only editor.
@@ -92,4 +113,33 @@ test "a digest is changed only for its reader" {
   expect is_allowed("bo", state => state.digests.insert("bo", digest_of("bo")))
   expect not is_allowed(each("bo", "ed", ""), state => state.digests.remove("ann"))
   expect not is_allowed("bo", state => state.digests.insert("bo", digest_of("ann")))
+}
+
+test "an edition never changes once issued" {
+  expect not is_allowed("ann", state => force_edition(edit state, 1, []))
+  expect not is_allowed("ann", state => state.editions.remove(("ann", 1)))
+}
+
+test "an edition is issued for its reader, with the next number" {
+  expect is_allowed("ann", state => force_edition(edit state, 2, []))
+  expect not is_allowed("bo", state => force_edition(edit state, 2, []))
+  expect not is_allowed("ann", state => force_edition(edit state, each(0, 3), []))
+}
+
+test "an edition is no longer than its reader asked for" {
+  expect is_allowed("ann", state => state.add_edition("ann", edition_of(["a", "b"])))
+  expect not is_allowed("ann", state => state.add_edition("ann", edition_of(["a", "b", "c"])))
+}
+
+test "an edition delivers only posts that its reader hasn't had" {
+  expect not is_allowed("ann", state => force_edition(edit state, 2, ["first"]))
+  expect not is_allowed("ann", state => force_edition(edit state, 2, ["unrecorded"]))
+  expect not is_allowed("ann", state => {
+    state.add_edition("ann", edition_of(["a"]))
+    force_edition(edit state, 3, ["a"])
+  })
+}
+
+test "a delivery is never forgotten" {
+  expect not is_allowed("ann", state => state.deliveries.remove(("ann", "first")))
 }
