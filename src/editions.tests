@@ -1,4 +1,5 @@
 import arrays
+import tasks
 import server/scenarios { day, kill, move_clock, start, wait }
 import ./scenes {
   admin_with_topics, comment_on, sign_up, skip_ahead, subscribe, subscription, titles, with_server,
@@ -125,5 +126,52 @@ test "a late flag reaches those who missed the post, and leaves old editions alo
     skip_ahead(day)
     expect titles(ann, 4) == "second" and titles(bo, 4) == ""
     expect titles(bo, 1) == "first second" and bo.get("/editions/1").body == issued
+  })
+}
+
+test "whatever fails at the cutoff, each reader gets one whole edition" {
+  with_server(() => {
+    readers = [admin_with_topics(["news"]), sign_up("ann")]
+    for reader in readers { subscribe(reader, [("news", 1)], 2) }
+    for title in ["one", "two"] { _ = write_post(readers[0], "news", title) }
+    simulate(() => skip_ahead(3h + 5s))
+
+    wait(2m)
+    for reader in readers {
+      expect reader.get("/editions").int_at("items.size") == 1 and titles(reader, 1) == "one two"
+    }
+  })
+}
+
+test "a post and a new schedule that race with the cutoff lose and repeat nothing" {
+  with_server(() => {
+    (writer, ann) = (admin_with_topics(["news"]), sign_up("ann"))
+    subscribe(ann, [("news", 1)], 5)
+    _ = write_post(writer, "news", "early")
+    _ = simulate(only: [], () => {
+      move_clock(3h)
+      tasks.all(
+        () => write_post(writer, "news", "racing"),
+        () => subscribe(ann, [("news", 1)], 5, hour: 13),
+        () => wait(5s),
+      )
+    })
+
+    skip_ahead(1h)
+    expect ann.get("/editions").int_at("items.size") == 2
+    expect (titles(ann, 1), titles(ann, 2)) is ("early", "racing") | ("early racing", "")
+  })
+}
+
+test "setting the machine's clock back neither repeats a post nor hides one" {
+  with_server(() => {
+    ann = admin_with_topics(["news"])
+    subscribe(ann, [("news", 1)], 5)
+    _ = write_post(ann, "news", "first")
+    skip_ahead(4h)
+    move_clock(-5h)
+    _ = write_post(ann, "news", "second")
+    skip_ahead(day + 5h)
+    expect titles(ann, 1) == "first" and titles(ann, 2) == "second"
   })
 }

@@ -1,0 +1,176 @@
+// Compares a reader's editions with a plain model, which is written from SPEC.md and NOTES.md and
+// tracks each post by itself. It leaves the split between topics to shares.tests.
+import ./digest { Subscription }
+import ./schedule { Schedule }
+import ./shares { Weight }
+import ./state { Byline, Comment, Post, Topic }
+import ./subscriptions
+
+type TopicId = art | news | sport
+type Member = writer | bo | cy
+type Short = Int where 1 <= it <= 4
+
+data Choice { art: Weight, news: Weight?, sport: Weight?, length: Short, is_late: Bool }
+
+// A u8 picks one of the latest posts.
+type Step =
+  | post(TopicId)
+  | burst(TopicId)
+  | comment(u8, Member)
+  | flag(u8)
+  | unflag(u8)
+  | choose(Choice)
+  | stop
+  | cutoff
+  | outage
+
+type Age = new | missed_once | past
+
+data ModelPost {
+  id: Text,
+  topic: Text,
+  age: Age,
+  commenters: Set<Text> = Set(),
+  is_flagged: Bool = false,
+  is_awaited: Bool = false,  // The reader has followed its topic ever since it was flagged.
+  was_shown: Bool = false,
+}
+
+fn ModelPost.is_on_offer(self) -> Bool {
+  if @was_shown { return false }
+  if @is_flagged { return @is_awaited }
+  @age is :new or (@age is :missed_once and @commenters.size > 0)
+}
+
+fn ModelPost.rank(self) -> (Bool, Int) { (@is_flagged, @commenters.size) }
+
+type World {
+  state: State = State(),
+  now: Moment = Moment.from_seconds(1_800_000_000),
+  posts: List<ModelPost> = [],
+  wanted: Subscription? = none,
+  issued: Int = 0,
+}
+
+fn World.tx(self) -> Tx { saved_state.fake_tx("ann", @now) }
+
+fn World.byline(self, member: Member) -> Byline {
+  Byline { member_id: member.name, name: "", at: @now }
+}
+
+fn World.post(edit self, topic: TopicId) {
+  id = "p{@posts.size}"
+  @state.add_post(id, Post { topic: topic.name, byline: @byline(:writer), title: id, body: "" })
+  @posts.push(ModelPost { id, topic: topic.name, age: :new })
+}
+
+fn World.recent(self, pick: u8) -> Int { @posts.size - 1 - Int(pick) % min(@posts.size, 8) }
+
+fn World.comment(edit self, at: Int, member: Member, id: Str) {
+  @state.add_comment(@posts[at].id, id, Comment { byline: @byline(member), text: "Yes" })
+  if member is not :writer { @posts[at].commenters.add(member.name) }
+}
+
+fn World.set_flag(edit self, at: Int, is_flagged: Bool) {
+  @state.set_essential(@posts[at].id, is_flagged)
+  if is_flagged and not @posts[at].is_flagged { @posts[at].is_awaited = true }
+  @posts[at].is_flagged = is_flagged
+}
+
+fn World.choose(edit self, choice: Choice) {
+  var topics: List<Interest> = [Interest { topic: "art", weight: choice.art }]
+  if choice.news is some(weight) { topics.push(Interest { topic: "news", weight }) }
+  if choice.sport is some(weight) { topics.push(Interest { topic: "sport", weight }) }
+  schedule = if choice.is_late {
+    Schedule { repeat: :sundays, hour: 23, time_zone: "America/Lima" }
+  } else {
+    Schedule { repeat: :daily, hour: 6, time_zone: "Asia/Tokyo" }
+  }
+
+  wanted = Subscription { topics, length: choice.length, schedule }
+  tx = @tx()
+  _ = subscriptions.set_subscription(edit @state, tx, wanted)
+  if @wanted is none {
+    for edit post in @posts {
+      post.age = :past
+      post.is_awaited = false
+    }
+  }
+
+  @wanted = wanted
+}
+
+fn World.stop(edit self) {
+  tx = @tx()
+  subscriptions.end_subscription(edit @state, tx)
+  @wanted = none
+}
+
+fn World.reach_cutoff(edit self, late_by: Duration) {
+  wanted = @wanted else return
+  viewer = access.writer_for(@tx())
+  @now = (viewer.digest(@state) else panic("Ann subscribes")).next_cutoff + late_by
+  tx = @tx()
+  for _ in 0..2 { issue_if_due(edit @state, tx) }
+  @issued += 1
+  expect @state.editions.size() == @issued
+
+  edition = viewer.edition(@state, @issued) else panic("it was just issued")
+  followed = wanted.topics.map(interest => Text(interest.topic))
+  expect edition.sections.map(section => section.topic) == followed
+  check_edition(
+    edition,
+    wanted.length,
+    @posts.filter(it => followed.has(it.topic) and it.is_on_offer()),
+  )
+
+  for edit post in @posts {
+    if edition.post_ids().has(post.id) { post.was_shown = true }
+    if not followed.has(post.topic) { post.is_awaited = false }
+    post.age = if post.age is :new and followed.has(post.topic) { :missed_once } else { :past }
+  }
+}
+
+fn check_edition(edition: Edition, length: Int, on_offer: [ModelPost]) {
+  shown = on_offer.filter(post => edition.post_ids().has(post.id))
+  expect edition.size() == shown.size and shown.size == min(length, on_offer.size)
+  expect shown.count(it => it.is_flagged) == min(length, on_offer.count(it => it.is_flagged))
+
+  for section in edition.sections {
+    offered = on_offer.filter(post => post.topic == section.topic)
+    expect section.left_out == offered.size - section.items.size
+    best_first = offered.map(post => post.rank()).sorted().reversed()
+    for i, item in section.items {
+      post = offered.first_where(it => it.id == item.post_id) else panic("it wasn't on offer")
+      expect post.rank() == best_first[i]
+        and (item.is_essential, Int(item.discussion)) == post.rank()
+      expect post.is_flagged or item.is_carried == (post.age is :missed_once)
+    }
+  }
+}
+
+test "editions agree with the model, whatever the reader and the others do" (
+  first: Choice,
+  steps: List<Step>,
+) {
+  var world = World {}
+  for topic in TopicId.all {
+    world.state.topics.insert(topic.name, Topic { description: "" })
+  }
+
+  world.post(:art)
+  world.choose(first)
+  for i, step in steps + [Step.cutoff, Step.cutoff, Step.cutoff] {
+    match step {
+      :post(topic) => world.post(topic)
+      :burst(topic) => for _ in 0..4 { world.post(topic) }
+      :comment(pick, member) => world.comment(world.recent(pick), member, "{i}")
+      :flag(pick) => world.set_flag(world.recent(pick), true)
+      :unflag(pick) => world.set_flag(world.recent(pick), false)
+      :choose(choice) => world.choose(choice)
+      :stop => world.stop()
+      :cutoff => world.reach_cutoff(0s)
+      :outage => world.reach_cutoff(400h)
+    }
+  }
+}
