@@ -28,12 +28,36 @@ fn compose(
   digest: Digest,
   now: Moment,
 ) -> (Edition, Map<Text, TopicMemory>) {
+  claim result.0.sections.sum(section => section.items.size) <= digest.subscription.length
+  claim result.0.sections.sum(section => section.items.size) == digest.subscription.length
+    or result.0.sections.sum(section => section.left_out) == 0
+  claim every section in result.0.sections {
+    every item in section.items { state.deliveries.row((reader, item.post_id)) is none }
+  }
+
   interests = digest.subscription.topics
   length = digest.subscription.length
   offers = interests.map(interest => offer_for(state, reader, digest, interest))
 
   var sections = List<Section>(), memory = Map<Text, TopicMemory>()
-  for i, chosen in selection.select(length, offers) {
+  selections = selection.select(length, offers)
+  for i, chosen in selections {
+    invariant sections.sum(it => it.items.size)
+      == selections[..i].sum(it => it.essential.picked.size + it.ordinary.picked.size)
+    invariant sections.sum(it => it.items.size) + sections.sum(it => it.left_out)
+      == offers[..i].sum(it => it.essential.size + it.ordinary.size)
+    invariant every section in sections {
+      every item in section.items { state.deliveries.row((reader, item.post_id)) is none }
+    }
+
+    prove are_unseen(state, reader, offers[i].essential)
+      and are_unseen(state, reader, offers[i].ordinary)
+    prove is_permutation(chosen.essential.picked + chosen.essential.left_out, offers[i].essential)
+    prove is_permutation(chosen.ordinary.picked + chosen.ordinary.left_out, offers[i].ordinary)
+    prove are_unseen(state, reader, chosen.essential.picked + chosen.essential.left_out)
+    prove are_unseen(state, reader, chosen.ordinary.picked + chosen.ordinary.left_out)
+    prove are_unseen(state, reader, chosen.essential.picked)
+    prove are_unseen(state, reader, chosen.ordinary.picked)
     sections.push(section_for(state, digest, interests[i], chosen))
     memory[interests[i].topic] = memory_after(chosen, digest, state.latest)
   }
@@ -42,6 +66,8 @@ fn compose(
 }
 
 fn offer_for(state: State, reader: Str, digest: Digest, interest: Interest) -> Offer {
+  claim are_unseen(state, reader, result.essential) and are_unseen(state, reader, result.ordinary)
+
   Offer {
     weight: interest.weight,
     owed: digest.memory_of(interest.topic).owed,
@@ -60,6 +86,8 @@ fn candidates(
   topic: Str,
   is_essential: Bool,
 ) -> List<Candidate> {
+  claim are_unseen(state, reader, result)
+
   memory = digest.memory_of(topic)
   start = if is_essential { memory.essential_after } else { memory.ordinary_after }
   queue = state.standings.all_by(it => it.queue).under((topic, is_essential))
@@ -74,6 +102,10 @@ fn candidates(
   }
 
   found
+}
+
+spec fn are_unseen(state: State, reader: Str, posts: [Candidate]) -> Bool {
+  every post in posts { state.deliveries.row((reader, post.post_id)) is none }
 }
 
 fn is_good_leftover(standing: Standing) -> Bool {
@@ -91,6 +123,12 @@ fn memory_after(chosen: Selection, digest: Digest, latest: Position) -> TopicMem
 }
 
 fn section_for(state: State, digest: Digest, interest: Interest, chosen: Selection) -> Section {
+  claim result.items.size == chosen.essential.picked.size + chosen.ordinary.picked.size
+  claim result.left_out == chosen.essential.left_out.size + chosen.ordinary.left_out.size
+  claim every item in result.items {
+    any post in chosen.essential.picked + chosen.ordinary.picked { post.post_id == item.post_id }
+  }
+
   Section {
     topic: interest.topic,
     weight: interest.weight,
@@ -102,6 +140,8 @@ fn section_for(state: State, digest: Digest, interest: Interest, chosen: Selecti
 }
 
 fn item_for(state: State, digest: Digest, candidate: Candidate, is_essential: Bool) -> Item {
+  claim result.post_id == candidate.post_id
+
   post = state.posts.get(candidate.post_id) else panic("a post with a standing exists")
   Item {
     post_id: candidate.post_id,

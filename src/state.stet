@@ -184,7 +184,8 @@ pub State is saved_state.Stored {
       reader == tx.user_id and (digest is none or digest?.owner == reader)
     })
 
-    tx.guard_rule("a digest is changed only for its reader", own_digest)
+    kept_own_digest = tx.keeps_rule("a digest is changed only for its reader", own_digest)
+    proved require kept_own_digest
 
     editions_stay = editions.all_old_rows(before.editions, _ => false)
     kept_editions_stay = tx.keeps_rule("an edition never changes once issued", editions_stay)
@@ -205,7 +206,9 @@ pub State is saved_state.Stored {
         and edition.size() <= digest.subscription.length
     })
 
-    tx.guard_rule("an edition is no longer than its reader asked for", within_length)
+    kept_within_length =
+      tx.keeps_rule("an edition is no longer than its reader asked for", within_length)
+    proved require kept_within_length
 
     deliveries_stay = deliveries.all_old_rows(before.deliveries, _ => false)
     kept_deliveries_stay = tx.keeps_rule("a delivery is never forgotten", deliveries_stay)
@@ -217,7 +220,9 @@ pub State is saved_state.Stored {
       })
     })
 
-    tx.guard_rule("an edition delivers only posts that its reader hasn't had", no_repeats)
+    kept_no_repeats =
+      tx.keeps_rule("an edition delivers only posts that its reader hasn't had", no_repeats)
+    proved require kept_no_repeats
   }
 }
 
@@ -255,6 +260,26 @@ pub fn State.standing(self, post_id: Str) -> Standing {
 pub fn State.add_edition(edit self, reader: Str, take edition: Edition) {
   last = @editions.all().under(reader).reversed().limit(1).keys().first()
   number = if last is some((_, last_number)) { last_number + 1 } else { 1 }
-  for post_id in edition.post_ids() { @deliveries.insert((reader, post_id), number) }
+  @record_deliveries(reader, edition.post_ids(), number)
   @editions.insert((reader, number), Private(reader, edition))
+}
+
+fn State.record_deliveries(edit self, reader: Str, post_ids: [Text], number: Int) {
+  claim every post_id in post_ids {
+    (old @deliveries).row((reader, post_id)) is none
+      and @deliveries.row((reader, post_id)) == number
+  }
+
+  for done, post_id in post_ids {
+    invariant every i in 0..done {
+      (old @deliveries).row((reader, post_ids[i])) is none
+        and @deliveries.row((reader, post_ids[i])) == number
+    }
+
+    invariant every key: (Text, Text) {
+      if (old @deliveries).row(key) is some(was) { @deliveries.row(key) == was }
+    }
+
+    @deliveries.insert((reader, post_id), number)
+  }
 }
