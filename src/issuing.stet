@@ -29,8 +29,12 @@ fn compose(
   now: Moment,
 ) -> (Edition, Map<Text, TopicMemory>) {
   claim result.0.sections.sum(section => section.items.size) <= digest.subscription.length
+
+  // No place is empty while a post is left out.
   claim result.0.sections.sum(section => section.items.size) == digest.subscription.length
     or result.0.sections.sum(section => section.left_out) == 0
+
+  // So `add_edition` never finds that a post was delivered by an earlier edition.
   claim every section in result.0.sections {
     every item in section.items { state.deliveries.row((reader, item.post_id)) is none }
   }
@@ -46,18 +50,15 @@ fn compose(
       == selections[..i].sum(it => it.essential.picked.size + it.ordinary.picked.size)
     invariant sections.sum(it => it.items.size) + sections.sum(it => it.left_out)
       == offers[..i].sum(it => it.essential.size + it.ordinary.size)
-    invariant every section in sections {
-      every item in section.items { state.deliveries.row((reader, item.post_id)) is none }
-    }
 
+    // A selection only reorders its offer, which has nothing that the reader has had.
     prove are_unseen(state, reader, offers[i].essential)
       and are_unseen(state, reader, offers[i].ordinary)
     prove is_permutation(chosen.essential.picked + chosen.essential.left_out, offers[i].essential)
     prove is_permutation(chosen.ordinary.picked + chosen.ordinary.left_out, offers[i].ordinary)
     prove are_unseen(state, reader, chosen.essential.picked + chosen.essential.left_out)
     prove are_unseen(state, reader, chosen.ordinary.picked + chosen.ordinary.left_out)
-    prove are_unseen(state, reader, chosen.essential.picked)
-    prove are_unseen(state, reader, chosen.ordinary.picked)
+
     sections.push(section_for(state, digest, interests[i], chosen))
     memory[interests[i].topic] = memory_after(chosen, digest, state.latest)
   }
