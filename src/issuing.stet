@@ -93,12 +93,15 @@ fn candidates(
   start = if is_essential { memory.essential_after } else { memory.ordinary_after }
   queue = state.standings.all_by(it => it.queue).under((topic, is_essential))
 
+  // Ids rise over time, so most posts come after this one, and need no lookup on disk.
+  newest_delivered = state.newest_delivered(reader)
+
   var found = List<Candidate>()
   for row in queue.after((topic, is_essential, start)) {
     (post_id, standing) = (row.key(), row.value())
     position = standing.position()
     if digest.is_leftover(position) and not is_good_leftover(standing) { continue }
-    if state.deliveries.has((reader, post_id)) { continue }
+    if post_id <= newest_delivered and state.deliveries.has((reader, post_id)) { continue }
     found.push(Candidate { post_id, discussion: standing.discussion, position })
   }
 

@@ -257,6 +257,16 @@ pub fn State.standing(self, post_id: Str) -> Standing {
   @standings.get(post_id) else panic("each post has a standing")
 }
 
+// Returns the highest id of a post that the reader has had, or "" if they've had none.
+pub fn State.newest_delivered(self, reader: Str) -> Text {
+  claim every post_id: Text {
+    if post_id > result { @deliveries.row((reader, post_id)) is none }
+  }
+
+  last = @deliveries.all().under(reader).reversed().limit(1).keys().first()
+  if last is some((_, post_id)) { post_id } else { "" }
+}
+
 pub fn State.add_edition(edit self, reader: Str, take edition: Edition) {
   last = @editions.all().under(reader).reversed().limit(1).keys().first()
   number = if last is some((_, last_number)) { last_number + 1 } else { 1 }
