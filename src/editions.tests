@@ -1,4 +1,3 @@
-import arrays
 import tasks
 import server/scenarios { day, kill, move_clock, start, wait }
 import ./scenes {
@@ -82,8 +81,10 @@ test "a leftover is carried once, if it's been discussed by then" {
   with_server(() => {
     (writer, ann) = (admin_with_topics(["news"]), sign_up("ann"))
     subscribe(ann, [("news", 1)], 1)
-    [best, good, late, _] =
-      arrays.map(["best", "good", "late", "dull"], it => write_post(writer, "news", it))
+    best = write_post(writer, "news", "best")
+    good = write_post(writer, "news", "good")
+    late = write_post(writer, "news", "late")
+    _ = write_post(writer, "news", "dull")
     for id in [best, good] { comment_on(id, ann) }
     skip_ahead(day)
     expect titles(ann, 1) == "best" and ann.get("/editions/1").int_at("left_out") == 3
@@ -117,7 +118,8 @@ test "a late flag reaches those who missed the post, and leaves old editions alo
     (editor, ann, bo) = (admin_with_topics(["news"]), sign_up("ann"), sign_up("bo"))
     subscribe(ann, [("news", 1)], 1)
     subscribe(bo, [("news", 1)], 2)
-    [_, second] = arrays.map(["first", "second"], title => write_post(editor, "news", title))
+    _ = write_post(editor, "news", "first")
+    second = write_post(editor, "news", "second")
     for _ in 0..3 { skip_ahead(day) }
     issued = bo.get("/editions/1").body
 
