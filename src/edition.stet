@@ -22,5 +22,11 @@ pub fn Edition.size(self) -> Int { @sections.sum(section => section.items.size) 
 pub fn Edition.left_out(self) -> Int { @sections.sum(section => section.left_out) }
 
 pub fn Edition.post_ids(self) -> List<Text> {
+  // Recording deliveries and the rule against repeats both call this, so neither would notice if it
+  // missed a post.
+  claim every section in @sections {
+    every item in section.items { result.has(item.post_id) }
+  }
+
   @sections.flat_map(section => section.items.map(item => item.post_id))
 }
