@@ -33,9 +33,11 @@ SPEC.md is silent on these. Each says what the service does until the owner deci
 - Essential posts take their places first, and don't use up their topic's share.
 - A topic isn't owed places that it had no posts for. What it was owed before, it keeps.
 - Of two topics that are owed the same, the one that the reader listed first gets the place. Of two
-  equally discussed posts, the older one does.
+  equally discussed posts, the one that was posted or flagged first does.
 - A subscription begins with the posts that come after it, and so does one that was stopped and
   begun again.
+- A topic that a reader adds begins from their last edition. One that's absent at a cutoff loses its
+  leftovers and what it was owed.
 - Every cutoff has an edition, even an empty one. After an outage, one edition covers all the cutoffs
   that were missed.
 - An edition goes by the posts, comments and flags as they are when it's issued, which may be a

@@ -1,4 +1,96 @@
 # Personal Digest Editions
 
-An HTTP service that assembles each reader's daily or weekly digest. SPEC.md has the brief, and
-NOTES.md has the rules and the open questions.
+An HTTP service that gives each reader one short daily or weekly roundup. Members post under topics
+and comment, editors flag what's essential, and each reader chooses weighted topics, a length and a
+local hour. At each cutoff the service issues that reader a numbered edition:
+
+1. Essential posts from their topics go first.
+2. The other places are shared by weight. What a quiet topic can't fill goes to the rest, and a topic
+   that got less than its share is owed the difference next time.
+3. Each topic fills its places with the posts that the most members have commented on.
+4. What's left out is counted. A discussed leftover gets another chance in the next edition, and an
+   essential one waits until it has a place.
+
+SPEC.md is the brief, and NOTES.md has what was decided where it's silent.
+
+## Running it
+
+    stet build
+    ADMIN_NAME=root ADMIN_PASSWORD='a long password' tmp/main
+
+It listens on `HOST` and `PORT` (127.0.0.1:8080), and keeps its data in the folder `DATA` (data).
+In another terminal:
+
+    url=127.0.0.1:8080
+    token() { sed 's/.*"token":"\([^"]*\)".*/\1/'; }
+    root=$(curl -s $url/login --json '{"name": "root", "password": "a long password"}' | token)
+    ann=$(curl -s $url/join --json '{"name": "ann", "password": "another long one"}' | token)
+
+    curl $url/topics --oauth2-bearer $root --json '{"name": "gardens"}'
+    curl $url/subscription --oauth2-bearer $ann -X PUT --json '{
+      "topics": [{"topic": "gardens", "weight": 3}], "length": 10,
+      "schedule": {"repeat": "daily", "hour": 7, "time_zone": "Europe/Paris"}}'
+    curl $url/topics/gardens/posts --oauth2-bearer $root --json '{"title": "Frost tonight"}'
+    curl $url/editions --oauth2-bearer $ann
+
+That list is empty until 7:00 in Paris. Then `GET /editions/1` has something like this:
+
+    {"number": 1, "cutoff": "2027-01-07T06:00:00.000Z", "issued_at": "2027-01-07T06:00:00.004Z",
+     "length": 10, "size": 1, "left_out": 0,
+     "sections": [{"topic": "gardens", "weight": 3, "left_out": 0, "owed": 0.000000,
+       "items": [{"post": "0664…", "title": "Frost tonight", "writer": "root",
+                  "discussion": 0, "essential": false, "carried": false}]}]}
+
+`owed` is the places that the topic is owed after this edition, and is negative if it's had extra.
+
+## Routes
+
+| Route | Who | Body |
+|-|-|-|
+| `POST /join`, `POST /login` | Anyone | `name`, `password`. The reply has a bearer `token` |
+| `POST /logout` | Members | |
+| `PUT`, `DELETE /editors/:name` | Admins | |
+| `POST /topics` | Editors | `name` (up to 40 of a-z, 0-9 and -), optional `description` (500 characters) |
+| `GET /topics` | Members | |
+| `POST /topics/:topic/posts` | Members | `title` (200 characters), optional `body` (10,000). 100 a day |
+| `GET /topics/:topic/posts`, `GET /posts/:id` | Members | |
+| `POST /posts/:id/comments` | Members | `text` (2,000 characters). 1,000 a day |
+| `GET /posts/:id/comments` | Members | |
+| `PUT`, `DELETE /posts/:id/essential` | Editors | |
+| `PUT /subscription` | Its reader | Up to 50 `topics`, with weights of 1 to 100, a `length` of 1 to 100, and a `schedule`, whose `repeat` is `daily` or one of `mondays` to `sundays` |
+| `GET`, `DELETE /subscription` | Its reader | |
+| `GET /editions`, `GET /editions/:number` | Their reader | |
+| `GET /healthz` | Anyone | |
+
+A list is `{"items": […], "next": …}`. Pass `next` back as `?from=`, and set the page's size with
+`?limit=`. An error is `{"error": code, "message": …}`. A write that repeats an `idempotency-key`
+header isn't done twice.
+
+## What's proved, and what isn't
+
+The proofs are about the editions that are stored, and trust the library's store and sign-in.
+Turning an edition into JSON is only tested.
+
+**Proved**
+- No post appears in two of a reader's editions, whatever any route or job does.
+- No edition is longer than its reader asked for, and none is changed or removed once issued.
+- An edition is either full or reports that nothing was left out, so a quiet topic's places go to
+  the others.
+- Of the posts on offer, no essential one loses its place to an ordinary one. Within a topic and a
+  kind, none that's left out is more discussed than one that's picked. Finding the posts on offer,
+  and counting their discussion, is only tested.
+- In a division of places, no topic with a post left ends up owed over a place more than a topic
+  that was given one. Working out what each is owed is only tested.
+- A subscription is changed only by its reader or their cutoff. A subscription or an edition is
+  opened only for its reader, apart from the cutoff's time, which the scheduler reads.
+
+**Checked at every change,** which saves nothing if one fails
+- Editions are numbered without gaps, and no post is twice in one.
+- Only editors add topics and flag posts. Posts and comments never change, and stay within quota.
+
+**Only tested**
+- Which posts are on offer, what's carried and the counts of what's left out, against a plain model.
+- That shares follow the weights, and that shortchanged topics catch up.
+- When cutoffs fall, across time zones, clock changes, outages and schedule changes.
+- Crashes, disk faults and races at a cutoff, and that no reply gives away another's digest.
+- The largest inputs, by test/run.stet, and a real cutoff under load, by slow/cutoff.py.
