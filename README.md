@@ -94,3 +94,8 @@ Turning an edition into JSON is only tested.
 - When cutoffs fall, across time zones, clock changes, outages and schedule changes.
 - Crashes, disk faults and races at a cutoff, and that no reply gives away another's digest.
 - The largest inputs, by test/run.stet, and a real cutoff under load, by slow/cutoff.py.
+
+## How long a cutoff takes
+
+Editions are issued one at a time, and other writes wait for each. One takes about 1.5 µs for each
+post on offer. With 50,000 on offer to each of 500 readers, the last came 38 s after the cutoff.
