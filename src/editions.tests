@@ -132,6 +132,7 @@ test "a late flag reaches those who missed the post, and leaves old editions alo
 }
 
 test "whatever fails at the cutoff, each reader gets one whole edition" {
+  set_time_limit(120s)
   with_server(() => {
     readers = [admin_with_topics(["news"]), sign_up("ann")]
     for reader in readers { subscribe(reader, [("news", 1)], 2) }
