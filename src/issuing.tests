@@ -1,6 +1,7 @@
 // Compares a reader's editions with a plain model, which is written from SPEC.md and NOTES.md and
-// tracks each post by itself. It leaves the split between topics to shares.tests.
+// tracks each post by itself. Its Ledger says how the topics share the places.
 import ./digest { Subscription }
+import ./ledger { Ledger, Supply }
 import ./schedule { Schedule }
 import ./shares { Weight }
 import ./state { Byline, Comment, Post, Topic }
@@ -50,6 +51,7 @@ type World {
   posts: List<ModelPost> = [],
   wanted: Subscription? = none,
   issued: Int = 0,
+  ledger: Ledger = Ledger(),
 }
 
 fn World.tx(self) -> Tx { saved_state.fake_tx("ann", @now) }
@@ -104,6 +106,7 @@ fn World.stop(edit self) {
   tx = @tx()
   subscriptions.end_subscription(edit @state, tx)
   @wanted = none
+  @ledger = Ledger()
 }
 
 fn World.reach_cutoff(edit self, late_by: Duration) {
@@ -118,16 +121,29 @@ fn World.reach_cutoff(edit self, late_by: Duration) {
   edition = viewer.edition(@state, @issued) else panic("it was just issued")
   followed = wanted.topics.map(interest => Text(interest.topic))
   expect edition.sections.map(section => section.topic) == followed
-  check_edition(
-    edition,
-    wanted.length,
-    @posts.filter(it => followed.has(it.topic) and it.is_on_offer()),
-  )
+  on_offer = @posts.filter(it => followed.has(it.topic) and it.is_on_offer())
+  check_edition(edition, wanted.length, on_offer)
+  @check_split(edition, wanted, on_offer)
 
   for edit post in @posts {
     if edition.post_ids().has(post.id) { post.was_shown = true }
     if not followed.has(post.topic) { post.is_awaited = false }
     post.age = if post.age is :new and followed.has(post.topic) { :missed_once } else { :past }
+  }
+}
+
+fn World.check_split(edit self, edition: Edition, wanted: Subscription, on_offer: [ModelPost]) {
+  places = @ledger.issue(wanted.length, wanted.topics.map(it => Supply {
+    topic: it.topic,
+    weight: it.weight,
+    essential: on_offer.count(post => post.topic == it.topic and post.is_flagged),
+    ordinary: on_offer.count(post => post.topic == it.topic and not post.is_flagged),
+  }))
+
+  for i, section in edition.sections {
+    essential = section.items.count(item => item.is_essential)
+    expect (essential, section.items.size - essential) == places[i]
+    expect @ledger.rounds_to(section.topic, section.owed)
   }
 }
 

@@ -1,3 +1,6 @@
+import random
+import ./ledger { Ledger, Supply }
+
 // Returns posts named a0, a1 and so on, from oldest to newest, with these amounts of discussion.
 fn posts(prefix: Str, discussions: [Size]) -> List<Candidate> {
   List.filled_by(discussions.size, i => {
@@ -38,4 +41,55 @@ test "if essential posts don't all fit, the topics share the places among them" 
 
 test "with nothing on offer, nothing is picked" {
   expect picked(select(3, [offer([], [])])) == "" and select(3, []).is_empty()
+}
+
+// Selects one edition after another, and expects each to agree with the Ledger.
+fn check_run(length: Size, cutoffs: [List<Supply>]) {
+  var model = Ledger(), owed = Map<Text, Int>()
+  for topics in cutoffs {
+    places = model.issue(length, topics)
+    selections = select(length, topics.map(it => Offer {
+      weight: it.weight,
+      owed: owed.get(it.topic) else 0,
+      essential: posts("e", List<Size>.filled(it.essential, 0)),
+      ordinary: posts("a", List<Size>.filled(it.ordinary, 0)),
+    }))
+
+    for i, chosen in selections {
+      expect (chosen.essential.picked.size, chosen.ordinary.picked.size) == places[i]
+      expect model.rounds_to(topics[i].topic, chosen.owed)
+      owed[topics[i].topic] = chosen.owed
+    }
+  }
+}
+
+type Few = Int where 0 <= it <= 12
+type Rare = Int where 0 <= it <= 2
+
+test "places and debts are exact, whatever the weights and the posts" (
+  length: Few,
+  drawn: [(Weight, Rare, Few)],
+) {
+  topics = List.filled_by(min(drawn.size, 8), i => {
+    (weight, essential, ordinary) = drawn[i]
+    Supply { topic: "{i}", weight, essential, ordinary }
+  })
+
+  check_run(length, List.filled(30, topics))
+}
+
+test "places and debts are still exact after ten years of daily editions" {
+  weights: List<Int> = each([1, 1, 1], [1, 4, 1, 2, 2], [97, 3, 100, 41, 97, 8, 59, 1])
+  var rng = random.new(1)
+  check_run(
+    each(1, 10),
+    List.filled_by(3_653, _ => {
+      List.filled_by(weights.size, i => Supply {
+        topic: "{i}",
+        weight: weights[i],
+        essential: if rng.below(4) == 0 { 1 } else { 0 },
+        ordinary: rng.below(8),
+      })
+    }),
+  )
 }

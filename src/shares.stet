@@ -31,6 +31,15 @@ pub fn divide(places: Size, bids: [Bid]) -> List<Award> {
     }
   }
 
+  // Of two topics that are owed the same, the one that's listed first gets the place.
+  claim every j in 0..bids.size {
+    every i in 0..j {
+      if result[i].places < bids[i].supply and result[j].places > 0 {
+        result[i].owed < result[j].owed + place
+      }
+    }
+  }
+
   fair = fair_shares(places, bids)
   var awards = List.filled_by(bids.size, i => Award { places: 0, owed: bids[i].owed + fair[i] })
   for _ in 0..places {
@@ -57,6 +66,15 @@ fn most_owed(bids: [Bid], awards: [Award]) -> Int? {
 // Splits the places by weight, except that no topic's share is more than it can fill. So a topic
 // isn't owed anything for having been quiet.
 fn fair_shares(places: Size, bids: [Bid]) -> List<Int> {
+  // A topic that could fill more has no less for its weight than any other, however slightly.
+  claim every i in 0..bids.size {
+    every j in 0..bids.size {
+      if result[i] < bids[i].supply * place {
+        result[i] * bids[j].weight >= result[j] * bids[i].weight
+      }
+    }
+  }
+
   var shares = List.filled(bids.size, 0)
   var unshared = places * place, weight_left = bids.sum(bid => bid.weight)
 
