@@ -1,5 +1,7 @@
 // What a reader has asked for, and where their digest has got to.
 import json { Json }
+import server/store
+import ./debt { Debt }
 import ./schedule { Schedule }
 import ./shares { Weight }
 import ./state { Position, TopicName }
@@ -15,9 +17,24 @@ pub type Interests = List<Interest>
 pub data Subscription { topics: Interests, length: Length, schedule: Schedule }
 pub Subscription is Json
 
-// What one edition hands on to the next about a topic. `owed` is in millionths of a place.
+// What one edition hands on to the next about a topic.
 // The next edition looks for leftovers of each kind after these positions.
-pub data TopicMemory { owed: Int, essential_after: Position, ordinary_after: Position }
+pub data TopicMemory { owed: Debt, essential_after: Position, ordinary_after: Position }
+
+pub TopicMemory is store.Row {
+  version = 2
+  fn upgrade(take old: TopicMemoryV1) -> TopicMemory {
+    TopicMemory {
+      owed: Debt(old.owed),
+      essential_after: old.essential_after,
+      ordinary_after: old.ordinary_after,
+    }
+  }
+}
+
+// A TopicMemory as it was first saved, with `owed` in whole millionths of a place.
+data TopicMemoryV1 { owed: Int, essential_after: Position, ordinary_after: Position }
+pub TopicMemoryV1 is store.Row
 
 // Whatever was posted or flagged after `seen_through` is new to the next edition.
 pub data Digest {
@@ -40,8 +57,11 @@ pub fn Digest.changed_to(self, take subscription: Subscription, now: Moment) -> 
 
 // A topic that wasn't in the last edition starts afresh.
 pub fn Digest.memory_of(self, topic: Str) -> TopicMemory {
-  @memory.get(topic)
-    else TopicMemory { owed: 0, essential_after: @seen_through, ordinary_after: @seen_through }
+  @memory.get(topic) else TopicMemory {
+    owed: Debt(0),
+    essential_after: @seen_through,
+    ordinary_after: @seen_through,
+  }
 }
 
 // Returns whether a post at this position was already on offer to an earlier edition.

@@ -12,7 +12,7 @@ pub data Item {
   is_carried: Bool,
 }
 
-// `owed` is the topic's debt after this edition, in millionths of a place.
+// `owed` is the topic's debt after this edition, to the nearest millionth of a place.
 pub data Section { topic: Text, weight: Weight, items: List<Item>, left_out: Size, owed: Int }
 
 pub data Edition { cutoff: Moment, issued_at: Moment, length: Length, sections: List<Section> }

@@ -139,7 +139,7 @@ fn section_for(state: State, digest: Digest, interest: Interest, chosen: Selecti
     items: chosen.essential.picked.map(it => item_for(state, digest, it, is_essential: true))
       + chosen.ordinary.picked.map(it => item_for(state, digest, it, is_essential: false)),
     left_out: chosen.essential.left_out.size + chosen.ordinary.left_out.size,
-    owed: chosen.owed,
+    owed: chosen.owed.rounded(),
   }
 }
 

@@ -1,17 +1,18 @@
 // Choosing an edition's posts from those on offer.
+import ./debt { Debt }
 import ./shares { Award, Bid, Weight }
 
 // `position` says when it was posted or flagged. The earlier of two equally discussed posts wins.
 pub data Candidate { post_id: Text, discussion: Size, position: Int }
 
 // What one topic has for an edition.
-pub data Offer { weight: Weight, owed: Int, essential: List<Candidate>, ordinary: List<Candidate> }
+pub data Offer { weight: Weight, owed: Debt, essential: List<Candidate>, ordinary: List<Candidate> }
 
 // Both lists have the best first.
 pub data Split { picked: List<Candidate>, left_out: List<Candidate> }
 
 // What became of an Offer.
-pub data Selection { essential: Split, ordinary: Split, owed: Int }
+pub data Selection { essential: Split, ordinary: Split, owed: Debt }
 
 // Returns a selection for each offer. Essential posts take their places first, and the topics then
 // share the rest.

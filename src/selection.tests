@@ -9,7 +9,7 @@ fn posts(prefix: Str, discussions: [Size]) -> List<Candidate> {
 }
 
 fn offer(take essential: List<Candidate>, take ordinary: List<Candidate>) -> Offer {
-  Offer { weight: 1, owed: 0, essential, ordinary }
+  Offer { weight: 1, owed: Debt(0), essential, ordinary }
 }
 
 fn picked(selections: [Selection]) -> Text {
@@ -30,13 +30,13 @@ test "a topic's posts only compete with each other" {
 test "essential posts go first, and don't use up their topic's share" {
   selections =
     select(4, [offer(posts("e", [0, 0]), posts("a", [9, 8])), offer([], posts("b", [7, 6]))])
-  expect picked(selections) == "e0 e1 a0 b0" and selections.all(it => it.owed == 0)
+  expect picked(selections) == "e0 e1 a0 b0" and selections.all(it => it.owed == Debt(0))
 }
 
 test "if essential posts don't all fit, the topics share the places among them" {
   offers = [offer(posts("e", [0, 1, 2]), posts("a", [9])), offer(posts("f", [0, 0]), [])]
   selections = select(3, offers)
-  expect picked(selections) == "e2 e1 f0" and selections[1].owed == 500_000
+  expect picked(selections) == "e2 e1 f0" and selections[1].owed == Debt(500_000)
 }
 
 test "with nothing on offer, nothing is picked" {
@@ -45,19 +45,19 @@ test "with nothing on offer, nothing is picked" {
 
 // Selects one edition after another, and expects each to agree with the Ledger.
 fn check_run(length: Size, cutoffs: [List<Supply>]) {
-  var model = Ledger(), owed = Map<Text, Int>()
+  var model = Ledger(), owed = Map<Text, Debt>()
   for topics in cutoffs {
     places = model.issue(length, topics)
     selections = select(length, topics.map(it => Offer {
       weight: it.weight,
-      owed: owed.get(it.topic) else 0,
+      owed: owed.get(it.topic) else Debt(0),
       essential: posts("e", List<Size>.filled(it.essential, 0)),
       ordinary: posts("a", List<Size>.filled(it.ordinary, 0)),
     }))
 
     for i, chosen in selections {
       expect (chosen.essential.picked.size, chosen.ordinary.picked.size) == places[i]
-      expect model.rounds_to(topics[i].topic, chosen.owed)
+      expect model.rounds_to(topics[i].topic, chosen.owed.rounded())
       owed[topics[i].topic] = chosen.owed
     }
   }

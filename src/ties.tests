@@ -1,7 +1,9 @@
 // Who gets the odd place, and what each topic is shown as being owed, through the real server.
 import json
 import server/scenarios { TestClient, day, kill, start }
-import ./scenes { admin_with_topics, skip_ahead, subscribe, titles, with_server, write_post }
+import ./scenes {
+  admin_with_topics, log_in, skip_ahead, subscribe, titles, with_server, write_post,
+}
 
 with scenarios
 
@@ -58,9 +60,10 @@ test "having more posts doesn't win a tie" {
 
 test "a single place goes round equal topics for a month, across a restart" {
   with_server(() => {
-    reader = reader_of(even, 1)
+    var reader = reader_of(even, 1)
     for number in 1..=30 {
       pass_day(reader, even, [2, 2, 2])
+      reader = log_in("root")  // One session doesn't last the month.
       expect titles(reader, number) == even[(number - 1) % 3].0
       if number % 3 == 0 {
         expect split(reader, number) == "0 0.000000, 0 0.000000, 1 0.000000"
