@@ -56,13 +56,19 @@ pub fn divide(places: Size, bids: [Bid]) -> List<Award> {
   })
 
   spec start = awards
-  for _ in 0..places {
+  for given in 0..places {
+    invariant awards.sum(award => award.places) == given
     invariant every i in 0..bids.size {
       awards[i].owed.rest == start[i].owed.rest
         and awards[i].owed.millionths == start[i].owed.millionths - awards[i].places * place
     }
 
-    winner = most_owed(bids, awards) else break
+    winner = most_owed(bids, awards) else {
+      // Every post has a place.
+      prove awards.map(award => award.places) == bids.map(bid => bid.supply)
+      break
+    }
+
     awards[winner].places += 1
     awards[winner].owed.millionths -= place
   }
@@ -76,10 +82,13 @@ fn most_owed(bids: [Bid], awards: [Award]) -> Int? {
 
   var best: Int? = none
   for i, award in awards {
+    // `best` leads the topics that have been seen so far.
     invariant is_first_in_line(best, bids, awards, i)
 
     if award.places >= bids[i].supply { continue }
     if best is some(leader) and not award.owed.exceeds(awards[leader].owed) { continue }
+
+    // A topic that passes the leader passes all that the leader was ahead of, or tied with.
     if best is some(leader) {
       prove every j in 0..i {
         if awards[j].places < bids[j].supply { award.owed.is_over(awards[j].owed, by: 0) }
