@@ -1,18 +1,10 @@
 # Notes
 
 ## Open questions
-SPEC.md is silent on these. Each says what the service does until the owner decides otherwise.
-
-- **What makes a post "most discussed"?** The number of members, other than its writer, who have
-  commented on it. Counting comments would let one person push a post into every digest.
-- **What does "essential" promise?** The post goes ahead of all ordinary ones, for the readers who
-  follow its topic. It counts toward the length, and if it doesn't fit, it waits until it does.
-- **Which leftovers are "good", and how long are they carried?** An ordinary post that was left out
-  gets one more chance, in the next edition, if anyone has discussed it by then.
-- **Can a post have several topics?** No, it has one.
-- **Who is a writer?** Every member, and anyone may join. An admin appoints the editors.
-- **Can anything be edited or taken down?** No: not a post, a comment, a topic or an account. Issued
-  editions quote posts and may never change, so the owner has to say which of the two gives way.
+- **Should debts that were saved in whole millionths be corrected?** They're taken as exact, since a
+  reader's topics go on from what's recorded, and rules 8 and 9 count from there. So a rounding
+  error that was saved stays, without growing: it can still decide a tie, or show as 0.000001, until
+  the topic is dropped or the subscription is begun again.
 
 ## Rules that must always hold
 1. I never get the same post in two editions, whatever I do to my schedule or my topics.
@@ -23,8 +15,18 @@ SPEC.md is silent on these. Each says what the service does until the owner deci
 6. I never lose an essential post to an ordinary one, or a topic's more discussed post to a less
    discussed one of the same kind.
 7. Nobody else can see or change my subscription or my editions.
+8. Of two topics that are owed the same, the one I listed first gets the place.
+9. A topic that has had exactly its share is shown as owed nothing, however long I've subscribed.
 
 ## Other rules
+- A post's discussion is the number of members, other than its writer, who have commented on it.
+- An essential post goes ahead of all ordinary ones, for the readers who follow its topic. It counts
+  toward the length, and if it doesn't fit, it waits until it does.
+- An ordinary post that was left out gets one more chance, in the next edition, if anyone has
+  discussed it by then.
+- A post has one topic.
+- Every member is a writer, and anyone may join. An admin appoints the editors.
+- No post, comment, topic or account can be edited or taken down.
 - A member whose name looks like an email address can't be made an editor, since nothing confirms
   that the address is theirs.
 - A day's quota runs from midnight to midnight in UTC.
@@ -32,8 +34,7 @@ SPEC.md is silent on these. Each says what the service does until the owner deci
   first time.
 - Essential posts take their places first, and don't use up their topic's share.
 - A topic isn't owed places that it had no posts for. What it was owed before, it keeps.
-- Of two topics that are owed the same, the one that the reader listed first gets the place. Of two
-  equally discussed posts, the one that was posted or flagged first does.
+- Of two equally discussed posts, the one that was posted or flagged first gets the place.
 - A subscription begins with the posts that come after it, and so does one that was stopped and
   begun again.
 - A topic that a reader adds begins from their last edition. One that's absent at a cutoff loses its

@@ -6,7 +6,8 @@ local hour. At each cutoff the service issues that reader a numbered edition:
 
 1. Essential posts from their topics go first.
 2. The other places are shared by weight. What a quiet topic can't fill goes to the rest, and a topic
-   that got less than its share is owed the difference next time.
+   that got less than its share is owed the difference next time. Of two topics that are owed the
+   same, the one that the reader listed first gets the place, whether it's essential or ordinary.
 3. Each topic fills its places with the posts that the most members have commented on.
 4. What's left out is counted. A discussed leftover gets another chance in the next edition, and an
    essential one waits until it has a place.
@@ -42,6 +43,8 @@ That list is empty until 7:00 in Paris. Then `GET /editions/1` has something lik
                   "discussion": 0, "essential": false, "carried": false}]}]}
 
 `owed` is the places that the topic is owed after this edition, and is negative if it's had extra.
+It's the topic's exact shares so far, less the places it got, shown to the nearest millionth. Places
+go by the exact amounts, so two that differ at all are no tie, even if they're shown alike.
 
 ## Routes
 
@@ -80,7 +83,11 @@ Turning an edition into JSON is only tested.
   kind, none that's left out is more discussed than one that's picked. Finding the posts on offer,
   and counting their discussion, is only tested.
 - In a division of places, no topic with a post left ends up owed over a place more than a topic
-  that was given one. Working out what each is owed is only tested.
+  that was given one, and a tie goes to the topic that's listed first.
+- A division's shares add up to the places that it fills, and follow the weights exactly, unless a
+  topic can fill no more. Each topic is then owed exactly what it was before, plus its share, less
+  its places. Rounding that gives the nearest millionth, and 0 if it's nothing. Passing the amounts
+  from one division to the next, and into an edition, is only tested.
 - A subscription is changed only by its reader or their cutoff. A subscription or an edition is
   opened only for its reader, apart from the cutoff's time, which the scheduler reads.
 
@@ -90,7 +97,9 @@ Turning an edition into JSON is only tested.
 
 **Only tested**
 - Which posts are on offer, what's carried and the counts of what's left out, against a plain model.
-- That shares follow the weights, and that shortchanged topics catch up.
+- Each topic's places and `owed` from edition to edition, against an exact model, for up to ten
+  years, and that shortchanged topics catch up.
+- That a debt that was saved in whole millionths goes on from that amount.
 - When cutoffs fall, across time zones, clock changes, outages and schedule changes.
 - Crashes, disk faults and races at a cutoff, and that no reply gives away another's digest.
 - The largest inputs, by test/run.stet, and a real cutoff under load, by slow/cutoff.py.
