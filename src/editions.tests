@@ -113,6 +113,25 @@ test "essential posts wait until each has had a place" {
   })
 }
 
+test "of two essential posts, the one that was flagged first goes first, and the other is carried" {
+  with_server(() => {
+    editor = admin_with_topics(["news"])
+    subscribe(editor, [("news", 7)], 1)
+    (older, newer) = (write_post(editor, "news", "older"), write_post(editor, "news", "newer"))
+    for id in [newer, older] {
+      expect editor.put("/posts/{id}/essential", "").status() == 204
+    }
+
+    for _ in 0..2 { skip_ahead(day) }
+
+    expect titles(editor, 1) == "newer"
+    expect editor.get("/editions/1").json_at("sections.0.items.0.carried") == "false"
+    expect editor.get("/editions/2").json_at("sections").replace(older, "ID")
+      == `[{"topic":"news","weight":7,"items":[{"post":"ID","title":"older","writer":"root",`
+        + `"discussion":0,"essential":true,"carried":true}],"left_out":0,"owed":0.000000}]`
+  })
+}
+
 test "a late flag reaches those who missed the post, and leaves old editions alone" {
   with_server(() => {
     (editor, ann, bo) = (admin_with_topics(["news"]), sign_up("ann"), sign_up("bo"))

@@ -1,5 +1,6 @@
 // Compares a reader's editions with a plain model, which is written from SPEC.md and NOTES.md and
 // tracks each post by itself. Its Ledger says how the topics share the places.
+import random
 import ./digest { Subscription }
 import ./ledger { Ledger, Supply }
 import ./schedule { Schedule }
@@ -11,7 +12,13 @@ type TopicId = art | news | sport
 type Member = writer | bo | cy
 type Short = Int where 1 <= it <= 4
 
-data Choice { art: Weight, news: Weight?, sport: Weight?, length: Short, is_late: Bool }
+// The reader lists `first`, and then each of the `others` that isn't listed yet.
+data Choice {
+  first: (TopicId, Weight),
+  others: List<(TopicId, Weight)>,
+  length: Short,
+  is_late: Bool,
+}
 
 // A u8 picks one of the latest posts.
 type Step =
@@ -33,7 +40,10 @@ data ModelPost {
   age: Age,
   commenters: Set<Text> = Set(),
   is_flagged: Bool = false,
+  posted_turn: Int,
+  flagged_turn: Int = 0,
   is_awaited: Bool = false,  // The reader has followed its topic ever since it was flagged.
+  has_waited: Bool = false,  // There's been an edition since it was flagged.
   was_shown: Bool = false,
 }
 
@@ -43,7 +53,27 @@ fn ModelPost.is_on_offer(self) -> Bool {
   @age is :new or (@age is :missed_once and @commenters.size > 0)
 }
 
-fn ModelPost.rank(self) -> (Bool, Int) { (@is_flagged, @commenters.size) }
+fn ModelPost.turn(self) -> Int {
+  if @is_flagged { @flagged_turn } else { @posted_turn }
+}
+
+// No two posts have the same turn, so just one of any two beats the other.
+fn ModelPost.beats(self, other: ModelPost) -> Bool {
+  if @is_flagged != other.is_flagged { return @is_flagged }
+  if @commenters.size != other.commenters.size { return @commenters.size > other.commenters.size }
+  @turn() < other.turn()
+}
+
+fn ModelPost.item(self) -> Item {
+  Item {
+    post_id: @id,
+    title: "About {@id}",
+    writer: "Mx writer",
+    discussion: @commenters.size,
+    is_essential: @is_flagged,
+    is_carried: if @is_flagged { @has_waited } else { @age is :missed_once },
+  }
+}
 
 type World {
   state: State = State(),
@@ -51,19 +81,27 @@ type World {
   posts: List<ModelPost> = [],
   wanted: Subscription? = none,
   issued: Int = 0,
+  turns: Int = 0,  // how many times anyone has posted or flagged
   ledger: Ledger = Ledger(),
 }
 
 fn World.tx(self) -> Tx { saved_state.fake_tx("ann", @now) }
 
 fn World.byline(self, member: Member) -> Byline {
-  Byline { member_id: member.name, name: "", at: @now }
+  Byline { member_id: member.name, name: "Mx {member.name}", at: @now }
 }
 
 fn World.post(edit self, topic: TopicId) {
   id = "p{@posts.size}"
-  @state.add_post(id, Post { topic: topic.name, byline: @byline(:writer), title: id, body: "" })
-  @posts.push(ModelPost { id, topic: topic.name, age: :new })
+  @state.add_post(id, Post {
+    topic: topic.name,
+    byline: @byline(:writer),
+    title: "About {id}",
+    body: "",
+  })
+
+  @turns += 1
+  @posts.push(ModelPost { id, topic: topic.name, age: :new, posted_turn: @turns })
 }
 
 fn World.recent(self, pick: u8) -> Int { @posts.size - 1 - Int(pick) % min(@posts.size, 8) }
@@ -75,14 +113,23 @@ fn World.comment(edit self, at: Int, member: Member, id: Str) {
 
 fn World.set_flag(edit self, at: Int, is_flagged: Bool) {
   @state.set_essential(@posts[at].id, is_flagged)
-  if is_flagged and not @posts[at].is_flagged { @posts[at].is_awaited = true }
+  if is_flagged and not @posts[at].is_flagged {
+    @turns += 1
+    @posts[at].flagged_turn = @turns
+    @posts[at].is_awaited = true
+    @posts[at].has_waited = false
+  }
+
   @posts[at].is_flagged = is_flagged
 }
 
 fn World.choose(edit self, choice: Choice) {
-  var topics: List<Interest> = [Interest { topic: "art", weight: choice.art }]
-  if choice.news is some(weight) { topics.push(Interest { topic: "news", weight }) }
-  if choice.sport is some(weight) { topics.push(Interest { topic: "sport", weight }) }
+  var topics = List<Interest>()
+  for (topic, weight) in [choice.first] + choice.others {
+    if topics.any(it => it.topic == topic.name) { continue }
+    topics.push(Interest { topic: topic.name, weight })
+  }
+
   schedule = if choice.is_late {
     Schedule { repeat: :sundays, hour: 23, time_zone: "America/Lima" }
   } else {
@@ -112,15 +159,18 @@ fn World.stop(edit self) {
 fn World.reach_cutoff(edit self, late_by: Duration) {
   wanted = @wanted else return
   viewer = access.writer_for(@tx())
-  @now = (viewer.digest(@state) else panic("Ann subscribes")).next_cutoff + late_by
+  cutoff = (viewer.digest(@state) else panic("Ann subscribes")).next_cutoff
+  @now = cutoff + late_by
   tx = @tx()
   for _ in 0..2 { issue_if_due(edit @state, tx) }
   @issued += 1
   expect @state.editions.size() == @issued
 
   edition = viewer.edition(@state, @issued) else panic("it was just issued")
+  expect (edition.cutoff, edition.issued_at, edition.length) == (cutoff, @now, wanted.length)
   followed = wanted.topics.map(interest => Text(interest.topic))
   expect edition.sections.map(section => section.topic) == followed
+  expect edition.sections.map(section => section.weight) == wanted.topics.map(it => it.weight)
   on_offer = @posts.filter(it => followed.has(it.topic) and it.is_on_offer())
   check_edition(edition, wanted.length, on_offer)
   @check_split(edition, wanted, on_offer)
@@ -128,6 +178,7 @@ fn World.reach_cutoff(edit self, late_by: Duration) {
   for edit post in @posts {
     if edition.post_ids().has(post.id) { post.was_shown = true }
     if not followed.has(post.topic) { post.is_awaited = false }
+    post.has_waited = true
     post.age = if post.age is :new and followed.has(post.topic) { :missed_once } else { :past }
   }
 }
@@ -155,20 +206,14 @@ fn check_edition(edition: Edition, length: Int, on_offer: [ModelPost]) {
   for section in edition.sections {
     offered = on_offer.filter(post => post.topic == section.topic)
     expect section.left_out == offered.size - section.items.size
-    best_first = offered.map(post => post.rank()).sorted().reversed()
     for i, item in section.items {
       post = offered.first_where(it => it.id == item.post_id) else panic("it wasn't on offer")
-      expect post.rank() == best_first[i]
-        and (item.is_essential, Int(item.discussion)) == post.rank()
-      expect post.is_flagged or item.is_carried == (post.age is :missed_once)
+      expect item == post.item() and offered.count(other => other.beats(post)) == i
     }
   }
 }
 
-test "editions agree with the model, whatever the reader and the others do" (
-  first: Choice,
-  steps: List<Step>,
-) {
+fn check_history(first: Choice, steps: [Step]) {
   var world = World {}
   for topic in TopicId.all {
     world.state.topics.insert(topic.name, Topic { description: "" })
@@ -189,4 +234,46 @@ test "editions agree with the model, whatever the reader and the others do" (
       :outage => world.reach_cutoff(400h)
     }
   }
+}
+
+test "editions agree with the model, whatever the reader and the others do" (
+  first: Choice,
+  steps: List<Step>,
+) {
+  check_history(first, steps)
+}
+
+// Its weights are small, so that topics often tie.
+fn random_choice(edit rng: random.Rng) -> Choice {
+  var topics = TopicId.all.map(topic => (topic, Weight(1 + rng.below(2))))
+  rng.shuffle(edit topics)
+  if rng.below(4) == 0 { topics.truncate(2) }
+  Choice {
+    first: topics[0],
+    others: topics[1..],
+    length: 1 + rng.below(4),
+    is_late: rng.below(2) == 0,
+  }
+}
+
+fn random_step(edit rng: random.Rng) -> Step {
+  (topic, pick) = (TopicId.all[rng.below(3)], u8(rng.below(8)))
+  match rng.below(100) {
+    0..=19 => :post(topic)
+    20..=27 => :burst(topic)
+    28..=49 => :comment(pick, Member.all[rng.below(3)])
+    50..=69 => :flag(pick)
+    70..=77 => :unflag(pick)
+    78..=85 => :choose(random_choice(edit rng))
+    86 => :stop
+    87 => :outage
+    else => :cutoff
+  }
+}
+
+// Generated lists are short, and seldom build up debts or a queue of essential posts.
+test "editions agree with the model over long histories that are full of ties" {
+  var rng = random.new(u64(each(0..20)))
+  first = random_choice(edit rng)
+  check_history(first, List.filled_by(400, _ => random_step(edit rng)))
 }

@@ -77,6 +77,17 @@ test "a single place goes round equal topics for a month, across a restart" {
   })
 }
 
+test "a reordered list decides the next tie, and each topic keeps what it's owed" {
+  with_server(() => {
+    reader = reader_of(even, 1)
+    pass_day(reader, even, [1, 1, 1])
+    subscribe(reader, even.reversed(), 1)
+    for _ in 0..2 { pass_day(reader, even, [1, 1, 1]) }
+    expect [1, 2, 3].map(number => titles(reader, number)) == ["news", "sport", "art"]
+    expect split(reader, 2) == "1 -0.333333, 0 0.666667, 0 -0.333333"
+  })
+}
+
 test "topics with different weights can tie" {
   topics = [("news", 1), ("art", 4), ("sport", 1)]
   expect_first_split(topics, 2, [5, 5, 5], "1 -0.666667, 1 0.333333, 0 0.333333")
