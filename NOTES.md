@@ -5,6 +5,9 @@
   reader's topics go on from what's recorded, and rules 8 and 9 count from there. So a rounding
   error that was saved stays, without growing: it can still decide a tie, or show as 0.000001, until
   the topic is dropped or the subscription is begun again.
+- **Does rule 7 cover how long a cutoff takes?** It's taken not to. Editions are issued one at a
+  time, so a reader's `issued_at` is later if others were due first. That hints at how many share
+  the cutoff, though it names nobody. Dropping the field wouldn't hide it, since polling shows the same.
 
 ## Rules that must always hold
 1. I never get the same post in two editions, whatever I do to my schedule or my topics.

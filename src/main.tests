@@ -1,5 +1,6 @@
 // Tests that find every route by themselves. If one can't make a request work, send that route one
 // in `set_up_customer`.
+import tasks
 import server/access_test { Customer }
 import server/request_search
 import server/scenarios
@@ -49,5 +50,53 @@ test "nobody else can tell what Ann subscribes to" {
       outsiders: [bo.people[0], bo.staff[0], scenarios.anonymous()],
       () => ann.put("/subscription", scenes.subscription([("bo-news", 7)], 3)),
     )
+  })
+}
+
+// Takes everyone through their next cutoff, with two posts on offer. Bo's is at noon.
+fn pass_cutoffs(edit worlds: two_worlds.Worlds, bo: Customer) {
+  for title in ["one", "two"] { _ = write_post(bo.people[0], "bo-news", title) }
+  scenarios.wait(3h + 1m)
+  expect scenes.titles(bo.people[0], 2) == "one two"
+  worlds.also_get(["/editions/1", "/editions/2", "/editions?limit=1"])
+}
+
+// Her cutoff is an hour before Bo's. If they shared one, his `issued_at` would show that he'd
+// waited behind somebody (see NOTES.md), so the next test covers that case.
+test "nobody else can tell that Ann was issued an edition" {
+  set_time_limit(120s)
+  stops = each(false, true)
+  two_worlds.run(with_server, worlds => {
+    (ann, bo) = (sign_up("ann"), set_up_customer("bo"))
+    _ = worlds.secretly(
+      owner: ann,
+      outsiders: [bo.people[0], bo.staff[0], scenarios.anonymous()],
+      () => ann.put("/subscription", scenes.subscription([("bo-news", 7)], 1, hour: 11)),
+    )
+    pass_cutoffs(edit worlds, bo)
+
+    // Once she stops, only the edition tells her which world she's in, and the test fails if
+    // nothing does. The wait keeps the two clocks together, since only one world has anything to
+    // save.
+    if stops {
+      (stopped, _) = tasks.all(() => ann.delete("/subscription"), () => scenarios.wait(1s))
+      expect stopped.status() == 204
+    }
+  })
+}
+
+test "nobody else can tell what's in Ann's edition, even at the same cutoff" {
+  set_time_limit(120s)
+  two_worlds.run(with_server, worlds => {
+    (ann, bo) = (sign_up("ann"), set_up_customer("bo"))
+    _ = admin_with_topics(["quiet"])
+    _ = worlds.secretly_either(
+      owner: ann,
+      outsiders: [bo.people[0], bo.staff[0], scenarios.anonymous()],
+      () => ann.put("/subscription", scenes.subscription([("bo-news", 7)], 1)),
+      () => ann.put("/subscription", scenes.subscription([("quiet", 1)], 9)),
+    )
+    pass_cutoffs(edit worlds, bo)
+    expect ann.get("/editions/1").status() == 200
   })
 }
