@@ -65,12 +65,21 @@ pub fn select(length: Size, offers: [Offer]) -> List<Selection> {
   selections
 }
 
-// Each candidate is either picked or left out, and none that's left out was more discussed than
-// one that was picked.
+// Each candidate is either picked or left out. None that's left out beats one that was picked, and
+// those that were picked have the best first.
 spec fn has_best_of(split: Split, candidates: [Candidate]) -> Bool {
-  is_permutation(split.picked + split.left_out, candidates) and every winner in split.picked {
-    every loser in split.left_out { winner.discussion >= loser.discussion }
-  }
+  is_permutation(split.picked + split.left_out, candidates)
+    and every winner in split.picked {
+      every loser in split.left_out { not loser.beats(winner) }
+    }
+    and every j in 0..split.picked.size {
+      every i in 0..j { not split.picked[j].beats(split.picked[i]) }
+    }
+}
+
+// The more discussed post wins, or else the one that was posted or flagged first.
+spec fn Candidate.beats(self, other: Candidate) -> Bool {
+  @discussion > other.discussion or (@discussion == other.discussion and @position < other.position)
 }
 
 fn pick(places: Size, candidates: [Candidate]) -> Split {
