@@ -35,7 +35,9 @@ fn nat(n: Size) -> Nat { Nat.from_u64(u64(n)) }
 pub fn Debt.plus(self, parts: Size, parts_per_place: Size) -> Debt {
   require parts_per_place > 0
   claim result.is_sum_of(self, parts, parts_per_place)
+  claim if parts == 0 { result == self }
 
+  if parts == 0 { return self }
   scale = nat(parts_per_place)
   denominator = @rest.denominator.mul(scale)
   numerator = @rest.numerator.mul(scale).add(@rest.denominator.mul(nat(parts * place)))
@@ -92,4 +94,12 @@ pub fn Debt.rounded(self) -> Int {
 // If `a` is more than `b`, it's more than any debt that isn't.
 pub proof fn order_is_transitive(a: Debt, b: Debt, c: Debt) {
   claim if a.is_over(b, by: 0) and not c.is_over(b, by: 0) { a.is_over(c, by: 0) }
+}
+
+// The claims about who's owed more all go by `is_over`, which compares a debt's two fields in turn.
+// That's the same as comparing the exact amounts.
+pub proof fn order_is_by_amount(a: Debt, b: Debt, by: Int) {
+  claim a.is_over(b, by)
+    == (a.parts() * b.rest.denominator.value()
+      > (b.parts() + by * b.parts_per_place()) * a.rest.denominator.value())
 }

@@ -32,6 +32,35 @@ pub fn select(length: Size, offers: [Offer]) -> List<Selection> {
       and has_best_of(result[i].ordinary, offers[i].ordinary)
   }
 
+  // The places go by each topic's weight and debt, and the second division goes on from the first.
+  claim if shares.divide(length, essential_bids(offers)) returns essential {
+    places_left = length - essential.sum(award => award.places)
+    if shares.divide(places_left, ordinary_bids(offers, essential)) returns ordinary {
+      every i in 0..offers.size {
+        result[i].essential.picked.size == essential[i].places
+          and result[i].ordinary.picked.size == ordinary[i].places
+          and result[i].owed == ordinary[i].owed
+      }
+    }
+  }
+
+  // No ordinary post is left out for one from a topic that had less right to the place.
+  claim every i in 0..offers.size {
+    every j in 0..offers.size {
+      if result[i].ordinary.left_out.size > 0 and result[j].ordinary.picked.size > 0 {
+        not result[i].owed.is_over(result[j].owed, by: 1)
+          and (i >= j or result[j].owed.is_over(result[i].owed, by: -1))
+      }
+    }
+  }
+
+  // A topic with nothing on offer neither gains nor loses by it.
+  claim every i in 0..offers.size {
+    if offers[i].essential.is_empty() and offers[i].ordinary.is_empty() {
+      result[i].owed == offers[i].owed
+    }
+  }
+
   first = shares.divide(length, offers.map(it => Bid {
     weight: it.weight,
     supply: it.essential.size,
@@ -40,12 +69,13 @@ pub fn select(length: Size, offers: [Offer]) -> List<Selection> {
 
   var bids = List<Bid>()
   for i, offer in offers {
-    invariant bids.size == i and every j in 0..i { bids[j].supply == offers[j].ordinary.size }
+    invariant bids == ordinary_bids(offers, first)[..i]
     invariant bids.sum(bid => bid.supply) == offers[..i].sum(it => it.ordinary.size)
 
     bids.push(Bid { weight: offer.weight, supply: offer.ordinary.size, owed: first[i].owed })
   }
 
+  prove identical(bids[..], ordinary_bids(offers, first))
   second = shares.divide(length - first.sum(award => award.places), bids)
 
   var selections = List<Selection>()
@@ -63,6 +93,18 @@ pub fn select(length: Size, offers: [Offer]) -> List<Selection> {
   }
 
   selections
+}
+
+spec fn essential_bids(offers: [Offer]) -> [Bid] {
+  offers.map(it => Bid { weight: it.weight, supply: it.essential.size, owed: it.owed })
+}
+
+spec fn ordinary_bids(offers: [Offer], essential: [Award]) -> [Bid] {
+  range_list(0, offers.size).map(i => Bid {
+    weight: offers[i].weight,
+    supply: offers[i].ordinary.size,
+    owed: essential[i].owed,
+  })
 }
 
 // Each candidate is either picked or left out. None that's left out beats one that was picked, and

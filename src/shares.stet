@@ -49,6 +49,10 @@ pub fn divide(places: Size, bids: [Bid]) -> List<Award> {
       and result[i].owed.rest == due.rest
   }
 
+  claim every i in 0..bids.size {
+    if bids[i].supply == 0 { result[i].owed == bids[i].owed }
+  }
+
   fair = fair_shares(places, bids)
   var awards = List.filled_by(bids.size, i => Award {
     places: 0,
