@@ -6,6 +6,7 @@ import ./digest { Digest, Interest, TopicMemory }
 import ./edition { Edition, Item, Section }
 import ./selection { Candidate, Offer, Selection }
 import ./state { Position, Standing, State }
+import ./offering
 
 // Issues the next edition of whoever the change is for, if their cutoff has come. If several have,
 // as after an outage, one edition covers them all.
@@ -41,7 +42,7 @@ fn compose(
 
   interests = digest.subscription.topics
   length = digest.subscription.length
-  offers = interests.map(interest => offer_for(state, reader, digest, interest))
+  offers = interests.map(interest => offering.offer_for(state, reader, digest, interest))
 
   var sections = List<Section>(), memory = Map<Text, TopicMemory>()
   selections = selection.select(length, offers)
@@ -52,68 +53,18 @@ fn compose(
       == offers[..i].sum(it => it.essential.size + it.ordinary.size)
 
     // A selection only reorders its offer, which has nothing that the reader has had.
-    prove are_unseen(state, reader, offers[i].essential)
-      and are_unseen(state, reader, offers[i].ordinary)
+    prove offering.are_unseen(state, reader, offers[i].essential)
+      and offering.are_unseen(state, reader, offers[i].ordinary)
     prove is_permutation(chosen.essential.picked + chosen.essential.left_out, offers[i].essential)
     prove is_permutation(chosen.ordinary.picked + chosen.ordinary.left_out, offers[i].ordinary)
-    prove are_unseen(state, reader, chosen.essential.picked + chosen.essential.left_out)
-    prove are_unseen(state, reader, chosen.ordinary.picked + chosen.ordinary.left_out)
+    prove offering.are_unseen(state, reader, chosen.essential.picked + chosen.essential.left_out)
+    prove offering.are_unseen(state, reader, chosen.ordinary.picked + chosen.ordinary.left_out)
 
     sections.push(section_for(state, digest, interests[i], chosen))
     memory[interests[i].topic] = memory_after(chosen, digest, state.latest)
   }
 
   (Edition { cutoff: digest.next_cutoff, issued_at: now, length, sections }, memory)
-}
-
-fn offer_for(state: State, reader: Str, digest: Digest, interest: Interest) -> Offer {
-  claim are_unseen(state, reader, result.essential) and are_unseen(state, reader, result.ordinary)
-
-  Offer {
-    weight: interest.weight,
-    owed: digest.memory_of(interest.topic).owed,
-    essential: candidates(state, reader, digest, interest.topic, is_essential: true),
-    ordinary: candidates(state, reader, digest, interest.topic, is_essential: false),
-  }
-}
-
-// Returns the topic's new posts and good leftovers of one kind, apart from any that the reader has
-// had. A leftover is judged now and not when it was left out, since a post that came just before a
-// cutoff hadn't had time to be discussed.
-fn candidates(
-  state: State,
-  reader: Str,
-  digest: Digest,
-  topic: Str,
-  is_essential: Bool,
-) -> List<Candidate> {
-  claim are_unseen(state, reader, result)
-
-  memory = digest.memory_of(topic)
-  start = if is_essential { memory.essential_after } else { memory.ordinary_after }
-  queue = state.standings.all_by(it => it.queue).under((topic, is_essential))
-
-  // Ids rise over time, so most posts come after this one, and need no lookup on disk.
-  newest_delivered = state.newest_delivered(reader)
-
-  var found = List<Candidate>()
-  for row in queue.after((topic, is_essential, start)) {
-    (post_id, standing) = (row.key(), row.value())
-    position = standing.position()
-    if digest.is_leftover(position) and not is_good_leftover(standing) { continue }
-    if post_id <= newest_delivered and state.deliveries.has((reader, post_id)) { continue }
-    found.push(Candidate { post_id, discussion: standing.discussion, position })
-  }
-
-  found
-}
-
-spec fn are_unseen(state: State, reader: Str, posts: [Candidate]) -> Bool {
-  every post in posts { state.deliveries.row((reader, post.post_id)) is none }
-}
-
-fn is_good_leftover(standing: Standing) -> Bool {
-  standing.is_essential() or standing.discussion > 0
 }
 
 // An essential post is carried until it has a place, and an ordinary one is carried once.
