@@ -1,17 +1,12 @@
 // Which posts are on offer to a reader's next edition.
-import ./digest
-import ./selection
-import ./state
+import ./digest { Digest, Interest }
+import ./selection { Candidate, Offer }
+import ./state { Standing, State }
 
-pub fn offer_for(
-  state: state.State,
-  reader: Str,
-  digest: digest.Digest,
-  interest: digest.Interest,
-) -> selection.Offer {
+pub fn offer_for(state: State, reader: Str, digest: Digest, interest: Interest) -> Offer {
   claim are_unseen(state, reader, result.essential) and are_unseen(state, reader, result.ordinary)
 
-  selection.Offer {
+  Offer {
     weight: interest.weight,
     owed: digest.memory_of(interest.topic).owed,
     essential: candidates(state, reader, digest, interest.topic, is_essential: true),
@@ -23,37 +18,139 @@ pub fn offer_for(
 // had. A leftover is judged now and not when it was left out, since a post that came just before a
 // cutoff hadn't had time to be discussed.
 fn candidates(
-  state: state.State,
+  state: State,
   reader: Str,
-  digest: digest.Digest,
+  digest: Digest,
   topic: Str,
   is_essential: Bool,
-) -> List<selection.Candidate> {
+) -> List<Candidate> {
+  claim is_permutation(result, on_offer(state, reader, digest, topic, is_essential))
   claim are_unseen(state, reader, result)
 
   memory = digest.memory_of(topic)
   start = if is_essential { memory.essential_after } else { memory.ordinary_after }
-  queue = state.standings.all_by(it => it.queue).under((topic, is_essential))
+  queue = state.queue_after(topic, is_essential, start)
 
   // Ids rise over time, so most posts come after this one, and need no lookup on disk.
   newest_delivered = state.newest_delivered(reader)
 
-  var found = List<selection.Candidate>()
-  for row in queue.after((topic, is_essential, start)) {
-    (post_id, standing) = (row.key(), row.value())
+  spec ids = queue.map(row => row.0)
+  var found = List<Candidate>()
+  for i, (post_id, standing) in take queue {
+    invariant found.all_distinct(it => it.position)
+    invariant every post in found { post.position <= found[found.size - 1].position }
+    invariant every post in found {
+      is_on_offer(state, reader, digest, topic, is_essential, post)
+    }
+
+    invariant every post: Candidate {
+      if is_on_offer(state, reader, digest, topic, is_essential, post) {
+        found.has(post) or ids[i..].has(post.post_id)
+      }
+    }
+
     position = standing.position()
+    prove state.standings.row(post_id) == standing
+    prove standing.topic == topic and standing.is_essential() == is_essential
+    prove position > start
     if digest.is_leftover(position) and not is_good_leftover(standing) { continue }
     if post_id <= newest_delivered and state.deliveries.has((reader, post_id)) { continue }
-    found.push(selection.Candidate { post_id, discussion: standing.discussion, position })
+
+    // The store's claims don't say that a walk gives each row only once.
+    if found.last() is some(last) and last.position >= position {
+      panic("positions rise along a queue")
+    }
+
+    found.push(Candidate { post_id, discussion: standing.discussion, position })
   }
 
+  proof same_posts(found, on_offer(state, reader, digest, topic, is_essential))
   found
 }
 
-pub spec fn are_unseen(state: state.State, reader: Str, posts: [selection.Candidate]) -> Bool {
+fn is_good_leftover(standing: Standing) -> Bool {
+  standing.is_essential() or standing.discussion > 0
+}
+
+pub spec fn are_unseen(state: State, reader: Str, posts: [Candidate]) -> Bool {
   every post in posts { state.deliveries.row((reader, post.post_id)) is none }
 }
 
-fn is_good_leftover(standing: state.Standing) -> Bool {
-  standing.is_essential() or standing.discussion > 0
+// What `candidates` has to find. This looks at every post that there is, and uses no index.
+pub spec fn on_offer(
+  state: State,
+  reader: Str,
+  digest: Digest,
+  topic: Str,
+  is_essential: Bool,
+) -> [Candidate] {
+  opaque
+
+  claim result.all_distinct(it => it.post_id)
+  claim every post in result {
+    is_on_offer(state, reader, digest, topic, is_essential, post)
+  }
+
+  claim every post: Candidate {
+    if is_on_offer(state, reader, digest, topic, is_essential, post) { result.has(post) }
+  }
+
+  all_posts(state).filter(post => is_on_offer(state, reader, digest, topic, is_essential, post))
+}
+
+spec fn all_posts(state: State) -> [Candidate] {
+  claim result.all_distinct(it => it.post_id)
+  claim every post_id: Text {
+    if state.standings.row(post_id) is some(standing) { result.has(candidate(post_id, standing)) }
+  }
+
+  state.standings.contents().entry_list().map(entry => candidate(entry.key, entry.value))
+}
+
+spec fn candidate(post_id: Text, standing: Standing) -> Candidate {
+  Candidate {
+    post_id,
+    discussion: standing.discussion,
+    position: standing.flagged else standing.posted,
+  }
+}
+
+// A post is on offer if the reader hasn't had it, and it's past where the last edition said to
+// look. An ordinary one also has to be new, or else discussed.
+pub spec fn is_on_offer(
+  state: State,
+  reader: Str,
+  digest: Digest,
+  topic: Str,
+  is_essential: Bool,
+  post: Candidate,
+) -> Bool {
+  standing = state.standings.row(post.post_id) else return false
+  if standing.topic != topic or post != candidate(post.post_id, standing) { return false }
+  if state.deliveries.row((reader, post.post_id)) is not none { return false }
+
+  memory = digest.memory.get(topic)
+  if standing.flagged is not none {
+    return is_essential and post.position > (memory?.essential_after else digest.seen_through)
+  }
+
+  not is_essential
+    and post.position > (memory?.ordinary_after else digest.seen_through)
+    and (post.position > digest.seen_through or post.discussion > 0)
+}
+
+proof fn same_posts(a: [Candidate], b: [Candidate]) {
+  require a.all_distinct(it => it.position), b.all_distinct(it => it.post_id)
+  require every post in a { b.has(post) }, every post in b { a.has(post) }
+  claim is_permutation(a, b)
+
+  prove every post in a + b { a.count_of(post) == 1 and b.count_of(post) == 1 } by {
+    listed_once(a, post)
+    listed_once(b, post)
+  }
+}
+
+proof fn listed_once(posts: [Candidate], post: Candidate) {
+  require posts.all_distinct(it => it)
+  claim posts.count_of(post) == Int(posts.has(post))
 }

@@ -64,11 +64,16 @@ pub fn Standing.is_essential(self) -> Bool { @flagged is not none }
 pub fn Standing.position(self) -> Position { @flagged else @posted }
 
 // Each topic has a queue of essential posts and one of ordinary posts, in order of position.
-pub data StandingIndexes { queue: store.Index<(Text, Bool, Int)> }
+pub data StandingIndexes { queue: store.Index<(Text, Int)> }
+
+// The kind is in the name, since the prover can't follow a range of keys that have three parts.
+fn queue_name(topic: Str, is_essential: Bool) -> Text {
+  if is_essential { "e {topic}" } else { "o {topic}" }
+}
 
 pub StandingIndexes is store.Indexes<Text, Standing> {
   fn add_keys(edit self, _id: Text, standing: Standing) {
-    @queue.add((standing.topic, standing.is_essential(), standing.position()))
+    @queue.add((queue_name(standing.topic, standing.is_essential()), standing.position()))
   }
 }
 
@@ -255,6 +260,31 @@ pub fn State.add_comment(edit self, post_id: Str, id: Str, take comment: Comment
 
 pub fn State.standing(self, post_id: Str) -> Standing {
   @standings.get(post_id) else panic("each post has a standing")
+}
+
+// Returns a topic's posts of one kind that come after this position, each with its id.
+pub fn State.queue_after(
+  self,
+  topic: Str,
+  is_essential: Bool,
+  start: Int,
+) -> List<(Text, Standing)> {
+  claim every (id, it) in result {
+    @standings.row(id) == it and it.is_queued_after(topic, is_essential, start)
+  }
+
+  claim every id: Text {
+    if @standings.row(id) is some(it) and it.is_queued_after(topic, is_essential, start) {
+      result.map(row => row.0).has(id)
+    }
+  }
+
+  name = queue_name(topic, is_essential)
+  @standings.all_by(it => it.queue).under(name).after((name, start)).to_list()
+}
+
+spec fn Standing.is_queued_after(self, topic: Str, is_essential: Bool, start: Int) -> Bool {
+  @topic == topic and @is_essential() == is_essential and @position() > start
 }
 
 // Returns the highest id of a post that the reader has had, or "" if they've had none.
