@@ -17,7 +17,7 @@ pub fn Debt.new(millionths: Int) -> Debt {
 }
 
 // The debt is `parts() / parts_per_place()` places.
-spec fn Debt.parts(self) -> Int {
+pub spec fn Debt.parts(self) -> Int {
   @millionths * @rest.denominator.value() + @rest.numerator.value()
 }
 
@@ -80,12 +80,15 @@ pub fn Debt.exceeds(self, other: Debt) -> Bool {
   mine.compare(other.rest.numerator.mul(@rest.denominator)) > 0
 }
 
+// Whether no other number of millionths is nearer, and it's 0 if nothing is owed.
+pub spec fn Debt.rounds_to(self, millionths: Int) -> Bool {
+  gap = millionths * @parts_per_place() - @parts() * place
+  -@parts_per_place() <= 2 * gap <= @parts_per_place() and (@parts() != 0 or millionths == 0)
+}
+
 // Returns the nearest number of millionths of a place. A half goes up.
 pub fn Debt.rounded(self) -> Int {
-  claim -@parts_per_place()
-    <= 2 * (result * @parts_per_place() - @parts() * place)
-    <= @parts_per_place()
-  claim if @parts() == 0 { result == 0 }
+  claim @rounds_to(result)
 
   is_under_half = @rest.numerator.add(@rest.numerator).compare(@rest.denominator) < 0
   if is_under_half { @millionths } else { @millionths + 1 }

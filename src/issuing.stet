@@ -1,4 +1,6 @@
 // What happens at a reader's cutoff.
+part issuing_spec
+
 import server/private_rows { Private }
 import server/saved_state { Tx }
 import ./access
@@ -29,6 +31,20 @@ fn compose(
   digest: Digest,
   now: Moment,
 ) -> (Edition, Map<Text, TopicMemory>) {
+  claim is_next_edition(result.0, result.1, state, reader, digest)
+
+  // Each post on offer is either shown or counted as left out.
+  claim every section in result.0.sections {
+    section.items.size + section.left_out
+      == offering.on_offer(state, reader, digest, section.topic, is_essential: true).size
+        + offering.on_offer(state, reader, digest, section.topic, is_essential: false).size
+  }
+
+  // No essential post is dropped.
+  claim every section in result.0.sections {
+    result.1.get(section.topic) is some(kept) and drops_none(section, kept, state, reader, digest)
+  }
+
   claim result.0.sections.sum(section => section.items.size) <= digest.subscription.length
 
   // No place is empty while a post is left out.
@@ -46,7 +62,23 @@ fn compose(
 
   var sections = List<Section>(), memory = Map<Text, TopicMemory>()
   selections = selection.select(length, offers)
+  prove interests.all_distinct(it => it.topic)
+  prove every j in 0..interests.size {
+    offering.is_offer_for(offers[j], state, reader, digest, interests[j])
+  }
+
   for i, chosen in selections {
+    invariant sections.size == i and memory.size == i
+    invariant every j in 0..i {
+      is_section_for(sections[j], state, digest, interests[j], selections[j])
+    }
+
+    invariant every j in 0..i {
+      memory.get(interests[j].topic) is some(kept)
+        and is_memory_after(kept, selections[j], digest, state.latest)
+    }
+
+    invariant every j in i..interests.size { not memory.has(interests[j].topic) }
     invariant sections.sum(it => it.items.size)
       == selections[..i].sum(it => it.essential.picked.size + it.ordinary.picked.size)
     invariant sections.sum(it => it.items.size) + sections.sum(it => it.left_out)
@@ -64,11 +96,21 @@ fn compose(
     memory[interests[i].topic] = memory_after(chosen, digest, state.latest)
   }
 
+  // A post on offer was either picked, and so is shown, or left out, and so is remembered.
+  prove every i, it in interests {
+    sections[i].topic == it.topic
+      and drops_none(sections[i], memory[it.topic], state, reader, digest)
+  } by {
+    none_is_dropped(sections[i], memory[it.topic], state, reader, digest, it, selections[i])
+  }
+
   (Edition { cutoff: digest.next_cutoff, issued_at: now, length, sections }, memory)
 }
 
 // An essential post is carried until it has a place, and an ordinary one is carried once.
 fn memory_after(chosen: Selection, digest: Digest, latest: Position) -> TopicMemory {
+  claim is_memory_after(result, chosen, digest, latest)
+
   oldest_waiting = chosen.essential.left_out.map(it => it.position).min()
   TopicMemory {
     owed: chosen.owed,
@@ -78,6 +120,7 @@ fn memory_after(chosen: Selection, digest: Digest, latest: Position) -> TopicMem
 }
 
 fn section_for(state: State, digest: Digest, interest: Interest, chosen: Selection) -> Section {
+  claim is_section_for(result, state, digest, interest, chosen)
   claim result.items.size == chosen.essential.picked.size + chosen.ordinary.picked.size
   claim result.left_out == chosen.essential.left_out.size + chosen.ordinary.left_out.size
   claim every item in result.items {
@@ -95,7 +138,7 @@ fn section_for(state: State, digest: Digest, interest: Interest, chosen: Selecti
 }
 
 fn item_for(state: State, digest: Digest, candidate: Candidate, is_essential: Bool) -> Item {
-  claim result.post_id == candidate.post_id
+  claim is_item_for(result, state, digest, candidate, is_essential)
 
   post = state.posts.get(candidate.post_id) else panic("a post with a standing exists")
   Item {

@@ -4,6 +4,7 @@ import ./selection { Candidate, Offer }
 import ./state { Standing, State }
 
 pub fn offer_for(state: State, reader: Str, digest: Digest, interest: Interest) -> Offer {
+  claim is_offer_for(result, state, reader, digest, interest)
   claim are_unseen(state, reader, result.essential) and are_unseen(state, reader, result.ordinary)
 
   Offer {
@@ -12,6 +13,26 @@ pub fn offer_for(state: State, reader: Str, digest: Digest, interest: Interest) 
     essential: candidates(state, reader, digest, interest.topic, is_essential: true),
     ordinary: candidates(state, reader, digest, interest.topic, is_essential: false),
   }
+}
+
+// Whether it has the reader's weight, the debt from their last edition and just the posts on offer.
+pub spec fn is_offer_for(
+  offer: Offer,
+  state: State,
+  reader: Str,
+  digest: Digest,
+  interest: Interest,
+) -> Bool {
+  topic = interest.topic
+  has_debt = match digest.memory.get(topic) {
+    some(memory) => offer.owed == memory.owed
+    none => offer.owed.parts() == 0
+  }
+
+  has_debt
+    and offer.weight == interest.weight
+    and is_permutation(offer.essential, on_offer(state, reader, digest, topic, is_essential: true))
+    and is_permutation(offer.ordinary, on_offer(state, reader, digest, topic, is_essential: false))
 }
 
 // Returns the topic's new posts and good leftovers of one kind, apart from any that the reader has

@@ -1,0 +1,118 @@
+// What an edition has to show, and what it has to hand on to the next. Only claims use these, and
+// they're kept apart from the code so that one slip can't change both.
+part of issuing
+
+// Whether the edition shows, and the memory hands on, what `select` makes of the reader's offers.
+spec fn is_next_edition(
+  edition: Edition,
+  memory: Map<Text, TopicMemory>,
+  state: State,
+  reader: Str,
+  digest: Digest,
+) -> Bool {
+  interests = digest.subscription.topics
+  length = digest.subscription.length
+  if edition.sections.size != interests.size or memory.size != interests.size { return false }
+  any offers: List<Offer> {
+    offers.size == interests.size
+      and selection.select(length, offers) returns _
+      and every i, chosen in selection.select(length, offers) {
+        offering.is_offer_for(offers[i], state, reader, digest, interests[i])
+          and is_section_for(edition.sections[i], state, digest, interests[i], chosen)
+          and memory.get(interests[i].topic) is some(kept)
+          and is_memory_after(kept, chosen, digest, state.latest)
+      }
+  }
+}
+
+// Whether each essential post is in the section, or the next edition will look back far enough.
+spec fn drops_none(
+  section: Section,
+  kept: TopicMemory,
+  state: State,
+  reader: Str,
+  digest: Digest,
+) -> Bool {
+  opaque
+  every post in offering.on_offer(state, reader, digest, section.topic, is_essential: true) {
+    post.position > kept.essential_after
+      or any item in section.items { item.post_id == post.post_id }
+  }
+}
+
+spec fn is_memory_after(
+  memory: TopicMemory,
+  chosen: Selection,
+  digest: Digest,
+  latest: Int,
+) -> Bool {
+  opaque
+  waiting = chosen.essential.left_out
+  memory.owed == chosen.owed
+    and memory.ordinary_after == digest.seen_through
+    and every post in waiting { post.position > memory.essential_after }
+    and if waiting.is_empty() {
+      memory.essential_after == latest
+    } else {
+      any post in waiting { post.position == memory.essential_after + 1 }
+    }
+}
+
+spec fn is_section_for(
+  section: Section,
+  state: State,
+  digest: Digest,
+  interest: Interest,
+  chosen: Selection,
+) -> Bool {
+  opaque
+  picked = chosen.essential.picked + chosen.ordinary.picked
+  section.topic == interest.topic
+    and section.weight == interest.weight
+    and section.left_out == chosen.essential.left_out.size + chosen.ordinary.left_out.size
+    and chosen.owed.rounds_to(section.owed)
+    and section.items.size == picked.size
+    and every i in 0..picked.size {
+      is_item_for(section.items[i], state, digest, picked[i], i < chosen.essential.picked.size)
+    }
+}
+
+spec fn is_item_for(
+  item: Item,
+  state: State,
+  digest: Digest,
+  candidate: Candidate,
+  is_essential: Bool,
+) -> Bool {
+  post = state.posts.row(candidate.post_id) else return false
+  item.post_id == candidate.post_id
+    and item.title == post.title
+    and item.writer == post.byline.name
+    and item.discussion == candidate.discussion
+    and item.is_essential == is_essential
+    and item.is_carried == (candidate.position <= digest.seen_through)
+}
+
+proof fn none_is_dropped(
+  section: Section,
+  kept: TopicMemory,
+  state: State,
+  reader: Str,
+  digest: Digest,
+  interest: Interest,
+  chosen: Selection,
+) {
+  require is_permutation(
+    chosen.essential.picked + chosen.essential.left_out,
+    offering.on_offer(state, reader, digest, interest.topic, is_essential: true),
+  )
+  require is_section_for(section, state, digest, interest, chosen)
+  require is_memory_after(kept, chosen, digest, state.latest)
+  claim drops_none(section, kept, state, reader, digest)
+
+  prove every i, post in chosen.essential.picked { section.items[i].post_id == post.post_id }
+  prove every post in chosen.essential.picked + chosen.essential.left_out {
+    post.position > kept.essential_after
+      or any item in section.items { item.post_id == post.post_id }
+  }
+}
