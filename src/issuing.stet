@@ -13,15 +13,33 @@ import ./offering
 // Issues the next edition of whoever the change is for, if their cutoff has come. If several have,
 // as after an outage, one edition covers them all.
 pub fn issue_if_due(edit state: State, tx: Tx) {
+  claim if access.writer_for(tx).digest(old state) is some(due) and tx.now >= due.next_cutoff {
+    any number: Int { has_issued(old state, state, tx, due, number) }
+  } else {
+    identical(state, old state)
+  }
+
   viewer = access.writer_for(tx)
   digest = viewer.digest(state) else return
   if tx.now < digest.next_cutoff { return }
 
+  spec due = digest
   (edition, memory) = compose(state, tx.user_id, digest, tx.now)
-  state.add_edition(tx.user_id, edition)
+  spec issued = edition
+  number = state.add_edition(tx.user_id, edition)
   next_cutoff = digest.subscription.schedule.next_cutoff(tx.now)
   moved_on = Digest { ..digest, next_cutoff, seen_through: state.latest, memory }
+  spec next = moved_on
   state.digests.put(tx.user_id, Private(tx.user_id, moved_on))
+  prove (old state).editions.row((tx.user_id, number)) is none
+  prove state.editions.row((tx.user_id, number)) is some(stored)
+    and identical(viewer.open(stored), some(issued))
+  prove identical(viewer.digest(state), some(next))
+  prove next.seen_through == (old state).latest
+  prove next.subscription == due.subscription
+  prove next.next_cutoff > tx.now
+  prove is_next_edition(issued, next.memory, old state, tx.user_id, due)
+  prove has_issued(old state, state, tx, due, number)
 }
 
 // Returns the edition, and what to remember about each of its topics.

@@ -2,6 +2,19 @@
 // they're kept apart from the code so that one slip can't change both.
 part of issuing
 
+// Whether the next edition was saved under this number, and the digest goes on from just there.
+spec fn has_issued(before: State, after: State, tx: Tx, due: Digest, number: Int) -> Bool {
+  viewer = access.writer_for(tx)
+  stored = after.editions.row((tx.user_id, number)) else return false
+  edition = viewer.open(stored) else return false
+  moved_on = viewer.digest(after) else return false
+  before.editions.row((tx.user_id, number)) is none
+    and is_next_edition(edition, moved_on.memory, before, tx.user_id, due)
+    and moved_on.subscription == due.subscription
+    and moved_on.seen_through == before.latest
+    and moved_on.next_cutoff > tx.now
+}
+
 // Whether the edition shows, and the memory hands on, what `select` makes of the reader's offers.
 spec fn is_next_edition(
   edition: Edition,
@@ -10,6 +23,7 @@ spec fn is_next_edition(
   reader: Str,
   digest: Digest,
 ) -> Bool {
+  opaque
   interests = digest.subscription.topics
   length = digest.subscription.length
   if edition.sections.size != interests.size or memory.size != interests.size { return false }

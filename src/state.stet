@@ -297,11 +297,13 @@ pub fn State.newest_delivered(self, reader: Str) -> Text {
   if last is some((_, post_id)) { post_id } else { "" }
 }
 
-pub fn State.add_edition(edit self, reader: Str, take edition: Edition) {
+// Returns the edition's number.
+pub fn State.add_edition(edit self, reader: Str, take edition: Edition) -> Int {
   last = @editions.all().under(reader).reversed().limit(1).keys().first()
   number = if last is some((_, last_number)) { last_number + 1 } else { 1 }
   @record_deliveries(reader, edition.post_ids(), number)
   @editions.insert((reader, number), Private(reader, edition))
+  number
 }
 
 fn State.record_deliveries(edit self, reader: Str, post_ids: [Text], number: Int) {

@@ -10,7 +10,7 @@ fn sample_state() -> State {
   sample.add_post("first", post_by("ann"))
   sample.comments.insert(("first", "1"), comment_by("bo"))
   sample.digests.insert("ann", digest_of("ann"))
-  sample.add_edition("ann", edition_of(["first"]))
+  _ = sample.add_edition("ann", edition_of(["first"]))
   sample
 }
 
@@ -127,15 +127,15 @@ test "an edition is issued for its reader, with the next number" {
 }
 
 test "an edition is no longer than its reader asked for" {
-  expect is_allowed("ann", state => state.add_edition("ann", edition_of(["a", "b"])))
-  expect not is_allowed("ann", state => state.add_edition("ann", edition_of(["a", "b", "c"])))
+  expect is_allowed("ann", state => _ = state.add_edition("ann", edition_of(["a", "b"])))
+  expect not is_allowed("ann", state => _ = state.add_edition("ann", edition_of(["a", "b", "c"])))
 }
 
 test "an edition delivers only posts that its reader hasn't had" {
   expect not is_allowed("ann", state => force_edition(edit state, 2, ["first"]))
   expect not is_allowed("ann", state => force_edition(edit state, 2, ["unrecorded"]))
   expect not is_allowed("ann", state => {
-    state.add_edition("ann", edition_of(["a"]))
+    _ = state.add_edition("ann", edition_of(["a"]))
     force_edition(edit state, 3, ["a"])
   })
 }
