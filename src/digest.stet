@@ -51,6 +51,8 @@ pub fn Digest.new(take subscription: Subscription, now: Moment, latest: Position
 
 // The next edition still begins where the last one ended, whenever it now falls.
 pub fn Digest.changed_to(self, take subscription: Subscription, now: Moment) -> Digest {
+  claim result.memory == @memory and result.seen_through == @seen_through
+
   next_cutoff = subscription.schedule.next_cutoff(now)
   Digest { ..self, subscription, next_cutoff }
 }

@@ -132,7 +132,7 @@ pub State is saved_state.Stored {
 
   fn rules(before: State, after: State, edit tx: Tx) {
     // A new table won't compile until it's listed here.
-    State { topics, posts, standings, comments, digests, editions, deliveries, latest: _ } = after
+    State { topics, posts, standings, comments, digests, editions, deliveries, latest } = after
     is_editor = tx.role >= access.editor_role
 
     editors_add_topics = topics.all_changes(before.topics, (_, was, _) => is_editor and was is none)
@@ -161,6 +161,20 @@ pub State is saved_state.Stored {
       })
 
     tx.guard_rule("each post has a standing in its own topic", standings_match)
+
+    // Digests may have got as far as `before.latest`, and would miss anything that's put behind it.
+    positions_are_new = latest >= before.latest
+      and standings.all_changes(before.standings, (_, was, standing) => {
+        kept = standing else return true
+        (was?.posted == kept.posted or (was is none and before.latest < kept.posted <= latest))
+          and (kept.flagged is none
+            or was?.flagged == kept.flagged
+            or before.latest < kept.position() <= latest)
+      })
+
+    kept_positions_are_new =
+      tx.keeps_rule("a post or a flag comes after all earlier ones", positions_are_new)
+    proved require kept_positions_are_new
 
     editors_flag = standings.all_changes(before.standings, (_, was, standing) => {
       is_editor or was?.flagged == standing?.flagged
@@ -202,7 +216,9 @@ pub State is saved_state.Stored {
         and (number == 1 or editions.has((reader, number - 1)))
     })
 
-    tx.guard_rule("an edition is issued for its reader, with the next number", in_sequence)
+    kept_in_sequence =
+      tx.keeps_rule("an edition is issued for its reader, with the next number", in_sequence)
+    proved require kept_in_sequence
 
     viewer = access.writer_for(tx)
     within_length = editions.all_changes(before.editions, (key, _, _) => {
@@ -214,6 +230,17 @@ pub State is saved_state.Stored {
     kept_within_length =
       tx.keeps_rule("an edition is no longer than its reader asked for", within_length)
     proved require kept_within_length
+
+    memory_stays = digests.all_changes(before.digests, (_, _, _) => {
+      was = viewer.digest(before) else return true
+      digest = viewer.digest(after) else return true
+      tx.now >= was.next_cutoff
+        or (digest.seen_through == was.seen_through and digest.memory == was.memory)
+    })
+
+    kept_memory_stays =
+      tx.keeps_rule("a digest keeps its debts and its place until its cutoff", memory_stays)
+    proved require kept_memory_stays
 
     deliveries_stay = deliveries.all_old_rows(before.deliveries, _ => false)
     kept_deliveries_stay = tx.keeps_rule("a delivery is never forgotten", deliveries_stay)
@@ -299,6 +326,8 @@ pub fn State.newest_delivered(self, reader: Str) -> Text {
 
 // Returns the edition's number.
 pub fn State.add_edition(edit self, reader: Str, take edition: Edition) -> Int {
+  claim result == 1 or @editions.row((reader, result - 1)) is not none
+
   last = @editions.all().under(reader).reversed().limit(1).keys().first()
   number = if last is some((_, last_number)) { last_number + 1 } else { 1 }
   @record_deliveries(reader, edition.post_ids(), number)

@@ -87,6 +87,29 @@ test "each post has a standing in its own topic" {
   }))
 }
 
+test "a post or a flag comes after all earlier ones" {
+  position = each(1, 2, 3)
+  is_post_allowed = is_allowed("ed", state => {
+    state.add_post("second", post_by("ed"))
+    state.standings.put("second", Standing { topic: "news", posted: position })
+  })
+
+  is_flag_allowed = is_allowed("ed", state => {
+    state.set_essential("first", true)
+    state.standings.put("first", Standing { topic: "news", posted: 1, flagged: position })
+  })
+
+  expect is_post_allowed == (position == 2) and is_flag_allowed == (position == 2)
+}
+
+test "a post keeps its position, and none is handed out again" {
+  expect not is_allowed("ed", state => { state.latest = 0 })
+  expect not is_allowed("ed", state => {
+    state.latest = 2
+    state.standings.put("first", Standing { topic: "news", posted: 2 })
+  })
+}
+
 test "only an editor flags a post" {
   expect is_allowed("ed", state => state.set_essential("first", true))
   expect not is_allowed("ann", state => state.set_essential("first", true))
@@ -113,6 +136,21 @@ test "a digest is changed only for its reader" {
   expect is_allowed("bo", state => state.digests.insert("bo", digest_of("bo")))
   expect not is_allowed(each("bo", "ed", ""), state => state.digests.remove("ann"))
   expect not is_allowed("bo", state => state.digests.insert("bo", digest_of("ann")))
+}
+
+fn change_digest(edit state: State, change: fn(edit Digest)) {
+  viewer = access.writer_for(saved_state.fake_tx("ann", Moment.epoch()))
+  var changed = viewer.digest(state) else panic("Ann subscribes")
+  change(edit changed)
+  state.digests.put("ann", Private("ann", changed))
+}
+
+test "a digest keeps its debts and its place until its cutoff" {
+  expect is_allowed("ann", state => change_digest(edit state, it => { it.subscription.length = 5 }))
+  expect not is_allowed("ann", state => change_digest(edit state, it => { it.seen_through = 1 }))
+  expect not is_allowed("ann", state => change_digest(edit state, it => {
+    it.memory["news"] = it.memory_of("news")
+  }))
 }
 
 test "an edition never changes once issued" {
