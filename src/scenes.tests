@@ -4,8 +4,16 @@ import json
 import server/scenarios { TestClient, anonymous, as_user }
 import ./main
 
-pub fn with_server(scene: fn()) {
-  scenarios.run(main.main, settings: ["ADMIN_NAME=root", "ADMIN_PASSWORD=root password"], scene)
+pub fn with_server(scene: fn()) { with_server_on([], scene) }
+
+// The disk starts with these files.
+pub fn with_server_on(files: [(Str, [u8])], scene: fn()) {
+  scenarios.run(
+    main.main,
+    settings: ["ADMIN_NAME=root", "ADMIN_PASSWORD=root password"],
+    files: files,
+    scene,
+  )
 }
 
 pub fn sign_up(name: Str) -> TestClient {
@@ -71,4 +79,15 @@ pub fn titles(reader: TestClient, number: Int) -> Text {
   }
 
   found.join(" ")
+}
+
+// Returns each section's places and `owed`, as in "2 -0.500000, 1 0.500000".
+pub fn split(reader: TestClient, number: Int) -> Text {
+  edition = json.parse(reader.get("/editions/{number}").body)
+  var found = List<Text>()
+  for section in edition.at("sections").items() {
+    found.push("{section.at("items").items().count()} {section.at("owed").json()}")
+  }
+
+  found.join(", ")
 }

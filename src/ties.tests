@@ -1,8 +1,7 @@
 // Who gets the odd place, and what each topic is shown as being owed, through the real server.
-import json
 import server/scenarios { TestClient, day, kill, start }
 import ./scenes {
-  admin_with_topics, log_in, skip_ahead, subscribe, titles, with_server, write_post,
+  admin_with_topics, log_in, skip_ahead, split, subscribe, titles, with_server, write_post,
 }
 
 with scenarios
@@ -23,17 +22,6 @@ fn pass_day(writer: TestClient, topics: [(Str, Int)], counts: [Int]) {
   }
 
   skip_ahead(day)
-}
-
-// Returns each section's places and `owed`, as in "2 -0.500000, 1 0.500000".
-fn split(reader: TestClient, number: Int) -> Text {
-  edition = json.parse(reader.get("/editions/{number}").body)
-  var found = List<Text>()
-  for section in edition.at("sections").items() {
-    found.push("{section.at("items").items().count()} {section.at("owed").json()}")
-  }
-
-  found.join(", ")
 }
 
 fn expect_first_split(topics: [(Str, Int)], length: Int, counts: [Int], expected: Str) {

@@ -1,0 +1,53 @@
+// Starts the server on data that the first version saved, with debts in whole millionths.
+// first-version/record.py shows what's in it. Each reader has had one edition.
+import server/scenarios { day, kill, start }
+import ./scenes { log_in, skip_ahead, split, titles }
+
+with scenarios
+
+const saved_files = embed "../first-version/data/"
+const anns_edition: [u8] = embed "../first-version/ann-1.json"
+const bos_edition: [u8] = embed "../first-version/bo-1.json"
+
+fn with_old_data(scene: fn()) {
+  files = saved_files.map(((name, bytes)) => ("data/{name}", bytes))
+  scenes.with_server_on(files.map(it => (it.0[..], it.1[..])), () => {
+    skip_ahead(5h)  // The data was saved four hours into its scene.
+    scene()
+  })
+}
+
+fn expect_old_editions() {
+  expect log_in("ann").get("/editions/1").bytes() == anns_edition
+  expect log_in("bo").get("/editions/1").bytes() == bos_edition
+}
+
+test "the first version's editions stay byte for byte, through a cutoff and a restart" {
+  with_old_data(() => {
+    expect_old_editions()
+    skip_ahead(day)
+    kill()
+    start([])
+    expect_old_editions()
+  })
+}
+
+test "the next editions go on from the first version's debts, leftovers and deliveries" {
+  with_old_data(() => {
+    if each(false, true) {
+      kill()
+      start([])
+    }
+
+    skip_ahead(day)
+    (ann, bo) = (log_in("ann"), log_in("bo"))
+    expect split(ann, 1) == "3 0.333333, 3 0.333333, 4 -0.666666"
+    expect split(ann, 2) == "4 -0.333334, 3 0.666666, 3 -0.333333"
+
+    // news5 is a leftover that's been discussed. sport1 has been flagged, but Ann has had it.
+    expect titles(ann, 2) == "news5 news6 news7 news8 art6 art7 art8 sport6 sport7 sport8"
+    expect ann.get("/editions/2").int_at("left_out") == 6
+    expect titles(bo, 2) == "alerts2"
+    for reader in [ann, bo] { expect reader.get("/editions").int_at("items.size") == 2 }
+  })
+}
