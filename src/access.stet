@@ -43,5 +43,10 @@ pub fn Viewer.open<T: Copy + Owned>(self, stored: Private<T>) -> T? {
 pub fn Viewer.digest(self, state: State) -> Digest? { @open(try state.digests.get(@id())) }
 
 pub fn Viewer.edition(self, state: State, number: Int) -> Edition? {
+  claim match state.editions.row((@id(), number)) {
+    some(stored) => identical(result, @open(stored))
+    none => result is none
+  }
+
   @open(try state.editions.get((@id(), number)))
 }

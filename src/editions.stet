@@ -8,7 +8,7 @@ import ./access
 import ./edition { Edition, Item, Section }
 import ./issuing
 import ./paging { Listing, PageQuery, listing }
-import ./state { database }
+import ./state { State, database }
 
 pub fn add_routes(edit router: http.Router<Text>) {
   router.read("GET /editions", list)
@@ -26,9 +26,9 @@ pub fn add_routes(edit router: http.Router<Text>) {
   })
 }
 
-type Places = Decimal(6)
+pub type Places = Decimal(6)
 
-data ItemView is Json {
+pub data ItemView is Json {
   post: Text,
   title: Text,
   writer: Text,
@@ -37,7 +37,7 @@ data ItemView is Json {
   carried: Bool,
 }
 
-data SectionView is Json {
+pub data SectionView is Json {
   topic: Text,
   weight: Int,
   items: List<ItemView>,
@@ -46,7 +46,7 @@ data SectionView is Json {
 }
 
 // A list of editions leaves out `sections`.
-data EditionView is Json {
+pub data EditionView is Json {
   number: Int,
   cutoff: Moment,
   issued_at: Moment,
@@ -65,6 +65,10 @@ fn summary(number: Int, edition: Edition) -> EditionView {
     size: edition.size(),
     left_out: edition.left_out(),
   }
+}
+
+fn in_full(number: Int, edition: Edition) -> EditionView {
+  EditionView { ..summary(number, edition), sections: edition.sections.map(section_view) }
 }
 
 fn section_view(section: Section) -> SectionView {
@@ -99,8 +103,9 @@ fn list(caller: SignedIn<Text>, request: Request, query: PageQuery) -> Listing<E
 }
 
 fn show(caller: SignedIn<Text>, request: Request, number: Int) -> EditionView {
-  database.read(request, state => {
-    edition = error.found(access.viewer_for(caller).edition(state, number))
-    EditionView { ..summary(number, edition), sections: edition.sections.map(section_view) }
-  })
+  database.read(request, state => edition_for(access.viewer_for(caller), state, number))
+}
+
+pub fn edition_for(viewer: access.Viewer, state: State, number: Int) -> EditionView {
+  in_full(number, error.found(viewer.edition(state, number)))
 }

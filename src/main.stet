@@ -16,6 +16,7 @@ import ./accounts
 import ./comments
 import ./editions
 import ./posts
+import ./privacy
 import ./state { database }
 import ./subscriptions
 import ./topics

@@ -17,7 +17,7 @@ pub fn add_routes(edit router: http.Router<Text>) {
   router.write("DELETE /subscription", stop)
 }
 
-data SubscriptionView is Json {
+pub data SubscriptionView is Json {
   topics: List<Interest>,
   length: Int,
   schedule: Schedule,
@@ -30,7 +30,11 @@ fn view(digest: Digest) -> SubscriptionView {
 }
 
 fn show(caller: SignedIn<Text>, request: Request) -> SubscriptionView {
-  database.read(request, state => view(error.found(access.viewer_for(caller).digest(state))))
+  database.read(request, state => subscription_for(access.viewer_for(caller), state))
+}
+
+pub fn subscription_for(viewer: access.Viewer, state: State) -> SubscriptionView {
+  view(error.found(viewer.digest(state)))
 }
 
 fn save(caller: SignedIn<Text>, request: Request, wanted: Subscription) -> Response {
