@@ -31,6 +31,8 @@ pub fn issue_if_due(edit state: State, tx: Tx) {
   moved_on = Digest { ..digest, next_cutoff, seen_through: state.latest, memory }
   spec next = moved_on
   state.digests.put(tx.user_id, Private(tx.user_id, moved_on))
+
+  // What was saved reads back as what `compose` returned.
   prove (old state).editions.row((tx.user_id, number)) is none
   prove state.editions.row((tx.user_id, number)) is some(stored)
     and identical(viewer.open(stored), some(issued))

@@ -123,10 +123,4 @@ proof fn none_is_dropped(
   require is_section_for(section, state, digest, interest, chosen)
   require is_memory_after(kept, chosen, digest, state.latest)
   claim drops_none(section, kept, state, reader, digest)
-
-  prove every i, post in chosen.essential.picked { section.items[i].post_id == post.post_id }
-  prove every post in chosen.essential.picked + chosen.essential.left_out {
-    post.position > kept.essential_after
-      or any item in section.items { item.post_id == post.post_id }
-  }
 }

@@ -58,12 +58,12 @@ fn candidates(
   spec ids = queue.map(row => row.0)
   var found = List<Candidate>()
   for i, (post_id, standing) in take queue {
-    invariant found.all_distinct(it => it.position)
     invariant every post in found { post.position <= found[found.size - 1].position }
     invariant every post in found {
       is_on_offer(state, reader, digest, topic, is_essential, post)
     }
 
+    // Each post on offer has been found, or is still to come.
     invariant every post: Candidate {
       if is_on_offer(state, reader, digest, topic, is_essential, post) {
         found.has(post) or ids[i..].has(post.post_id)
@@ -71,7 +71,6 @@ fn candidates(
     }
 
     position = standing.position()
-    prove state.standings.row(post_id) == standing
     prove standing.topic == topic and standing.is_essential() == is_essential
     prove position > start
     if digest.is_leftover(position) and not is_good_leftover(standing) { continue }
@@ -160,18 +159,9 @@ pub spec fn is_on_offer(
     and (post.position > digest.seen_through or post.discussion > 0)
 }
 
+// Two lists that have the same posts, each only once, differ only in their order.
 proof fn same_posts(a: [Candidate], b: [Candidate]) {
   require a.all_distinct(it => it.position), b.all_distinct(it => it.post_id)
   require every post in a { b.has(post) }, every post in b { a.has(post) }
   claim is_permutation(a, b)
-
-  prove every post in a + b { a.count_of(post) == 1 and b.count_of(post) == 1 } by {
-    listed_once(a, post)
-    listed_once(b, post)
-  }
-}
-
-proof fn listed_once(posts: [Candidate], post: Candidate) {
-  require posts.all_distinct(it => it)
-  claim posts.count_of(post) == Int(posts.has(post))
 }

@@ -60,10 +60,6 @@ pub fn edition_reply_hides(
   if viewer.id() == owner { return proof_only(true) }
   before = answer(() => editions.edition_for(viewer, state, number))
   set_secret(edit state, owner, secret)
-  prove identical(
-    state.editions.row((viewer.id(), number)),
-    (old state).editions.row((viewer.id(), number)),
-  )
   after = answer(() => editions.edition_for(viewer, state, number))
   proof_only(identical(before, after))
 }

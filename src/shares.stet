@@ -49,6 +49,7 @@ pub fn divide(places: Size, bids: [Bid]) -> List<Award> {
       and result[i].owed.rest == due.rest
   }
 
+  // A topic with no posts keeps just what it was owed.
   claim every i in 0..bids.size {
     if bids[i].supply == 0 { result[i].owed == bids[i].owed }
   }
@@ -62,6 +63,8 @@ pub fn divide(places: Size, bids: [Bid]) -> List<Award> {
   spec start = awards
   for given in 0..places {
     invariant awards.sum(award => award.places) == given
+
+    // Each place that a topic is given takes exactly one off its debt.
     invariant every i in 0..bids.size {
       awards[i].owed.rest == start[i].owed.rest
         and awards[i].owed.millionths == start[i].owed.millionths - awards[i].places * place
