@@ -7,7 +7,8 @@
   the topic is dropped or the subscription is begun again.
 - **Does rule 7 cover how long a cutoff takes?** It's taken not to. Editions are issued one at a
   time, so a reader's `issued_at` is later if others were due first. That hints at how many share
-  the cutoff, though it names nobody. Dropping the field wouldn't hide it, since polling shows the same.
+  the cutoff, though it names nobody. Dropping the field wouldn't hide it, since polling shows the
+  same.
 
 ## Rules that must always hold
 1. I never get the same post in two editions, whatever I do to my schedule or my topics.
@@ -37,7 +38,10 @@
   first time.
 - Essential posts take their places first, and don't use up their topic's share.
 - A topic isn't owed places that it had no posts for. What it was owed before, it keeps.
-- Of two equally discussed posts, the one that was posted or flagged first gets the place.
+- Of two equally discussed posts, the one that was posted or flagged first gets the place. One whose
+  flag is taken off goes by when it was posted again.
+- An essential post is shown as `carried` if the reader has had an edition since it was flagged.
+- A topic keeps what it's owed if the reader moves it in their list, or changes its weight.
 - A subscription begins with the posts that come after it, and so does one that was stopped and
   begun again.
 - A topic that a reader adds begins from their last edition. One that's absent at a cutoff loses its

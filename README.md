@@ -71,37 +71,63 @@ header isn't done twice.
 
 ## What's proved, and what isn't
 
-The proofs are about the editions that are stored, and trust the library's store and sign-in.
-Turning an edition into JSON is only tested.
+The proofs cover calls that return, and trust the library's store, its indexes and sign-in. Those
+about an edition's contents stop at the edition that's stored.
 
-**Proved**
-- No post appears in two of a reader's editions, whatever any route or job does.
-- No edition is longer than its reader asked for, and none is changed or removed once issued.
-- An edition is either full or reports that nothing was left out, so a quiet topic's places go to
-  the others.
-- Of the posts on offer, no essential one loses its place to an ordinary one. Within a topic and a
-  kind, none that's left out is more discussed than one that's picked. Finding the posts on offer,
-  and counting their discussion, is only tested.
-- In a division of places, no topic with a post left ends up owed over a place more than a topic
-  that was given one, and a tie goes to the topic that's listed first.
+**Proved of every route and job**
+- No post appears in two of a reader's editions.
+- No edition is longer than its reader asked for, none is changed or removed once issued, and each
+  reader's are numbered from 1 without gaps.
+- A subscription is changed only by its reader or their cutoff. Changing it between cutoffs leaves
+  its debts alone, and where its next edition begins.
+- A new post or flag is put in order after all those of earlier changes.
+- A subscription or an edition is opened only for its reader, apart from the cutoff's time, which
+  the scheduler reads.
+
+**Proved of a cutoff,** in src/issuing.stet and what it calls
+- When it's run for a reader who's due, it saves the edition that's described here, and what the
+  next one needs. For anyone else it does nothing. That it's run on time is only tested.
+- The posts on offer are exactly those of the reader's topics that they haven't had, from where the
+  last edition said to look, apart from ordinary leftovers that nobody has discussed. That the search
+  meets none twice is checked on every call.
+- Each post on offer is either shown or counted in its section's `left_out`. An edition is either
+  full or leaves nothing out, so a quiet topic's places go to the others.
+- No essential post loses its place to an ordinary one. If one doesn't fit, the next edition is told
+  to look back far enough for it. For ordinary posts, it's told to look back one edition.
+- Within a topic and a kind, the most discussed posts are picked and come first, and a tie goes to
+  the one that was posted or flagged first. Counting a post's discussion is only tested.
+- The places are divided twice, for essential posts and then for ordinary ones, by the reader's
+  weights, in the order of their list, starting from the debts that their last edition left. The
+  debts that result are handed on exactly, and shown to the nearest millionth, or as 0 if nothing.
+- In each division, no topic with a post left ends up owed over a place more than a topic that was
+  given one, and a tie goes to the topic that's listed first.
 - A division's shares add up to the places that it fills, and follow the weights exactly, unless a
   topic can fill no more. Each topic is then owed exactly what it was before, plus its share, less
-  its places. Rounding that gives the nearest millionth, and 0 if it's nothing. Passing the amounts
-  from one division to the next, and into an edition, is only tested.
-- A subscription is changed only by its reader or their cutoff. A subscription or an edition is
-  opened only for its reader, apart from the cutoff's time, which the scheduler reads.
+  its places. One with nothing on offer keeps just what it was owed.
+
+**Proved of two replies,** in src/privacy.stet
+- Nothing in another reader's subscription or editions, or whether they have any, changes what
+  `GET /subscription` or `GET /editions/:number` finds or refuses. That trusts the handlers to pass
+  the real caller. It says nothing of timing, which shows in `issued_at` (see NOTES.md).
 
 **Checked at every change,** which saves nothing if one fails
-- Editions are numbered without gaps, and no post is twice in one.
+- No post is twice in one edition.
 - Only editors add topics and flag posts. Posts and comments never change, and stay within quota.
+  Each post is queued under its own topic.
 
 **Only tested**
-- Which posts are on offer, what's carried and the counts of what's left out, against a plain model.
-- Each topic's places and `owed` from edition to edition, against an exact model, for up to ten
-  years, and that shortchanged topics catch up.
-- That a debt that was saved in whole millionths goes on from that amount.
+- That a subscription is saved as it was sent, an edition's times and `length`, and turning it into
+  JSON.
+- Whole histories of posts, comments, flags, reordered topics, stops and outages, against a plain
+  model that says exactly which items each edition has, in what order, and which were carried.
+- Each topic's places and `owed` against an exact model, for up to ten years, and that shortchanged
+  topics catch up.
+- That data which the first version saved opens with its editions unchanged, and goes on from its
+  debts and leftovers. The sample is in first-version/.
 - When cutoffs fall, across time zones, clock changes, outages and schedule changes.
-- Crashes, disk faults and races at a cutoff, and that no reply gives away another's digest.
+- Crashes, disk faults and races at a cutoff.
+- That no other reply, such as the list of editions, gives away another's subscription or edition,
+  before a cutoff or after it.
 - The largest inputs, by test/run.stet, and a real cutoff under load, by slow/cutoff.py.
 
 ## How long a cutoff takes
