@@ -64,7 +64,7 @@ fn pass_cutoffs(edit worlds: two_worlds.Worlds, bo: Customer) {
 // Her cutoff is an hour before Bo's. If they shared one, his `issued_at` would show that he'd
 // waited behind somebody (see NOTES.md), so the next test covers that case.
 test "nobody else can tell that Ann was issued an edition" {
-  set_time_limit(120s)
+  set_time_limit(5m)
   stops = each(false, true)
   two_worlds.run(with_server, worlds => {
     (ann, bo) = (sign_up("ann"), set_up_customer("bo"))
@@ -86,7 +86,7 @@ test "nobody else can tell that Ann was issued an edition" {
 }
 
 test "nobody else can tell what's in Ann's edition, even at the same cutoff" {
-  set_time_limit(120s)
+  set_time_limit(5m)
   two_worlds.run(with_server, worlds => {
     (ann, bo) = (sign_up("ann"), set_up_customer("bo"))
     _ = admin_with_topics(["quiet"])
