@@ -24,9 +24,18 @@ test "an hour that the clocks skip is met as they jump" {
 
   // Nuuk goes from 23:00 on Saturday straight to Sunday.
   expect next(:saturdays, 23, "America/Nuuk", "2027-03-27T12:00:00Z") == "2027-03-28 01:00"
+}
+
+test "an hour in the middle of a jump is met as the clocks jump, and no later" {
+  // The Chatham Islands go from 2:45 to 3:45.
+  expect next(:daily, 3, "Pacific/Chatham", "2027-09-25T06:00:00Z") == "2027-09-25 14:00"
+
+  // Troll goes from 1:00 to 3:00.
+  expect next(:daily, 2, "Antarctica/Troll", "2027-03-27T12:00:00Z") == "2027-03-28 01:00"
 
   // Samoa had no Friday 2011-12-30.
-  expect next(:fridays, 8, "Pacific/Apia", "2011-12-30T12:00:00Z") == "2011-12-30 18:00"
+  expect next(:fridays, 8, "Pacific/Apia", "2011-12-30T09:00:00Z") == "2011-12-30 10:00"
+  expect next(:fridays, 8, "Pacific/Apia", "2011-12-30T12:00:00Z") == "2012-01-05 18:00"
 }
 
 test "an hour that the clocks repeat has one cutoff" {
