@@ -61,3 +61,54 @@ test "in every zone, cutoffs are a day or a week apart, give or take a clock cha
     cutoff = following
   }
 }
+
+// Watches the local clock, and returns when it first reaches the hour on one of the reader's days.
+// It never turns a local time into a moment. Nowadays every offset is in whole quarters of an hour.
+fn watch_for_cutoff(schedule: Schedule, after: Moment) -> Moment {
+  local_zone = tzdata.load(schedule.time_zone) else panic("that's a zone")
+  var moment = Moment.from_seconds(after.seconds() / 900 * 900) - 48h
+  var awaited = day_after(local_zone.to_local(moment).date)
+  loop {
+    shown = local_zone.to_local(moment)
+    while (shown.date, Int(shown.time.hour)) >= (awaited, Int(schedule.hour)) {
+      is_their_day = schedule.repeat is :daily or Int(schedule.repeat) == awaited.weekday()
+      if is_their_day and moment > after { return moment }
+      awaited = day_after(awaited)
+    }
+
+    moment += 15m
+  }
+}
+
+fn day_after(date: time.Date) -> time.Date { date.plus_days(1) else panic("it's before 9999") }
+
+test "in every zone, a cutoff is when the local clock first reaches the hour" (
+  repeat: Repeat,
+  hour: Hour,
+  zone_number: u16,
+  seconds_from_now: u32,
+) {
+  names = tzdata.names()
+  schedule = Schedule { repeat, hour, time_zone: names[Int(zone_number) % names.size] }
+  now = Moment.from_seconds(1_800_000_000 + Int(seconds_from_now))
+  expect schedule.next_cutoff(now) == watch_for_cutoff(schedule, now)
+}
+
+// A generated time is seldom near a clock change.
+test "at each of a year's clock changes, every hour's cutoff is when the clock first reaches it" {
+  set_time_limit(120s)
+  hour: Hour = each(0..24)
+  start = Moment.from_seconds(1_800_000_000)
+  for time_zone in tzdata.names() {
+    schedule = Schedule { repeat: :daily, hour, time_zone }
+    local_zone = tzdata.load(time_zone) else panic("that's a zone")
+    var since = start
+    while local_zone.next_change(since) is some(change) and change < start + 24h * 366 {
+      for now in [change - 24h, change - 1ms, change, change + 1h] {
+        expect schedule.next_cutoff(now) == watch_for_cutoff(schedule, now)
+      }
+
+      since = change
+    }
+  }
+}
