@@ -27,9 +27,7 @@ pub fn Schedule.next_cutoff(self, after: Moment) -> Moment {
   claim result > after
 
   local_zone = tzdata.load(@time_zone) else panic("a ZoneName names a zone")
-
-  // Begin with yesterday, since a clock change may have pushed its cutoff past midnight.
-  var date = local_zone.to_local(after - 24h).date
+  var date = local_zone.to_local(after).date
   loop {
     if @repeat.falls_on(date) {
       cutoff = moment_of(local_zone, date, @hour)
@@ -48,6 +46,6 @@ fn moment_of(local_zone: zone.Zone, date: time.Date, hour: Hour) -> Moment {
   match local_zone.to_moment(zone.LocalTime { date, time: on_the_hour }) {
     :unique(moment) => moment
     :ambiguous(first, _) => first
-    :skipped(_, later) => later
+    :skipped(before_jump, _) => local_zone.next_change(before_jump) else panic("the clocks jump")
   }
 }
