@@ -80,6 +80,8 @@ about an edition's contents stop at the edition that's stored.
   reader's are numbered from 1 without gaps.
 - A subscription is changed only by its reader or their cutoff. Changing it between cutoffs leaves
   its debts alone, and where its next edition begins.
+- An edition is issued only when its reader's cutoff has come, and uses that cutoff up. Once one has
+  come, the subscription can't be changed or stopped without an edition being issued.
 - A new post or flag is put in order after all those of earlier changes.
 - A subscription or an edition is opened only for its reader, apart from the cutoff's time, which
   the scheduler reads.
@@ -105,6 +107,10 @@ about an edition's contents stop at the edition that's stored.
   topic can fill no more. Each topic is then owed exactly what it was before, plus its share, less
   its places. One with nothing on offer keeps just what it was owed.
 
+**Proved of a change of subscription,** in src/subscriptions.stet
+- One that's accepted is saved as it was asked for, with a cutoff that's still to come. Which ones
+  are accepted is only tested.
+
 **Proved of two replies,** in src/privacy.stet
 - Nothing in another reader's subscription or editions, or whether they have any, changes what
   `GET /subscription` or `GET /editions/:number` finds or refuses. That trusts the handlers to pass
@@ -116,8 +122,7 @@ about an edition's contents stop at the edition that's stored.
   Each post is queued under its own topic.
 
 **Only tested**
-- That a subscription is saved as it was sent, an edition's times and `length`, and turning it into
-  JSON.
+- An edition's times and `length`, and reading and writing JSON.
 - Whole histories of posts, comments, flags, reordered topics, stops and outages, against a plain
   model that says exactly which items each edition has, in what order, and which were carried.
 - Each topic's places and `owed` against an exact model, for up to ten years, and that shortchanged

@@ -45,6 +45,8 @@ pub data Digest {
 }
 
 pub fn Digest.new(take subscription: Subscription, now: Moment, latest: Position) -> Digest {
+  claim result.subscription == subscription and result.next_cutoff > now
+
   next_cutoff = subscription.schedule.next_cutoff(now)
   Digest { subscription, next_cutoff, seen_through: latest, memory: Map() }
 }
@@ -52,6 +54,7 @@ pub fn Digest.new(take subscription: Subscription, now: Moment, latest: Position
 // The next edition still begins where the last one ended, whenever it now falls.
 pub fn Digest.changed_to(self, take subscription: Subscription, now: Moment) -> Digest {
   claim result.memory == @memory and result.seen_through == @seen_through
+  claim result.subscription == subscription and result.next_cutoff > now
 
   next_cutoff = subscription.schedule.next_cutoff(now)
   Digest { ..self, subscription, next_cutoff }

@@ -242,6 +242,27 @@ pub State is saved_state.Stored {
       tx.keeps_rule("a digest keeps its debts and its place until its cutoff", memory_stays)
     proved require kept_memory_stays
 
+    issues_edition = not editions.all_changes(before.editions, (_, _, _) => false)
+    cutoffs_have_editions = digests.all_changes(before.digests, (_, _, _) => {
+      was = viewer.digest(before) else return true
+      tx.now < was.next_cutoff or issues_edition
+    })
+
+    kept_cutoffs_have_editions =
+      tx.keeps_rule("a cutoff that has come isn't passed without an edition", cutoffs_have_editions)
+    proved require kept_cutoffs_have_editions
+
+    editions_have_cutoffs = editions.all_changes(before.editions, (_, _, _) => {
+      was = viewer.digest(before) else return false
+      if tx.now < was.next_cutoff { return false }
+      digest = viewer.digest(after) else return true
+      digest.next_cutoff > tx.now
+    })
+
+    kept_editions_have_cutoffs =
+      tx.keeps_rule("an edition uses up a cutoff that has come", editions_have_cutoffs)
+    proved require kept_editions_have_cutoffs
+
     deliveries_stay = deliveries.all_old_rows(before.deliveries, _ => false)
     kept_deliveries_stay = tx.keeps_rule("a delivery is never forgotten", deliveries_stay)
     proved require kept_deliveries_stay

@@ -53,9 +53,13 @@ fn force_edition(edit state: State, number: Int, post_ids: [Str]) {
 
 // Returns whether the rules let `user_id` make this edit to the sample. Ed is the only editor.
 fn is_allowed(user_id: Str, make_edit: fn(edit State)) -> Bool {
+  is_allowed_at(Moment.epoch(), user_id, make_edit)
+}
+
+fn is_allowed_at(now: Moment, user_id: Str, make_edit: fn(edit State)) -> Bool {
   before = sample_state()
   role = if user_id == "ed" { access.editor_role } else { 0 }
-  var after = copy before, tx = saved_state.fake_tx(user_id, Moment.epoch(), role)
+  var after = copy before, tx = saved_state.fake_tx(user_id, now, role)
   make_edit(edit after)
   saved_state.run_rules(before, after, edit tx)
   tx.broken_rule is none
@@ -153,26 +157,59 @@ test "a digest keeps its debts and its place until its cutoff" {
   }))
 }
 
+const anns_cutoff = Moment.epoch() + 8h
+
+fn move_cutoff(edit state: State) {
+  change_digest(edit state, it => { it.next_cutoff = anns_cutoff + 24h })
+}
+
+// Returns whether the rules allow this edit in the change that takes Ann past her cutoff.
+fn is_allowed_at_cutoff(make_edit: fn(edit State)) -> Bool {
+  is_allowed_at(anns_cutoff, "ann", state => {
+    make_edit(edit state)
+    move_cutoff(edit state)
+  })
+}
+
+test "a cutoff that has come isn't passed without an edition" {
+  (stops, issues) = (each(false, true), each(false, true))
+  is_passed = is_allowed_at(anns_cutoff, "ann", state => {
+    if issues { force_edition(edit state, 2, []) }
+    if stops { state.digests.remove("ann") } else { move_cutoff(edit state) }
+  })
+
+  expect is_passed == issues
+}
+
+test "an edition uses up a cutoff that has come" {
+  expect not is_allowed_at(anns_cutoff, "ann", state => force_edition(edit state, 2, []))
+  expect not is_allowed_at(anns_cutoff - 1ms, "ann", state => {
+    force_edition(edit state, 2, [])
+    move_cutoff(edit state)
+  })
+}
+
 test "an edition never changes once issued" {
-  expect not is_allowed("ann", state => force_edition(edit state, 1, []))
-  expect not is_allowed("ann", state => state.editions.remove(("ann", 1)))
+  expect not is_allowed_at_cutoff(state => force_edition(edit state, 1, []))
+  expect not is_allowed_at_cutoff(state => state.editions.remove(("ann", 1)))
 }
 
 test "an edition is issued for its reader, with the next number" {
-  expect is_allowed("ann", state => force_edition(edit state, 2, []))
-  expect not is_allowed("bo", state => force_edition(edit state, 2, []))
-  expect not is_allowed("ann", state => force_edition(edit state, each(0, 3), []))
+  expect is_allowed_at_cutoff(state => force_edition(edit state, 2, []))
+  expect not is_allowed_at(anns_cutoff, "bo", state => force_edition(edit state, 2, []))
+  expect not is_allowed_at_cutoff(state => force_edition(edit state, each(0, 3), []))
 }
 
 test "an edition is no longer than its reader asked for" {
-  expect is_allowed("ann", state => _ = state.add_edition("ann", edition_of(["a", "b"])))
-  expect not is_allowed("ann", state => _ = state.add_edition("ann", edition_of(["a", "b", "c"])))
+  expect is_allowed_at_cutoff(state => _ = state.add_edition("ann", edition_of(["a", "b"])))
+  expect not is_allowed_at_cutoff(state => _ =
+    state.add_edition("ann", edition_of(["a", "b", "c"])))
 }
 
 test "an edition delivers only posts that its reader hasn't had" {
-  expect not is_allowed("ann", state => force_edition(edit state, 2, ["first"]))
-  expect not is_allowed("ann", state => force_edition(edit state, 2, ["unrecorded"]))
-  expect not is_allowed("ann", state => {
+  expect not is_allowed_at_cutoff(state => force_edition(edit state, 2, ["first"]))
+  expect not is_allowed_at_cutoff(state => force_edition(edit state, 2, ["unrecorded"]))
+  expect not is_allowed_at_cutoff(state => {
     _ = state.add_edition("ann", edition_of(["a"]))
     force_edition(edit state, 3, ["a"])
   })

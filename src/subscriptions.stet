@@ -51,6 +51,12 @@ fn stop(caller: SignedIn<Text>, request: Request) -> Response {
 }
 
 pub fn set_subscription(edit state: State, tx: Tx, wanted: Subscription) -> Digest {
+  claim if succeeds {
+    identical(access.writer_for(tx).digest(state), some(result))
+      and result.subscription == wanted
+      and result.next_cutoff > tx.now
+  }
+
   all_exist = wanted.topics.all(interest => state.topics.has(interest.topic))
   error.check(all_exist, "One of those topics doesn't exist.", code: "unknown_topic")
 
