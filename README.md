@@ -89,6 +89,7 @@ about an edition's contents stop at the edition that's stored.
 **Proved of a cutoff,** in src/issuing.stet and what it calls
 - When it's run for a reader who's due, it saves the edition that's described here, and what the
   next one needs. For anyone else it does nothing. That it's run on time is only tested.
+- The edition has the cutoff that was due, the time that it was issued and the reader's `length`.
 - The posts on offer are exactly those of the reader's topics that they haven't had, from where the
   last edition said to look, apart from ordinary leftovers that nobody has discussed. That the search
   meets none twice is checked on every call.
@@ -122,7 +123,7 @@ about an edition's contents stop at the edition that's stored.
   Each post is queued under its own topic.
 
 **Only tested**
-- An edition's times and `length`, and reading and writing JSON.
+- Reading and writing JSON.
 - Whole histories of posts, comments, flags, reordered topics, stops and outages, against a plain
   model that says exactly which items each edition has, in what order, and which were carried.
 - Each topic's places and `owed` against an exact model, for up to ten years, and that shortchanged

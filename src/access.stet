@@ -40,7 +40,14 @@ pub fn Viewer.open<T: Copy + Owned>(self, stored: Private<T>) -> T? {
 }
 
 // Returns none if they don't subscribe.
-pub fn Viewer.digest(self, state: State) -> Digest? { @open(try state.digests.get(@id())) }
+pub fn Viewer.digest(self, state: State) -> Digest? {
+  claim match state.digests.row(@reader.owner) {
+    some(stored) => identical(result, @open(stored))
+    none => result is none
+  }
+
+  @open(try state.digests.get(@id()))
+}
 
 pub fn Viewer.edition(self, state: State, number: Int) -> Edition? {
   claim match state.editions.row((@id(), number)) {

@@ -52,6 +52,8 @@ fn compose(
   now: Moment,
 ) -> (Edition, Map<Text, TopicMemory>) {
   claim is_next_edition(result.0, result.1, state, reader, digest)
+  claim result.0.cutoff == digest.next_cutoff and result.0.issued_at == now
+  claim result.0.length == digest.subscription.length
 
   // Each post on offer is either shown or counted as left out.
   claim every section in result.0.sections {

@@ -10,6 +10,9 @@ spec fn has_issued(before: State, after: State, tx: Tx, due: Digest, number: Int
   moved_on = viewer.digest(after) else return false
   before.editions.row((tx.user_id, number)) is none
     and is_next_edition(edition, moved_on.memory, before, tx.user_id, due)
+    and edition.cutoff == due.next_cutoff
+    and edition.issued_at == tx.now
+    and edition.length == due.subscription.length
     and moved_on.subscription == due.subscription
     and moved_on.seen_through == before.latest
     and moved_on.next_cutoff > tx.now
