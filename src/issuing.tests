@@ -1,6 +1,7 @@
 // Compares a reader's editions with a plain model, which is written from SPEC.md and NOTES.md and
 // tracks each post by itself. Its Ledger says how the topics share the places.
 import random
+import tasks
 import ./digest { Subscription }
 import ./ledger { Ledger, Supply }
 import ./schedule { Schedule }
@@ -276,4 +277,43 @@ test "editions agree with the model over long histories that are full of ties" {
   var rng = random.new(u64(each(0..20)))
   first = random_choice(edit rng)
   check_history(first, List.filled_by(400, _ => random_step(edit rng)))
+}
+
+const crowd_size = 20_000
+
+// Ann follows each of the topics, at a length of 10, and a crowd of posts goes round them.
+fn crowded_world(topic_count: Int) -> World {
+  var world = World {}
+  topics = List.filled_by(topic_count, i => Interest { topic: "t{i}", weight: 1 })
+  for it in topics {
+    world.state.topics.insert(it.topic, Topic { description: "" })
+  }
+
+  schedule = Schedule { repeat: :daily, hour: 0, time_zone: "UTC" }
+  (tx, byline) = (world.tx(), world.byline(:writer))
+  _ = subscriptions.set_subscription(edit world.state, tx, Subscription {
+    topics,
+    length: 10,
+    schedule,
+  })
+
+  for i in 0..crowd_size {
+    world.state.add_post("{i}", Post { topic: "t{i % topic_count}", byline, title: "Hi", body: "" })
+  }
+
+  world
+}
+
+// Composes Ann's next edition with far less memory than a list of the crowd would take.
+fn World.compose_in_little_memory(self) -> Edition {
+  digest = access.writer_for(@tx()).digest(@state) else panic("Ann subscribes")
+  tasks.isolated(limits: tasks.Limits { memory: 512 << 10 }, () => {
+    compose(@state, "ann", digest, digest.next_cutoff).0
+  })
+}
+
+test "a reader gets their edition, even if the posts on offer wouldn't fit in memory twice" {
+  edition = crowded_world(1).compose_in_little_memory()
+  expect edition.post_ids() == List.filled_by(10, i => "{i}")
+  expect edition.left_out() == crowd_size - 10
 }
