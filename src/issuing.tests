@@ -317,3 +317,44 @@ test "a reader gets their edition, even if the posts on offer wouldn't fit in me
   expect edition.post_ids() == List.filled_by(10, i => "{i}")
   expect edition.left_out() == crowd_size - 10
 }
+
+// Which of the crowd are the most discussed. If they rise, each displaces one that came before it.
+type Trend = rising | falling | scattered
+
+test "whatever kind of crowd is on offer, a cutoff picks the best of it in little memory" {
+  set_time_limit(120s)
+  (is_essential, is_carried, trend) = (each(false, true), each(false, true), each(Trend.all))
+  var world = crowded_world(each(1, 50)), rng = random.new(1)
+  for i in 0..crowd_size {
+    discussion = match trend {
+      :rising => 1 + i
+      :falling => crowd_size - i
+      :scattered => 1 + rng.below(50)
+    }
+
+    expect world.state.standings.update("{i}", it => { it.discussion = discussion })
+    world.state.set_essential("{i}", is_essential)
+  }
+
+  if is_carried {
+    world.now += 24h
+    tx = world.tx()
+    issue_if_due(edit world.state, tx)
+  }
+
+  edition = world.compose_in_little_memory()
+  expect edition.size() == 10
+
+  unseen = world.state.standings.all()
+    .to_list()
+    .filter(((id, _)) => { not world.state.deliveries.has(("ann", id)) })
+
+  for section in edition.sections {
+    ranked = unseen
+      .filter(((_, it)) => it.topic == section.topic)
+      .sorted_by(((_, it)) => (-it.discussion, it.position()))
+    expect section.items.map(it => it.post_id) == ranked[..section.items.size].map(it => it.0)
+    expect section.items.all(it => it.is_essential == is_essential and it.is_carried == is_carried)
+    expect section.left_out == ranked.size - section.items.size
+  }
+}
