@@ -131,6 +131,7 @@ about an edition's contents stop at the edition that's stored.
 - That data which the first version saved opens with its editions unchanged, and goes on from its
   debts and leftovers. The sample is in first-version/.
 - When cutoffs fall, across time zones, clock changes, outages and schedule changes.
+- That a cutoff takes little memory, however many posts are on offer.
 - Crashes, disk faults and races at a cutoff.
 - That no other reply, such as the list of editions, gives away another's subscription or edition,
   before a cutoff or after it.

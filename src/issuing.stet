@@ -6,7 +6,8 @@ import server/saved_state { Tx }
 import ./access
 import ./digest { Digest, Interest, TopicMemory }
 import ./edition { Edition, Item, Section }
-import ./selection { Candidate, Offer, Selection }
+import ./selection { Offer, Selection }
+import ./shortlist { Candidate }
 import ./state { Position, Standing, State }
 import ./offering
 
@@ -107,12 +108,16 @@ fn compose(
       == offers[..i].sum(it => it.essential.size + it.ordinary.size)
 
     // A selection only reorders its offer, which has nothing that the reader has had.
-    prove offering.are_unseen(state, reader, offers[i].essential)
-      and offering.are_unseen(state, reader, offers[i].ordinary)
-    prove is_permutation(chosen.essential.picked + chosen.essential.left_out, offers[i].essential)
-    prove is_permutation(chosen.ordinary.picked + chosen.ordinary.left_out, offers[i].ordinary)
-    prove offering.are_unseen(state, reader, chosen.essential.picked + chosen.essential.left_out)
-    prove offering.are_unseen(state, reader, chosen.ordinary.picked + chosen.ordinary.left_out)
+    prove offering.are_unseen(state, reader, offers[i].essential.posts())
+      and offering.are_unseen(state, reader, offers[i].ordinary.posts())
+    prove is_permutation(chosen.essential.posts(), offers[i].essential.posts())
+    prove is_permutation(chosen.ordinary.posts(), offers[i].ordinary.posts())
+    prove offering.are_unseen(state, reader, chosen.essential.posts())
+    prove offering.are_unseen(state, reader, chosen.ordinary.posts())
+
+    // Each post of the offer is either picked or counted.
+    prove chosen.essential.picked.size + chosen.essential.left_out.count == offers[i].essential.size
+    prove chosen.ordinary.picked.size + chosen.ordinary.left_out.count == offers[i].ordinary.size
 
     sections.push(section_for(state, digest, interests[i], chosen))
     memory[interests[i].topic] = memory_after(chosen, digest, state.latest)
@@ -133,7 +138,7 @@ fn compose(
 fn memory_after(chosen: Selection, digest: Digest, latest: Position) -> TopicMemory {
   claim is_memory_after(result, chosen, digest, latest)
 
-  oldest_waiting = chosen.essential.left_out.map(it => it.position).min()
+  oldest_waiting = chosen.essential.left_out.earliest
   TopicMemory {
     owed: chosen.owed,
     essential_after: if oldest_waiting is some(position) { position - 1 } else { latest },
@@ -144,7 +149,7 @@ fn memory_after(chosen: Selection, digest: Digest, latest: Position) -> TopicMem
 fn section_for(state: State, digest: Digest, interest: Interest, chosen: Selection) -> Section {
   claim is_section_for(result, state, digest, interest, chosen)
   claim result.items.size == chosen.essential.picked.size + chosen.ordinary.picked.size
-  claim result.left_out == chosen.essential.left_out.size + chosen.ordinary.left_out.size
+  claim result.left_out == chosen.essential.left_out.count + chosen.ordinary.left_out.count
   claim every item in result.items {
     any post in chosen.essential.picked + chosen.ordinary.picked { post.post_id == item.post_id }
   }
@@ -154,7 +159,7 @@ fn section_for(state: State, digest: Digest, interest: Interest, chosen: Selecti
     weight: interest.weight,
     items: chosen.essential.picked.map(it => item_for(state, digest, it, is_essential: true))
       + chosen.ordinary.picked.map(it => item_for(state, digest, it, is_essential: false)),
-    left_out: chosen.essential.left_out.size + chosen.ordinary.left_out.size,
+    left_out: chosen.essential.left_out.count + chosen.ordinary.left_out.count,
     owed: chosen.owed.rounded(),
   }
 }

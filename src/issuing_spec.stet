@@ -64,7 +64,7 @@ spec fn is_memory_after(
   latest: Int,
 ) -> Bool {
   opaque
-  waiting = chosen.essential.left_out
+  waiting = chosen.essential.left_out.posts
   memory.owed == chosen.owed
     and memory.ordinary_after == digest.seen_through
     and every post in waiting { post.position > memory.essential_after }
@@ -86,7 +86,7 @@ spec fn is_section_for(
   picked = chosen.essential.picked + chosen.ordinary.picked
   section.topic == interest.topic
     and section.weight == interest.weight
-    and section.left_out == chosen.essential.left_out.size + chosen.ordinary.left_out.size
+    and section.left_out == chosen.essential.left_out.count + chosen.ordinary.left_out.count
     and chosen.owed.rounds_to(section.owed)
     and section.items.size == picked.size
     and every i in 0..picked.size {
@@ -120,7 +120,7 @@ proof fn none_is_dropped(
   chosen: Selection,
 ) {
   require is_permutation(
-    chosen.essential.picked + chosen.essential.left_out,
+    chosen.essential.posts(),
     offering.on_offer(state, reader, digest, interest.topic, is_essential: true),
   )
   require is_section_for(section, state, digest, interest, chosen)

@@ -1,11 +1,13 @@
 // Which posts are on offer to a reader's next edition.
 import ./digest { Digest, Interest }
-import ./selection { Candidate, Offer }
+import ./selection { Offer }
+import ./shortlist { Candidate, Shortlist }
 import ./state { Standing, State }
 
 pub fn offer_for(state: State, reader: Str, digest: Digest, interest: Interest) -> Offer {
   claim is_offer_for(result, state, reader, digest, interest)
-  claim are_unseen(state, reader, result.essential) and are_unseen(state, reader, result.ordinary)
+  claim are_unseen(state, reader, result.essential.posts())
+    and are_unseen(state, reader, result.ordinary.posts())
 
   Offer {
     weight: interest.weight,
@@ -31,8 +33,14 @@ pub spec fn is_offer_for(
 
   has_debt
     and offer.weight == interest.weight
-    and is_permutation(offer.essential, on_offer(state, reader, digest, topic, is_essential: true))
-    and is_permutation(offer.ordinary, on_offer(state, reader, digest, topic, is_essential: false))
+    and is_permutation(
+      offer.essential.posts(),
+      on_offer(state, reader, digest, topic, is_essential: true),
+    )
+    and is_permutation(
+      offer.ordinary.posts(),
+      on_offer(state, reader, digest, topic, is_essential: false),
+    )
 }
 
 // Returns the topic's new posts and good leftovers of one kind, apart from any that the reader has
@@ -44,9 +52,12 @@ fn candidates(
   digest: Digest,
   topic: Str,
   is_essential: Bool,
-) -> List<Candidate> {
-  claim is_permutation(result, on_offer(state, reader, digest, topic, is_essential))
-  claim are_unseen(state, reader, result)
+) -> Shortlist {
+  claim is_permutation(result.posts(), on_offer(state, reader, digest, topic, is_essential))
+  claim are_unseen(state, reader, result.posts())
+
+  // One topic may have to fill the whole edition.
+  claim result.places == digest.subscription.length
 
   memory = digest.memory_of(topic)
   start = if is_essential { memory.essential_after } else { memory.ordinary_after }
@@ -55,10 +66,12 @@ fn candidates(
   // Ids rise over time, so most posts come after this one, and need no lookup on disk.
   newest_delivered = state.newest_delivered(reader)
 
-  spec ids = queue.map(row => row.0)
-  var found = List<Candidate>()
-  for i, (post_id, standing) in take queue {
-    invariant every post in found { post.position <= found[found.size - 1].position }
+  var best = Shortlist(digest.subscription.length), last_position = start
+  spec var found = List<Candidate>()
+  for row in queue {
+    invariant best.places == digest.subscription.length
+    invariant is_permutation(best.posts(), found) and found.all_distinct(it => it.position)
+    invariant every post in found { post.position <= last_position }
     invariant every post in found {
       is_on_offer(state, reader, digest, topic, is_essential, post)
     }
@@ -66,26 +79,29 @@ fn candidates(
     // Each post on offer has been found, or is still to come.
     invariant every post: Candidate {
       if is_on_offer(state, reader, digest, topic, is_essential, post) {
-        found.has(post) or ids[i..].has(post.post_id)
+        found.has(post) or _rest.rows_left().has(post.post_id)
       }
     }
 
+    (post_id, standing) = (row.key(), row.value())
     position = standing.position()
-    prove standing.topic == topic and standing.is_essential() == is_essential
+    prove state.standings.row(post_id) == standing
     prove position > start
+    prove standing.topic == topic and standing.is_essential() == is_essential
     if digest.is_leftover(position) and not is_good_leftover(standing) { continue }
     if post_id <= newest_delivered and state.deliveries.has((reader, post_id)) { continue }
 
     // The store's claims don't say that a walk gives each row only once.
-    if found.last() is some(last) and last.position >= position {
-      panic("positions rise along a queue")
-    }
+    if position <= last_position { panic("positions rise along a queue") }
+    last_position = position
 
-    found.push(Candidate { post_id, discussion: standing.discussion, position })
+    post = Candidate { post_id, discussion: standing.discussion, position }
+    spec found = found + [post]
+    best.add(post)
   }
 
   proof same_posts(found, on_offer(state, reader, digest, topic, is_essential))
-  found
+  best
 }
 
 fn is_good_leftover(standing: Standing) -> Bool {

@@ -1,18 +1,13 @@
 // Choosing an edition's posts from those on offer.
 import ./debt { Debt }
 import ./shares { Award, Bid, Weight }
+import ./shortlist { Shortlist }
 
-// `position` says when it was posted or flagged. The earlier of two equally discussed posts wins.
-pub data Candidate { post_id: Text, discussion: Size, position: Int }
-
-// What one topic has for an edition.
-pub data Offer { weight: Weight, owed: Debt, essential: List<Candidate>, ordinary: List<Candidate> }
-
-// Both lists have the best first.
-pub data Split { picked: List<Candidate>, left_out: List<Candidate> }
+// What one topic has for an edition. Each shortlist needs as many places as the edition has.
+pub data Offer { weight: Weight, owed: Debt, essential: Shortlist, ordinary: Shortlist }
 
 // What became of an Offer.
-pub data Selection { essential: Split, ordinary: Split, owed: Debt }
+pub data Selection { essential: Shortlist, ordinary: Shortlist, owed: Debt }
 
 // Returns a selection for each offer. Essential posts take their places first, and the topics then
 // share the rest.
@@ -27,9 +22,12 @@ pub fn select(length: Size, offers: [Offer]) -> List<Selection> {
   claim result.sum(it => it.essential.picked.size)
     == min(length, offers.sum(it => it.essential.size))
 
+  // Each post is either picked or left out, and a Shortlist always picks the best that it has.
   claim every i in 0..offers.size {
-    has_best_of(result[i].essential, offers[i].essential)
-      and has_best_of(result[i].ordinary, offers[i].ordinary)
+    is_permutation(result[i].essential.posts(), offers[i].essential.posts())
+      and is_permutation(result[i].ordinary.posts(), offers[i].ordinary.posts())
+      and result[i].essential.size == offers[i].essential.size
+      and result[i].ordinary.size == offers[i].ordinary.size
   }
 
   // The places go by each topic's weight and debt, and the second division goes on from the first.
@@ -47,7 +45,7 @@ pub fn select(length: Size, offers: [Offer]) -> List<Selection> {
   // No ordinary post is left out for one from a topic that had less right to the place.
   claim every i in 0..offers.size {
     every j in 0..offers.size {
-      if result[i].ordinary.left_out.size > 0 and result[j].ordinary.picked.size > 0 {
+      if result[i].ordinary.left_out.count > 0 and result[j].ordinary.picked.size > 0 {
         not result[i].owed.is_over(result[j].owed, by: 1)
           and (i >= j or result[j].owed.is_over(result[i].owed, by: -1))
       }
@@ -56,7 +54,7 @@ pub fn select(length: Size, offers: [Offer]) -> List<Selection> {
 
   // A topic with nothing on offer neither gains nor loses by it.
   claim every i in 0..offers.size {
-    if offers[i].essential.is_empty() and offers[i].ordinary.is_empty() {
+    if offers[i].essential.size == 0 and offers[i].ordinary.size == 0 {
       result[i].owed == offers[i].owed
     }
   }
@@ -86,8 +84,8 @@ pub fn select(length: Size, offers: [Offer]) -> List<Selection> {
       == first[..i].sum(it => it.places) + second[..i].sum(it => it.places)
 
     selections.push(Selection {
-      essential: pick(first[i].places, offer.essential),
-      ordinary: pick(second[i].places, offer.ordinary),
+      essential: offer.essential.cut_to(first[i].places),
+      ordinary: offer.ordinary.cut_to(second[i].places),
       owed: second[i].owed,
     })
   }
@@ -105,30 +103,4 @@ spec fn ordinary_bids(offers: [Offer], essential: [Award]) -> [Bid] {
     supply: offers[i].ordinary.size,
     owed: essential[i].owed,
   })
-}
-
-// Each candidate is either picked or left out. None that's left out beats one that was picked, and
-// those that were picked have the best first.
-spec fn has_best_of(split: Split, candidates: [Candidate]) -> Bool {
-  is_permutation(split.picked + split.left_out, candidates)
-    and every winner in split.picked {
-      every loser in split.left_out { not loser.beats(winner) }
-    }
-    and every j in 0..split.picked.size {
-      every i in 0..j { not split.picked[j].beats(split.picked[i]) }
-    }
-}
-
-// The more discussed post wins, or else the one that was posted or flagged first.
-spec fn Candidate.beats(self, other: Candidate) -> Bool {
-  @discussion > other.discussion or (@discussion == other.discussion and @position < other.position)
-}
-
-fn pick(places: Size, candidates: [Candidate]) -> Split {
-  require places <= candidates.size
-  claim result.picked.size == places and has_best_of(result, candidates)
-
-  var ranked = candidates.sorted_by(it => (-it.discussion, it.position))
-  left_out = ranked.split_off(places)
-  Split { picked: ranked, left_out }
 }

@@ -310,25 +310,21 @@ pub fn State.standing(self, post_id: Str) -> Standing {
   @standings.get(post_id) else panic("each post has a standing")
 }
 
-// Returns a topic's posts of one kind that come after this position, each with its id.
-pub fn State.queue_after(
+// Returns a walk over a topic's posts of one kind that come after this position, by their ids.
+pub inline fn State.queue_after(
   self,
   topic: Str,
   is_essential: Bool,
   start: Int,
-) -> List<(Text, Standing)> {
-  claim every (id, it) in result {
-    @standings.row(id) == it and it.is_queued_after(topic, is_essential, start)
-  }
-
+) -> store.Iter<Text, Standing, store.InMemory, store.ByIndex<(Text, Int)>> {
   claim every id: Text {
     if @standings.row(id) is some(it) and it.is_queued_after(topic, is_essential, start) {
-      result.map(row => row.0).has(id)
+      result.rows_left().has(id)
     }
   }
 
   name = queue_name(topic, is_essential)
-  @standings.all_by(it => it.queue).under(name).after((name, start)).to_list()
+  @standings.all_by(it => it.queue).under(name).after((name, start))
 }
 
 spec fn Standing.is_queued_after(self, topic: Str, is_essential: Bool, start: Int) -> Bool {
