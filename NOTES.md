@@ -9,6 +9,16 @@
   time, so a reader's `issued_at` is later if others were due first. That hints at how many share
   the cutoff, though it names nobody. Dropping the field wouldn't hide it, since polling shows the
   same.
+- **Should joining be limited, or old posts let go?** Anyone may join, at 600 accounts an hour from
+  one address, and each may post 100 times a day and comment to lift the others' posts. Nothing can
+  be taken down. So one person can take over a topic, make cutoffs late (by 0.4 s a reader, with
+  350,000 posts on offer), and in the end fill the memory, after which writes get 507. Invitations
+  or a cap on members would bound that, and would also turn real people away.
+- **What should happen when the machine's clock is set back?** Saved cutoffs stay as they are. So if
+  it was 20 days fast, nobody gets an edition for 20 days, unless they save their subscription
+  again. And someone who saves theirs after it's gone back past their last cutoff gets a second
+  edition for that cutoff, with no post repeated. Working cutoffs out afresh would cure the first,
+  but would do the second to everyone.
 
 ## Rules that must always hold
 1. I never get the same post in two editions, whatever I do to my schedule or my topics.

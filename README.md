@@ -80,8 +80,9 @@ about an edition's contents stop at the edition that's stored.
   reader's are numbered from 1 without gaps.
 - A subscription is changed only by its reader or their cutoff. Changing it between cutoffs leaves
   its debts alone, and where its next edition begins.
-- An edition is issued only when its reader's cutoff has come, and uses that cutoff up. Once one has
-  come, the subscription can't be changed or stopped without an edition being issued.
+- An edition is issued only when its reader's saved cutoff has come, and any next one is then in the
+  future. Once a cutoff has come, the subscription can't be changed or stopped without an edition
+  being issued. Both go by the machine's clock (see NOTES.md).
 - A new post or flag is put in order after all those of earlier changes.
 - A subscription or an edition is opened only for its reader, apart from the cutoff's time, which
   the scheduler reads.
@@ -140,4 +141,6 @@ about an edition's contents stop at the edition that's stored.
 ## How long a cutoff takes
 
 Editions are issued one at a time, and other writes wait for each. One takes about 1.5 µs for each
-post on offer. With 50,000 on offer to each of 500 readers, the last came 38 s after the cutoff.
+post on offer. With 50,000 on offer to each of 500 readers, the last came 34 s after the cutoff.
+
+Each post keeps about 100 bytes of memory for good. A cutoff only adds a shortlist for each topic.
