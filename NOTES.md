@@ -1,24 +1,7 @@
 # Notes
 
 ## Open questions
-- **Should debts that were saved in whole millionths be corrected?** They're taken as exact, since a
-  reader's topics go on from what's recorded, and rules 8 and 9 count from there. So a rounding
-  error that was saved stays, without growing: it can still decide a tie, or show as 0.000001, until
-  the topic is dropped or the subscription is begun again.
-- **Does rule 7 cover how long a cutoff takes?** It's taken not to. Editions are issued one at a
-  time, so a reader's `issued_at` is later if others were due first. That hints at how many share
-  the cutoff, though it names nobody. Dropping the field wouldn't hide it, since polling shows the
-  same.
-- **Should joining be limited, or old posts let go?** Anyone may join, at 600 accounts an hour from
-  one address, and each may post 100 times a day and comment to lift the others' posts. Nothing can
-  be taken down. So one person can take over a topic, make cutoffs late (by 0.4 s a reader, with
-  350,000 posts on offer), and in the end fill the memory, after which writes get 507. Invitations
-  or a cap on members would bound that, and would also turn real people away.
-- **What should happen when the machine's clock is set back?** Saved cutoffs stay as they are. So if
-  it was 20 days fast, nobody gets an edition for 20 days, unless they save their subscription
-  again. And someone who saves theirs after it's gone back past their last cutoff gets a second
-  edition for that cutoff, with no post repeated. Working cutoffs out afresh would cure the first,
-  but would do the second to everyone.
+None.
 
 ## Rules that must always hold
 1. I never get the same post in two editions, whatever I do to my schedule or my topics.
@@ -31,16 +14,36 @@
 7. Nobody else can see or change my subscription or my editions.
 8. Of two topics that are owed the same, the one I listed first gets the place.
 9. A topic that has had exactly its share is shown as owed nothing, however long I've subscribed.
+10. No edition shows or counts a post that was hidden when it was issued, and a hidden comment never
+    helps a post to a place.
+11. Apart from editions already issued, only editors can read what's hidden, and only they can hide,
+    suspend or undo either.
+12. Hiding or suspending, undone before my next cutoff with nothing else done meanwhile, leaves my
+    editions as they would have been.
 
 ## Other rules
-- A post's discussion is the number of members, other than its writer, who have commented on it.
+- A post's discussion is the number of members, other than its writer, who have a comment on it that
+  isn't itself hidden or by a suspended member.
 - An essential post goes ahead of all ordinary ones, for the readers who follow its topic. It counts
   toward the length, and if it doesn't fit, it waits until it does.
 - An ordinary post that was left out gets one more chance, in the next edition, if anyone has
   discussed it by then.
 - A post has one topic.
 - Every member is a writer, and anyone may join. An admin appoints the editors.
-- No post, comment, topic or account can be edited or taken down.
+- No post, comment, topic or account can be edited or erased. An editor can hide a post or a comment,
+  or suspend a member who isn't an editor or an admin, and can undo either.
+- All that a suspended member has written counts as hidden, and they can't post or comment.
+  Reinstating them brings back all but what's been hidden singly.
+- A hidden post earns its topic no share. Once it's unhidden, it has the chances that it would have
+  had if it had been left out of each edition meanwhile.
+- Each hiding, suspension and undoing is listed for editors, for good. Asking for what's already so
+  changes nothing, not even the reason.
+- Hidden posts and comments still count toward their writer's quota, and their writer can't read
+  them unless they're an editor.
+- A comment's `hidden` is true if it's hidden singly or its writer is suspended, whatever its post's is.
+- A suspended member who comments on a hidden post is told that they're suspended.
+- A write that's repeated under its `idempotency-key` gets its first reply, even if it's since been
+  hidden. That reply has no words but those that the repeat itself sends.
 - A member whose name looks like an email address can't be made an editor, since nothing confirms
   that the address is theirs.
 - A day's quota runs from midnight to midnight in UTC.
@@ -58,6 +61,9 @@
   leftovers and what it was owed.
 - Every cutoff has an edition, even an empty one. After an outage, one edition covers all the cutoffs
   that were missed.
-- An edition goes by the posts, comments and flags as they are when it's issued, which may be a
-  little after its cutoff.
+- An edition goes by the posts, comments, flags and what's hidden as they are when it's issued, which
+  may be a little after its cutoff.
 - A post that's flagged late still goes to each follower of its topic who hasn't had it.
+- Debts that were saved in whole millionths stand as recorded, and rules 8 and 9 count from there.
+- Rule 7 doesn't cover how long a cutoff takes, though `issued_at` hints at how many share it.
+- Saved cutoffs stay as they are if the machine's clock is set back.

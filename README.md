@@ -144,3 +144,14 @@ Editions are issued one at a time, and other writes wait for each. One takes abo
 post on offer. With 50,000 on offer to each of 500 readers, the last came 34 s after the cutoff.
 
 Each post keeps about 100 bytes of memory for good. A cutoff only adds a shortlist for each topic.
+
+## Limits for an operator
+
+- **Anyone may join, and nothing is erased.** One address can make 600 accounts an hour, and each
+  may write 100 posts and 1,000 comments a day. A flood makes cutoffs late, and in the end fills the
+  disk or the memory. Once three quarters of `STET_MEMORY` is in use, writes get 507 until you raise
+  it. So watch both, and limit `POST /join` at a proxy if you need to.
+- **Saved cutoffs stay if the machine's clock is set back.** If it was 20 days fast, nobody gets an
+  edition for 20 days, unless they save their subscription again. Someone who saves theirs after
+  it's gone back past their last cutoff gets a second edition for that cutoff, with no post
+  repeated. So have the clock right before you start the server.
