@@ -1,5 +1,7 @@
-// Who may do what. Every member may read, post and comment. Editors also add topics and flag posts,
-// and an admin also appoints editors. A reader's digest is theirs alone, even from an admin.
+// Who may do what. Every member may read, post and comment. Editors also add topics, flag posts,
+// and decide what's hidden, which only they may read. An admin also appoints editors. A reader's
+// digest is theirs alone, even from an admin.
+import error
 import server/http
 import server/private_rows { Private, Reader }
 import server/saved_state { Tx }
@@ -13,6 +15,23 @@ pub const editor_role = 1
 pub const admin_role = 2
 
 pub type Editor = verbs.HasRole<Text, editor_role>
+
+pub fn may_read(caller: http.SignedIn<Text>, is_hidden: Bool) -> Bool {
+  not is_hidden or caller.role >= editor_role
+}
+
+// Fails unless the post exists, and the caller may read it.
+pub fn permit_reading(caller: http.SignedIn<Text>, state: State, post_id: Str) {
+  standing = error.found(state.standings.get(post_id))
+  if not may_read(caller, state.is_post_hidden(standing)) { fail hidden_post() }
+}
+
+// Fails unless the post exists, and isn't hidden. Not even an editor comments on one that is.
+pub fn permit_commenting(state: State, post_id: Str) {
+  if state.is_post_hidden(error.found(state.standings.get(post_id))) { fail hidden_post() }
+}
+
+fn hidden_post() -> error.Error { error.new(410, "That post is hidden.", code: "hidden") }
 
 // The right to read one member's private rows.
 pub check Viewer { reader: Reader }

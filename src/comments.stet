@@ -1,8 +1,8 @@
 // The discussion under each post.
-import error
 import json { Json }
 import server/http { Created, Reply, Request, Response, SignedIn }
 import server/verbs { Verbs }
+import ./access
 import ./paging { Listing, PageQuery, listing }
 import ./state { Comment, CommentText, byline_for, database }
 
@@ -20,6 +20,7 @@ fn view(id: Str, comment: Comment) -> CommentView {
 
 fn create(caller: SignedIn<Text>, request: Request, id: Str, new: NewComment) -> Response {
   database.write(request, caller, (state, tx) => {
+    access.permit_commenting(state, id)
     comment_id = tx.new_id()
     comment = Comment { byline: byline_for(tx), text: new.text }
     state.add_comment(id, comment_id, comment)
@@ -27,9 +28,14 @@ fn create(caller: SignedIn<Text>, request: Request, id: Str, new: NewComment) ->
   })
 }
 
-fn list(_: SignedIn<Text>, request: Request, id: Str, query: PageQuery) -> Listing<CommentView> {
+fn list(
+  caller: SignedIn<Text>,
+  request: Request,
+  id: Str,
+  query: PageQuery,
+) -> Listing<CommentView> {
   database.read(request, state => {
-    if not state.posts.has(id) { fail error.not_found() }
+    access.permit_reading(caller, state, id)
     oldest_first = state.comments.all().under(id)
     listing(oldest_first.page(query.from, query.limit, (key, comment) => view(key.1, comment)))
   })

@@ -15,6 +15,7 @@ import ./access
 import ./accounts
 import ./comments
 import ./editions
+import ./moderation
 import ./posts
 import ./privacy
 import ./state { database }
@@ -29,6 +30,7 @@ fn add_routes(edit router: http.Router<Text>) {
   topics.add_routes(edit router)
   posts.add_routes(edit router)
   comments.add_routes(edit router)
+  moderation.add_routes(edit router)
   subscriptions.add_routes(edit router)
   editions.add_routes(edit router)
   router.health("/healthz", () => true)

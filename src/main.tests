@@ -16,12 +16,15 @@ fn set_up_customer(name: Str) -> Customer {
   expect admin.put("/editors/{name}-editor", "").status() == 204
   subscribe(member, [("{name}-news", 1)], 5)
   _ = write_post(member, "{name}-news", "By {name}")
+  scenes.hide(admin, "/posts/{write_post(member, "{name}-news", "Spam by {name}")}")
   scenes.skip_ahead(24h)
   expect member.get("/editions/1").status() == 200
   Customer {
     people: [member],
     staff: [admin],
-    staff_only: ["POST /topics", "/editors/*", "/posts/:id/essential"],
+    staff_only: [
+      "POST /topics", "/editors/*", "/posts/:id/essential", "/posts/:id/hidden", "/moderation",
+    ],
     leavers: [(spare, spare.new_request("POST", "/logout", ""))],
   }
 }

@@ -26,6 +26,7 @@ data PostView is Json {
   body: Text,
   discussion: Int,
   essential: Bool,
+  hidden: Bool,
 }
 
 fn view(state: State, id: Str, post: Post) -> PostView {
@@ -39,6 +40,7 @@ fn view(state: State, id: Str, post: Post) -> PostView {
     body: post.body,
     discussion: standing.discussion,
     essential: standing.is_essential(),
+    hidden: state.is_post_hidden(standing),
   }
 }
 
@@ -53,7 +55,7 @@ fn create(caller: SignedIn<Text>, request: Request, topic: TopicName, new: NewPo
 }
 
 fn list(
-  _: SignedIn<Text>,
+  caller: SignedIn<Text>,
   request: Request,
   topic: TopicName,
   query: PageQuery,
@@ -61,12 +63,18 @@ fn list(
   database.read(request, state => {
     _ = error.found(state.topics.get(topic))
     newest_first = state.posts.all_with_key(it => it.topic, topic).reversed()
-    listing(newest_first.page(query.from, query.limit, (id, post) => view(state, id, post)))
+    listing(newest_first.page(query.from, query.limit, (id, post) => {
+      if not access.may_read(caller, state.is_post_hidden(state.standing(id))) { return none }
+      view(state, id, post)
+    }))
   })
 }
 
-fn show(_: SignedIn<Text>, request: Request, id: Str) -> PostView {
-  database.read(request, state => view(state, id, error.found(state.posts.get(id))))
+fn show(caller: SignedIn<Text>, request: Request, id: Str) -> PostView {
+  database.read(request, state => {
+    access.permit_reading(caller, state, id)
+    view(state, id, error.found(state.posts.get(id)))
+  })
 }
 
 fn flag(editor: Editor, request: Request, id: Str) -> Response {

@@ -44,6 +44,23 @@ pub fn comment_on(post_id: Str, member: TestClient) {
   expect member.post("/posts/{post_id}/comments", `{"text":"I agree."}`).status() == 201
 }
 
+pub fn grounds(reason: Str) -> Text { json.object().put("reason", reason).finish() }
+
+// `path` is a post's or a comment's.
+pub fn hide(editor: TestClient, path: Str, reason: Str = "Spam") {
+  expect editor.put("{path}/hidden", grounds(reason)).status() == 204
+}
+
+pub fn unhide(editor: TestClient, path: Str) {
+  expect editor.delete("{path}/hidden").status() == 204
+}
+
+// Returns one field of each item on a page, as JSON without its quotes.
+pub fn listed(member: TestClient, path: Str, field: Str) -> Text {
+  page = json.parse(member.get(path).body)
+  page.at("items").items().map(item => "{item.at(field).json()}".replace(`"`, "")).join(" ")
+}
+
 // Returns the body of a PUT /subscription. Each topic comes with its weight.
 pub fn subscription(
   topics: [(Str, Int)],

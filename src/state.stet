@@ -56,6 +56,7 @@ pub data Standing {
   posted: Position,
   flagged: Position? = none,
   discussion: Size = 0,
+  is_hidden_singly: Bool = false,
 }
 
 pub fn Standing.is_essential(self) -> Bool { @flagged is not none }
@@ -96,6 +97,14 @@ pub CommentIndexes is store.Indexes<(Text, Text), Comment> {
   }
 }
 
+pub type Reason = Text
+  where not it.is_blank() and it.char_count() <= 200, "must be 1 to 200 characters, and not blank"
+
+pub type Target = post(id: Text)
+
+// What an editor did. With a reason it hides its target, and without one it undoes that.
+pub data Decision { byline: Byline, target: Target, reason: Reason? }
+
 pub data DigestIndexes { cutoff: store.Due }
 
 pub DigestIndexes is store.Indexes<Text, Private<Digest>> {
@@ -118,6 +127,7 @@ pub type State {
   pub editions: store.Table<(Text, Int), Private<Edition>, store.OnDisk> = store.Table(),
   // The number of the edition in which a reader had a post, by reader and post.
   pub deliveries: store.Table<(Text, Text), Int, store.OnDisk> = store.Table(),
+  pub decisions: store.Table<Text, Decision, store.OnDisk> = store.Table(),  // oldest first
   pub readonly latest: Position = 0,
 }
 
@@ -132,7 +142,8 @@ pub State is saved_state.Stored {
 
   fn rules(before: State, after: State, edit tx: Tx) {
     // A new table won't compile until it's listed here.
-    State { topics, posts, standings, comments, digests, editions, deliveries, latest } = after
+    State { topics, posts, standings, comments, digests, editions, deliveries, decisions, latest } =
+      after
     is_editor = tx.role >= access.editor_role
 
     editors_add_topics = topics.all_changes(before.topics, (_, was, _) => is_editor and was is none)
@@ -198,6 +209,18 @@ pub State is saved_state.Stored {
       few_comments,
       message: "You may comment 1,000 times a day.",
     )
+
+    editors_decide = decisions.all_changes(before.decisions, (_, was, decision) => {
+      is_editor and was is none and decision?.byline.member_id == tx.user_id
+    })
+
+    tx.guard_rule("a decision is added by its editor, and never changes", editors_decide)
+
+    all_decided = standings.all_changes(before.standings, (id, _, _) => {
+      after.follows_decision(before, :post(id))
+    })
+
+    tx.guard_rule("nothing is hidden or brought back without a decision", all_decided)
 
     own_digest = digests.all_changes(before.digests, (reader, _, digest) => {
       reader == tx.user_id and (digest is none or digest?.owner == reader)
@@ -305,6 +328,37 @@ pub fn State.add_comment(edit self, post_id: Str, id: Str, take comment: Comment
 
   @comments.insert((post_id, id), comment)
 }
+
+// Carries out the decision and lists it, unless it asks for what's already so.
+pub fn State.decide(edit self, id: Str, take decision: Decision) {
+  hides = decision.reason is not none
+  if @is_singled_out(decision.target) == hides { return }
+
+  match decision.target {
+    :post(post_id) =>
+      @standings.put(post_id, Standing { ..@standing(post_id), is_hidden_singly: hides })
+  }
+
+  @decisions.insert(id, decision)
+}
+
+// Returns whether a decision about just this target is in force.
+fn State.is_singled_out(self, target: Target) -> Bool {
+  match target {
+    :post(id) => @standings.get(id)?.is_hidden_singly == true
+  }
+}
+
+// Returns whether the target is as it was before this change, or as a new decision says.
+fn State.follows_decision(self, before: State, target: Target) -> Bool {
+  hides = @is_singled_out(target)
+  hides == before.is_singled_out(target)
+    or not @decisions.all_changes(before.decisions, (_, _, decision) => {
+      decision?.target != target or (decision?.reason is not none) != hides
+    })
+}
+
+pub fn State.is_post_hidden(self, standing: Standing) -> Bool { standing.is_hidden_singly }
 
 pub fn State.standing(self, post_id: Str) -> Standing {
   @standings.get(post_id) else panic("each post has a standing")

@@ -9,6 +9,8 @@ fn sample_state() -> State {
   sample.topics.insert("news", Topic { description: "" })
   sample.add_post("first", post_by("ann"))
   sample.comments.insert(("first", "1"), comment_by("bo"))
+  sample.add_post("spam", post_by("bo"))
+  sample.decide("1", decision_by("ed", :post("spam")))
   sample.digests.insert("ann", digest_of("ann"))
   _ = sample.add_edition("ann", edition_of(["first"]))
   sample
@@ -92,7 +94,7 @@ test "each post has a standing in its own topic" {
 }
 
 test "a post or a flag comes after all earlier ones" {
-  position = each(1, 2, 3)
+  position = each(2, 3, 4)
   is_post_allowed = is_allowed("ed", state => {
     state.add_post("second", post_by("ed"))
     state.standings.put("second", Standing { topic: "news", posted: position })
@@ -103,14 +105,14 @@ test "a post or a flag comes after all earlier ones" {
     state.standings.put("first", Standing { topic: "news", posted: 1, flagged: position })
   })
 
-  expect is_post_allowed == (position == 2) and is_flag_allowed == (position == 2)
+  expect is_post_allowed == (position == 3) and is_flag_allowed == (position == 3)
 }
 
 test "a post keeps its position, and none is handed out again" {
   expect not is_allowed("ed", state => { state.latest = 0 })
   expect not is_allowed("ed", state => {
-    state.latest = 2
-    state.standings.put("first", Standing { topic: "news", posted: 2 })
+    state.latest = 3
+    state.standings.put("first", Standing { topic: "news", posted: 3 })
   })
 }
 
@@ -133,6 +135,37 @@ test "a member may comment 1,000 times a day" {
   })
 
   expect is_within == (count == 1_000)
+}
+
+fn decision_by(member_id: Str, target: Target, reason: Reason? = "Spam") -> Decision {
+  Decision { byline: byline_of(member_id), target, reason }
+}
+
+test "a decision is added by its editor, and never changes" {
+  target = Target.post("first")
+  expect is_allowed("ed", state => state.decide("2", decision_by("ed", target)))
+  expect not is_allowed("ann", state => state.decide("2", decision_by("ann", target)))
+  expect not is_allowed("ed", state => state.decide("2", decision_by("ann", target)))
+  expect not is_allowed("ed", state => state.decisions.put("1", decision_by("ed", target)))
+  expect not is_allowed("ed", state => state.decisions.remove("1"))
+}
+
+test "nothing is hidden or brought back without a decision" {
+  decision = each(decision_by("ed", :post("first")), decision_by("ed", :post("spam"), none))
+  reversed = decision_by("ed", decision.target, if decision.reason is none { "Spam" } else { none })
+  listed = each(
+    none,
+    some(decision),
+    some(reversed),
+    some(Decision { ..decision, target: :post("other") }),
+  )
+  is_decided = is_allowed("ed", state => {
+    state.decide("2", decision)
+    state.decisions.remove("2")
+    if listed is some(entry) { state.decisions.insert("2", entry) }
+  })
+
+  expect is_decided == (listed == decision)
 }
 
 test "a digest is changed only for its reader" {

@@ -1,0 +1,64 @@
+// Hiding spam and abuse, and the list of what the editors have decided.
+import error
+import json { Json }
+import server/http { Request, Response }
+import server/saved_state { Tx }
+import server/verbs { Verbs }
+import ./access { Editor }
+import ./paging { Listing, PageQuery, listing }
+import ./state { Decision, Reason, State, Target, byline_for, database }
+
+pub fn add_routes(edit router: http.Router<Text>) {
+  router.write("PUT /posts/:id/hidden", hide_post)
+  router.write("DELETE /posts/:id/hidden", unhide_post)
+  router.read("GET /moderation", list)
+}
+
+data Grounds is Json { reason: Reason }
+
+fn hide_post(editor: Editor, request: Request, id: Str, grounds: Grounds) -> Response {
+  decide_on_post(editor, request, id, grounds.reason)
+}
+
+fn unhide_post(editor: Editor, request: Request, id: Str) -> Response {
+  decide_on_post(editor, request, id, none)
+}
+
+fn decide_on_post(editor: Editor, request: Request, id: Str, reason: Reason?) -> Response {
+  database.write(request, editor.caller, (state, tx) => {
+    if not state.posts.has(id) { fail error.not_found() }
+    decide(edit state, edit tx, :post(id), reason)
+  })
+}
+
+fn decide(edit state: State, edit tx: Tx, target: Target, reason: Reason?) -> Response {
+  tx.allow_when_full()  // A flood of spam may be what filled it.
+  state.decide(tx.new_id(), Decision { byline: byline_for(tx), target, reason })
+  http.empty(204)
+}
+
+type Action = hide | unhide
+
+data DecisionView is Json {
+  at: Moment,
+  editor: Text,
+  action: Action,
+  reason: Text?,
+  post: Text? = none,
+}
+
+fn view(decision: Decision) -> DecisionView {
+  Decision { byline, target, reason } = decision
+  action = if reason is none { Action.unhide } else { Action.hide }
+  shown = DecisionView { at: byline.at, editor: byline.name, action, reason }
+  match target {
+    :post(id) => DecisionView { ..shown, post: id }
+  }
+}
+
+fn list(_: Editor, request: Request, query: PageQuery) -> Listing<DecisionView> {
+  database.read(request, state => {
+    newest_first = state.decisions.all().reversed()
+    listing(newest_first.page(query.from, query.limit, (_, decision) => view(decision)))
+  })
+}

@@ -1,0 +1,131 @@
+import json
+import server/scenarios { TestClient, anonymous, kill, start }
+import ./scenes {
+  admin_with_topics, comment_on, grounds, hide, listed, sign_up, unhide, with_server, write_post,
+}
+
+with scenarios
+
+fn expect_hidden(member: TestClient, post: Str) {
+  for reply in [
+    member.get(post),
+    member.get("{post}/comments"),
+    member.post("{post}/comments", `{"text":"Yes"}`),
+  ] {
+    expect reply.status() == 410 and reply.text_at("error") == "hidden"
+  }
+}
+
+test "only editors read a hidden post, and nobody comments on it" {
+  with_server(() => {
+    (root, ann, bob, ed) =
+      (admin_with_topics(["news"]), sign_up("ann"), sign_up("bob"), sign_up("ed"))
+    expect root.put("/editors/ed", "").status() == 204
+    ids = ["A", "B", "C"].map(title => write_post(bob, "news", title))
+    comment_on(ids[2], ann)
+    c = "/posts/{ids[2]}"
+    shown = ann.get(c).body
+    hide(ed, c)
+    kill()
+    start([])
+
+    for member in [ann, bob] {
+      expect listed(member, "/topics/news/posts?limit=2", "title") == "B A"
+      expect_hidden(member, c)
+    }
+
+    for editor in [root, ed] {
+      expect listed(editor, "/topics/news/posts", "title") == "C B A"
+      expect listed(editor, "/topics/news/posts", "hidden") == "true false false"
+      expect editor.get(c).json_at("hidden") == "true"
+      expect listed(editor, "{c}/comments", "writer") == "ann"
+      expect editor.post("{c}/comments", `{"text":"Yes"}`).status() == 410
+    }
+
+    expect root.delete("/editors/ed").status() == 204
+    expect_hidden(ed, c)
+    unhide(root, c)
+    expect ann.get(c).body == shown
+  })
+}
+
+test "pages stay full, and end with the last post that isn't hidden" {
+  with_server(() => {
+    (root, ann) = (admin_with_topics(["news"]), sign_up("ann"))
+    for title in "x A x B x x C D x".words() {
+      id = write_post(ann, "news", title)
+      if title == "x" { hide(root, "/posts/{id}") }
+    }
+
+    first = "/topics/news/posts?limit=2"
+    second = "{first}&from={ann.get(first).text_at("next")}"
+    expect listed(ann, first, "title") == "D C" and listed(ann, second, "title") == "B A"
+    expect ann.get(second).json_at("next") == "null"
+  })
+}
+
+test "hidden posts still count toward the quota" {
+  with_server(() => {
+    (root, bob) = (admin_with_topics(["news"]), sign_up("bob"))
+    for _ in 0..99 { _ = write_post(bob, "news", "Hi") }
+    hide(root, "/posts/{write_post(bob, "news", "Hi")}")
+    expect bob.post("/topics/news/posts", `{"title":"Hi"}`).status() == 409
+  })
+}
+
+test "only an editor decides, and needs a reason and a target that exists" {
+  with_server(() => {
+    (root, ann) = (admin_with_topics(["news"]), sign_up("ann"))
+    post = "/posts/{write_post(ann, "news", "A")}"
+    for path in ["{post}/hidden"] {
+      for (caller, status) in [(ann, 403), (anonymous(), 401)] {
+        expect caller.put(path, grounds("Spam")).status() == status
+        expect caller.delete(path).status() == status
+        expect caller.get("/moderation").status() == status
+      }
+
+      for body in ["", `{}`, grounds(""), grounds(" \n"), grounds("x".repeat(201))] {
+        expect root.put(path, body).status() == 400
+      }
+
+      expect root.put(path, grounds("é".repeat(200))).status() == 204
+    }
+
+    for path in ["/posts/nothing/hidden"] {
+      expect root.put(path, grounds("Spam")).status() == 404 and root.delete(path).status() == 404
+    }
+
+    expect listed(root, "/moderation", "action") == "hide"
+  })
+}
+
+// Returns each entry of GET /moderation, without its time, which has to be today's.
+fn entries(editor: TestClient) -> List<Text> {
+  page = json.parse(editor.get("/moderation").body)
+  page.at("items").items().map(item => {
+    at = item.at("at").text()
+    expect at.starts_with("2027-03-01T09:")
+    "{item.json()}".replace("\"at\":\"{at}\",", "")
+  })
+}
+
+test "each decision that changes something is listed, newest first" {
+  with_server(() => {
+    (root, bob) = (admin_with_topics(["news"]), sign_up("bob"))
+    a = write_post(bob, "news", "A")
+    for reason in ["Spam", "Rude"] { hide(root, "/posts/{a}", reason) }
+    for _ in 0..2 { unhide(root, "/posts/{a}") }
+
+    expect entries(root).map(entry => entry.replace(a, "A")) == [
+      `{"editor":"root","action":"unhide","post":"A"}`,
+      `{"editor":"root","action":"hide","reason":"Spam","post":"A"}`,
+    ]
+
+    saved = root.get("/moderation").body
+    kill()
+    start([])
+    expect root.get("/moderation").body == saved
+    next = root.get("/moderation?limit=1").text_at("next")
+    expect listed(root, "/moderation?from={next}", "action") == "hide"
+  })
+}
