@@ -82,6 +82,7 @@ fn compose(
   interests = digest.subscription.topics
   length = digest.subscription.length
   offers = interests.map(interest => offering.offer_for(state, reader, digest, interest))
+  horizons = interests.map(interest => offering.horizon(state, reader, digest, interest.topic))
 
   var sections = List<Section>(), memory = Map<Text, TopicMemory>()
   selections = selection.select(length, offers)
@@ -98,7 +99,7 @@ fn compose(
 
     invariant every j in 0..i {
       memory.get(interests[j].topic) is some(kept)
-        and is_memory_after(kept, selections[j], digest, state.latest)
+        and is_memory_after(kept, selections[j], digest, horizons[j])
     }
 
     invariant every j in i..interests.size { not memory.has(interests[j].topic) }
@@ -120,7 +121,7 @@ fn compose(
     prove chosen.ordinary.picked.size + chosen.ordinary.left_out.count == offers[i].ordinary.size
 
     sections.push(section_for(state, digest, interests[i], chosen))
-    memory[interests[i].topic] = memory_after(chosen, digest, state.latest)
+    memory[interests[i].topic] = memory_after(chosen, digest, horizons[i])
   }
 
   // A post on offer was either picked, and so is shown, or left out, and so is remembered.
@@ -135,13 +136,17 @@ fn compose(
 }
 
 // An essential post is carried until it has a place, and an ordinary one is carried once.
-fn memory_after(chosen: Selection, digest: Digest, latest: Position) -> TopicMemory {
-  claim is_memory_after(result, chosen, digest, latest)
+fn memory_after(chosen: Selection, digest: Digest, horizon: Position) -> TopicMemory {
+  claim is_memory_after(result, chosen, digest, horizon)
 
   oldest_waiting = chosen.essential.left_out.earliest
   TopicMemory {
     owed: chosen.owed,
-    essential_after: if oldest_waiting is some(position) { position - 1 } else { latest },
+    essential_after: if oldest_waiting is some(position) {
+      min(position - 1, horizon)
+    } else {
+      horizon
+    },
     ordinary_after: digest.seen_through,
   }
 }

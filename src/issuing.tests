@@ -6,7 +6,7 @@ import ./digest { Subscription }
 import ./ledger { Ledger, Supply }
 import ./schedule { Schedule }
 import ./shares { Weight }
-import ./state { Byline, Comment, Post, Topic }
+import ./state { Byline, Comment, Decision, Post, Target, Topic }
 import ./subscriptions
 
 type TopicId = art | news | sport
@@ -28,6 +28,8 @@ type Step =
   | comment(u8, Member)
   | flag(u8)
   | unflag(u8)
+  | hide(u8)
+  | unhide(u8)
   | choose(Choice)
   | stop
   | cutoff
@@ -46,10 +48,11 @@ data ModelPost {
   is_awaited: Bool = false,  // The reader has followed its topic ever since it was flagged.
   has_waited: Bool = false,  // There's been an edition since it was flagged.
   was_shown: Bool = false,
+  is_hidden: Bool = false,
 }
 
 fn ModelPost.is_on_offer(self) -> Bool {
-  if @was_shown { return false }
+  if @was_shown or @is_hidden { return false }
   if @is_flagged { return @is_awaited }
   @age is :new or (@age is :missed_once and @commenters.size > 0)
 }
@@ -122,6 +125,17 @@ fn World.set_flag(edit self, at: Int, is_flagged: Bool) {
   }
 
   @posts[at].is_flagged = is_flagged
+}
+
+fn World.decide(edit self, target: Target, hides: Bool) {
+  byline = Byline { member_id: "ed", name: "Mx ed", at: @now }
+  id = @state.decisions.size().zero_pad(6)
+  @state.decide(id, Decision { byline, target, reason: if hides { "Spam" } else { none } })
+}
+
+fn World.hide_post(edit self, at: Int, hides: Bool) {
+  @decide(:post(@posts[at].id), hides)
+  @posts[at].is_hidden = hides
 }
 
 fn World.choose(edit self, choice: Choice) {
@@ -229,6 +243,8 @@ fn check_history(first: Choice, steps: [Step]) {
       :comment(pick, member) => world.comment(world.recent(pick), member, "{i}")
       :flag(pick) => world.set_flag(world.recent(pick), true)
       :unflag(pick) => world.set_flag(world.recent(pick), false)
+      :hide(pick) => world.hide_post(world.recent(pick), true)
+      :unhide(pick) => world.hide_post(world.recent(pick), false)
       :choose(choice) => world.choose(choice)
       :stop => world.stop()
       :cutoff => world.reach_cutoff(0s)
@@ -277,6 +293,22 @@ test "editions agree with the model over long histories that are full of ties" {
   var rng = random.new(u64(each(0..20)))
   first = random_choice(edit rng)
   check_history(first, List.filled_by(400, _ => random_step(edit rng)))
+}
+
+fn random_moderation(edit rng: random.Rng) -> Step {
+  pick = u8(rng.below(8))
+  match rng.below(5) {
+    0..=1 => :hide(pick)
+    else => :unhide(pick)
+  }
+}
+
+test "editions agree with the model over long histories of hiding and undoing it" {
+  var rng = random.new(u64(each(0..20)))
+  first = random_choice(edit rng)
+  check_history(first, List.filled_by(400, _ => {
+    if rng.below(5) < 2 { random_moderation(edit rng) } else { random_step(edit rng) }
+  }))
 }
 
 const crowd_size = 20_000

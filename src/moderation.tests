@@ -1,7 +1,9 @@
+import arrays
 import json
-import server/scenarios { TestClient, anonymous, kill, start }
+import server/scenarios { TestClient, anonymous, day, kill, start }
 import ./scenes {
-  admin_with_topics, comment_on, grounds, hide, listed, sign_up, unhide, with_server, write_post,
+  admin_with_topics, comment_on, grounds, hide, listed, sign_up, skip_ahead, split, subscribe,
+  titles, unhide, with_server, write_post,
 }
 
 with scenarios
@@ -127,5 +129,91 @@ test "each decision that changes something is listed, newest first" {
     expect root.get("/moderation").body == saved
     next = root.get("/moderation?limit=1").text_at("next")
     expect listed(root, "/moderation?from={next}", "action") == "hide"
+  })
+}
+
+// Returns Root, Ann, Bob and Cyd, once Ann has subscribed to news.
+fn cast(length: Int) -> (TestClient, TestClient, TestClient, TestClient) {
+  (root, ann) = (admin_with_topics(["news", "art"]), sign_up("ann"))
+  subscribe(ann, [("news", 1)], length)
+  (root, ann, sign_up("bob"), sign_up("cyd"))
+}
+
+fn flag(editor: TestClient, id: Str) {
+  expect editor.put("/posts/{id}/essential", "").status() == 204
+}
+
+// Passes a cutoff, and returns its edition, as in "A 0 essential, B 1 carried, 2 left out". The
+// number after a title is its discussion.
+fn next_edition(reader: TestClient) -> Text {
+  skip_ahead(day)
+  last_edition(reader)
+}
+
+fn last_edition(reader: TestClient) -> Text {
+  edition =
+    json.parse(reader.get("/editions/{reader.get("/editions").int_at("items.0.number")}").body)
+  items = edition.at("sections").item(0).at("items").items().map(item => {
+    marks = ["essential", "carried"].filter(mark => item.at(mark).bool()).map(mark => " {mark}")
+    "{item.at("title").text()} {item.at("discussion").int()}{marks.join("")}, "
+  })
+
+  "{items.join("")}{edition.at("left_out").int()} left out"
+}
+
+test "a hidden post takes no place and isn't counted, even if it's essential" {
+  with_server(() => {
+    (root, ann, bob, cyd) = cast(2)
+    subscribe(root, [("news", 1)], 2)
+    ids = ["A", "B", "C"].map(title => write_post(bob, "news", title))
+    for id in ids[1..] { comment_on(id, cyd) }
+    flag(root, ids[2])
+    hide(root, "/posts/{ids[2]}")
+    expect next_edition(ann) == "B 1, A 0, 0 left out" and last_edition(root) == last_edition(ann)
+  })
+}
+
+test "a hidden post earns its topic no share" {
+  (hidden, is_undone, places, left_out) = each(
+    (0, false, "2 -0.500000, 1 0.500000", 4),
+    (2, true, "2 -0.500000, 1 0.500000", 4),
+    (1, false, "2 0.000000, 1 0.000000", 3),
+    (2, false, "3 0.000000, 0 0.000000", 2),
+  )
+
+  with_server(() => {
+    (root, ann, bob, _) = cast(3)
+    subscribe(ann, [("news", 1), ("art", 1)], 3)
+    for _ in 0..5 { _ = write_post(bob, "news", "N") }
+    art = ["A1", "A2"].map(title => write_post(bob, "art", title))
+    for id in art[..hidden] { hide(root, "/posts/{id}") }
+    if is_undone {
+      for id in art { unhide(root, "/posts/{id}") }
+    }
+
+    skip_ahead(day)
+    expect split(ann, 1) == places and ann.get("/editions/1").int_at("left_out") == left_out
+  })
+}
+
+test "an unhidden post has the chances of one that was left out meanwhile" {
+  with_server(() => {
+    (root, ann, bob, cyd) = cast(5)
+    [a, b, c, d] = arrays.map(["A", "B", "C", "D"], title => write_post(bob, "news", title))
+    for id in [a, d] { comment_on(id, cyd) }
+    flag(root, c)
+    for id in [a, b, c, d] { hide(root, "/posts/{id}") }
+    expect next_edition(ann) == "0 left out"
+
+    for id in [a, b] { unhide(root, "/posts/{id}") }
+    expect next_edition(ann) == "A 1 carried, 0 left out"
+    kill()
+    start([])
+    expect next_edition(ann) == "0 left out"
+
+    for id in [c, d] { unhide(root, "/posts/{id}") }
+    expect next_edition(ann) == "C 0 essential carried, 0 left out"
+    flag(root, d)
+    expect next_edition(ann) == "D 1 essential, 0 left out"
   })
 }

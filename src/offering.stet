@@ -2,7 +2,7 @@
 import ./digest { Digest, Interest }
 import ./selection { Offer }
 import ./shortlist { Candidate, Shortlist }
-import ./state { Standing, State }
+import ./state { Position, Standing, State }
 
 pub fn offer_for(state: State, reader: Str, digest: Digest, interest: Interest) -> Offer {
   claim is_offer_for(result, state, reader, digest, interest)
@@ -88,6 +88,7 @@ fn candidates(
     prove state.standings.row(post_id) == standing
     prove position > start
     prove standing.topic == topic and standing.is_essential() == is_essential
+    if state.is_post_hidden(standing) { continue }
     if digest.is_leftover(position) and not is_good_leftover(standing) { continue }
     if post_id <= newest_delivered and state.deliveries.has((reader, post_id)) { continue }
 
@@ -102,6 +103,21 @@ fn candidates(
 
   proof same_posts(found, on_offer(state, reader, digest, topic, is_essential))
   best
+}
+
+// Returns how far this edition can settle the topic's essential posts. That's all the way, unless
+// the reader is waiting for one that's hidden, and then it's to just before the first of those.
+pub fn horizon(state: State, reader: Str, digest: Digest, topic: Str) -> Position {
+  start = digest.memory_of(topic).essential_after
+  var settled = state.latest
+  for row in state.queue_after(topic, is_essential: true, start: start) {
+    standing = row.value()
+    if state.is_post_hidden(standing) and not state.deliveries.has((reader, row.key())) {
+      settled = min(settled, standing.position() - 1)
+    }
+  }
+
+  settled
 }
 
 fn is_good_leftover(standing: Standing) -> Bool {
@@ -151,8 +167,8 @@ spec fn candidate(post_id: Text, standing: Standing) -> Candidate {
   }
 }
 
-// A post is on offer if the reader hasn't had it, and it's past where the last edition said to
-// look. An ordinary one also has to be new, or else discussed.
+// A post is on offer if it isn't hidden, the reader hasn't had it, and it's past where the last
+// edition said to look. An ordinary one also has to be new, or else discussed.
 pub spec fn is_on_offer(
   state: State,
   reader: Str,
@@ -164,6 +180,7 @@ pub spec fn is_on_offer(
   standing = state.standings.row(post.post_id) else return false
   if standing.topic != topic or post != candidate(post.post_id, standing) { return false }
   if state.deliveries.row((reader, post.post_id)) is not none { return false }
+  if standing.is_hidden_singly { return false }
 
   memory = digest.memory.get(topic)
   if standing.flagged is not none {
