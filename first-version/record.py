@@ -63,19 +63,25 @@ test "record" {
 }
 """
 
-here = pathlib.Path(__file__).resolve().parent
-with tempfile.TemporaryDirectory() as old:
-    subprocess.run(["git", "clone", "-q", here.parent, old], check=True)
-    subprocess.run(["git", "checkout", "-q", COMMIT], cwd=old, check=True)
-    pathlib.Path(old, "src/main.tests").write_text(SCENE)
-    run = subprocess.run(["stet", "test", "src/main.tests"], cwd=old, capture_output=True, text=True)
 
-printed = run.stdout + run.stderr
-assert run.returncode == 0, printed
-shutil.rmtree(here / "data", ignore_errors=True)
-for name, digits in re.findall(r"FILE (\S+) ([0-9a-f]*) END", printed):
-    # The server makes these again. Two only reserve disk space, and the other is a key.
-    if name.endswith(("room", "repeats")):
-        continue
-    (here / name).parent.mkdir(parents=True, exist_ok=True)
-    (here / name).write_bytes(bytes.fromhex(digits))
+def record(here, commit, scene):
+    with tempfile.TemporaryDirectory() as old:
+        subprocess.run(["git", "clone", "-q", here.parent, old], check=True)
+        subprocess.run(["git", "checkout", "-q", commit], cwd=old, check=True)
+        pathlib.Path(old, "src/main.tests").write_text(scene)
+        command = ["stet", "test", "src/main.tests"]
+        run = subprocess.run(command, cwd=old, capture_output=True, text=True)
+
+    printed = run.stdout + run.stderr
+    assert run.returncode == 0, printed
+    shutil.rmtree(here / "data", ignore_errors=True)
+    for name, digits in re.findall(r"FILE (\S+) ([0-9a-f]*) END", printed):
+        # The server makes these again. Two only reserve disk space, and the other is a key.
+        if name.endswith(("room", "repeats")):
+            continue
+        (here / name).parent.mkdir(parents=True, exist_ok=True)
+        (here / name).write_bytes(bytes.fromhex(digits))
+
+
+if __name__ == "__main__":
+    record(pathlib.Path(__file__).resolve().parent, COMMIT, SCENE)

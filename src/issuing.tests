@@ -364,7 +364,7 @@ test "whatever kind of crowd is on offer, a cutoff picks the best of it in littl
       :scattered => 1 + rng.below(50)
     }
 
-    expect world.state.standings.update("{i}", it => { it.discussion = discussion })
+    expect world.state.standings.update("{i}", it => { it.commenter_count = discussion })
     world.state.set_essential("{i}", is_essential)
   }
 
@@ -384,7 +384,7 @@ test "whatever kind of crowd is on offer, a cutoff picks the best of it in littl
   for section in edition.sections {
     ranked = unseen
       .filter(((_, it)) => it.topic == section.topic)
-      .sorted_by(((_, it)) => (-it.discussion, it.position()))
+      .sorted_by(((_, it)) => (-it.commenter_count, it.position()))
     expect section.items.map(it => it.post_id) == ranked[..section.items.size].map(it => it.0)
     expect section.items.all(it => it.is_essential == is_essential and it.is_carried == is_carried)
     expect section.left_out == ranked.size - section.items.size

@@ -96,7 +96,7 @@ fn candidates(
     if position <= last_position { panic("positions rise along a queue") }
     last_position = position
 
-    post = Candidate { post_id, discussion: standing.discussion, position }
+    post = Candidate { post_id, discussion: standing.commenter_count, position }
     spec found = found + [post]
     best.add(post)
   }
@@ -121,7 +121,7 @@ pub fn horizon(state: State, reader: Str, digest: Digest, topic: Str) -> Positio
 }
 
 fn is_good_leftover(standing: Standing) -> Bool {
-  standing.is_essential() or standing.discussion > 0
+  standing.is_essential() or standing.commenter_count > 0
 }
 
 pub spec fn are_unseen(state: State, reader: Str, posts: [Candidate]) -> Bool {
@@ -162,7 +162,7 @@ spec fn all_posts(state: State) -> [Candidate] {
 spec fn candidate(post_id: Text, standing: Standing) -> Candidate {
   Candidate {
     post_id,
-    discussion: standing.discussion,
+    discussion: standing.commenter_count,
     position: standing.flagged else standing.posted,
   }
 }

@@ -50,13 +50,25 @@ pub PostIndexes is store.Indexes<Text, Post> {
 pub type Position = Int where it >= 0
 
 // What ranks a post. It's kept apart from the post's text, since it changes, and every cutoff reads
-// many of them. `discussion` is how many members have commented, not counting the writer.
+// many of them. `commenter_count` is how many rows it has in `State.commenters`.
 pub data Standing {
   topic: TopicName,
   posted: Position,
   flagged: Position? = none,
-  discussion: Size = 0,
+  commenter_count: Size = 0,
   is_hidden_singly: Bool = false,
+  writer: WriterNumber = 0,  // It's 0 only in old data, until backfill.stet has run.
+}
+
+pub Standing is store.Row { commenter_count as "discussion" }
+
+// Every standing stays in memory, so it has a number for its writer in place of their long id.
+pub type WriterNumber = u32
+
+pub data WriterIndexes { member: store.Index<Text> }
+
+pub WriterIndexes is store.Indexes<WriterNumber, Text> {
+  fn add_keys(edit self, _number: WriterNumber, member_id: Text) { @member.add_unique(member_id) }
 }
 
 pub fn Standing.is_essential(self) -> Bool { @flagged is not none }
@@ -121,6 +133,10 @@ pub type State {
   pub standings: store.Table<Text, Standing, store.InMemory, StandingIndexes> = store.Table(),
   // by post and id
   pub comments: store.Table<(Text, Text), Comment, store.OnDisk, CommentIndexes> = store.Table(),
+  // The members who have a comment on another's post, by post and member.
+  pub commenters: store.Table<(Text, Text), Bool, store.OnDisk> = store.Table(),
+  // The id of each member who has posted.
+  pub writers: store.Table<WriterNumber, Text, store.InMemory, WriterIndexes> = store.Table(),
   // by reader
   pub digests: store.Table<Text, Private<Digest>, store.InMemory, DigestIndexes> = store.Table(),
   // by reader and number
@@ -142,8 +158,20 @@ pub State is saved_state.Stored {
 
   fn rules(before: State, after: State, edit tx: Tx) {
     // A new table won't compile until it's listed here.
-    State { topics, posts, standings, comments, digests, editions, deliveries, decisions, latest } =
-      after
+    State {
+      topics,
+      posts,
+      standings,
+      comments,
+      commenters,
+      writers,
+      digests,
+      editions,
+      deliveries,
+      decisions,
+      latest,
+    } = after
+
     is_editor = tx.role >= access.editor_role
 
     editors_add_topics = topics.all_changes(before.topics, (_, was, _) => is_editor and was is none)
@@ -172,6 +200,15 @@ pub State is saved_state.Stored {
       })
 
     tx.guard_rule("each post has a standing in its own topic", standings_match)
+
+    writers_match = writers.all_old_rows(before.writers, _ => false)
+      and standings.all_changes(before.standings, (id, was, standing) => {
+        kept = standing else return true
+        was?.writer == kept.writer
+          or writers.get(kept.writer) == posts.read(id, post => post.byline.member_id)
+      })
+
+    tx.guard_rule("a standing has the number of its post's writer", writers_match)
 
     // Digests may have got as far as `before.latest`, and would miss anything that's put behind it.
     positions_are_new = latest >= before.latest
@@ -209,6 +246,21 @@ pub State is saved_state.Stored {
       few_comments,
       message: "You may comment 1,000 times a day.",
     )
+
+    commenters_match = commenters.all_changes(
+      before.commenters,
+      (key, _, _) => after.is_listed_rightly(key.0, key.1),
+    )
+      and comments.all_changes(before.comments, ((post_id, _), _, comment) => {
+        kept = comment else return true
+        after.is_listed_rightly(post_id, kept.byline.member_id)
+          and after.is_counted_rightly(post_id)
+      })
+      and standings.all_changes(before.standings, (id, was, standing) => {
+        (was?.commenter_count else 0) == standing?.commenter_count or after.is_counted_rightly(id)
+      })
+
+    tx.guard_rule("a post's commenters follow its comments", commenters_match)
 
     editors_decide = decisions.all_changes(before.decisions, (_, was, decision) => {
       is_editor and was is none and decision?.byline.member_id == tx.user_id
@@ -304,8 +356,17 @@ pub State is saved_state.Stored {
 
 pub fn State.add_post(edit self, id: Str, take post: Post) {
   @latest += 1
-  @standings.insert(id, Standing { topic: post.topic, posted: @latest })
+  writer = @number_writer(post.byline.member_id)
+  @standings.insert(id, Standing { topic: post.topic, posted: @latest, writer })
   @posts.insert(id, post)
+}
+
+// Returns the member's number, after giving them one if they have none.
+pub fn State.number_writer(edit self, member_id: Str) -> WriterNumber {
+  if @writers.find(it => it.member, member_id) is some((known, _)) { return known }
+  number = u32(@writers.size() + 1)
+  @writers.insert(number, member_id)
+  number
 }
 
 pub fn State.set_essential(edit self, post_id: Str, is_essential: Bool) {
@@ -320,13 +381,37 @@ pub fn State.set_essential(edit self, post_id: Str, is_essential: Bool) {
 
 pub fn State.add_comment(edit self, post_id: Str, id: Str, take comment: Comment) {
   member_id = comment.byline.member_id
-  writer_id = error.found(@posts.read(post_id, post => post.byline.member_id))
-  is_first = @comments.count_by(it => it.commenter, (post_id, member_id)) == 0
-  if is_first and member_id != writer_id {
-    _ = @standings.update(post_id, standing => { standing.discussion += 1 })
+  @comments.insert((post_id, id), comment)
+  @update_commenter(post_id, member_id)
+}
+
+// Call this whenever the member's comments on the post have changed.
+fn State.update_commenter(edit self, post_id: Str, member_id: Str) {
+  counts = @is_commenter(post_id, member_id)
+  if counts == @commenters.has((post_id, member_id)) { return }
+  if counts {
+    @commenters.insert((post_id, member_id), true)
+  } else {
+    @commenters.remove((post_id, member_id))
   }
 
-  @comments.insert((post_id, id), comment)
+  _ = @standings.update(post_id, standing => {
+    standing.commenter_count += if counts { 1 } else { -1 }
+  })
+}
+
+// Returns whether the member belongs among the post's `commenters`, going by the comments alone.
+pub fn State.is_commenter(self, post_id: Str, member_id: Str) -> Bool {
+  @comments.count_by(it => it.commenter, (post_id, member_id)) > 0
+    and @posts.read(post_id, post => post.byline.member_id != member_id) == true
+}
+
+fn State.is_listed_rightly(self, post_id: Str, member_id: Str) -> Bool {
+  @commenters.has((post_id, member_id)) == @is_commenter(post_id, member_id)
+}
+
+fn State.is_counted_rightly(self, post_id: Str) -> Bool {
+  @standings.get(post_id)?.commenter_count == @commenters.count_under(post_id)
 }
 
 // Carries out the decision and lists it, unless it asks for what's already so.

@@ -8,7 +8,7 @@ fn sample_state() -> State {
   var sample = State {}
   sample.topics.insert("news", Topic { description: "" })
   sample.add_post("first", post_by("ann"))
-  sample.comments.insert(("first", "1"), comment_by("bo"))
+  sample.add_comment("first", "1", comment_by("bo"))
   sample.add_post("spam", post_by("bo"))
   sample.decide("1", decision_by("ed", :post("spam")))
   sample.digests.insert("ann", digest_of("ann"))
@@ -88,8 +88,8 @@ test "each post has a standing in its own topic" {
   expect not is_allowed("bo", state => state.posts.insert("second", post_by("bo")))
   expect not is_allowed("bo", state => state.standings.remove("first"))
   expect not is_allowed("bo", state => state.standings.put("first", Standing {
+    ..state.standing("first"),
     topic: "art",
-    posted: 1,
   }))
 }
 
@@ -97,12 +97,12 @@ test "a post or a flag comes after all earlier ones" {
   position = each(2, 3, 4)
   is_post_allowed = is_allowed("ed", state => {
     state.add_post("second", post_by("ed"))
-    state.standings.put("second", Standing { topic: "news", posted: position })
+    state.standings.put("second", Standing { ..state.standing("second"), posted: position })
   })
 
   is_flag_allowed = is_allowed("ed", state => {
     state.set_essential("first", true)
-    state.standings.put("first", Standing { topic: "news", posted: 1, flagged: position })
+    state.standings.put("first", Standing { ..state.standing("first"), flagged: position })
   })
 
   expect is_post_allowed == (position == 3) and is_flag_allowed == (position == 3)
@@ -112,7 +112,7 @@ test "a post keeps its position, and none is handed out again" {
   expect not is_allowed("ed", state => { state.latest = 0 })
   expect not is_allowed("ed", state => {
     state.latest = 3
-    state.standings.put("first", Standing { topic: "news", posted: 3 })
+    state.standings.put("first", Standing { ..state.standing("first"), posted: 3 })
   })
 }
 
@@ -123,7 +123,7 @@ test "only an editor flags a post" {
 
 test "a comment is added to a post by its writer, and never changes" {
   expect is_allowed("bo", state => state.comments.insert(("first", "2"), comment_by("bo")))
-  expect not is_allowed("bo", state => state.comments.insert(("first", "2"), comment_by("ann")))
+  expect not is_allowed("bo", state => state.add_comment("first", "2", comment_by("ann")))
   expect not is_allowed("bo", state => state.comments.insert(("nothing", "2"), comment_by("bo")))
   expect not is_allowed("bo", state => state.comments.remove(("first", "1")))
 }
@@ -131,10 +131,29 @@ test "a comment is added to a post by its writer, and never changes" {
 test "a member may comment 1,000 times a day" {
   count = each(1_000, 1_001)
   is_within = is_allowed("cy", state => {
-    for i in 0..count { state.comments.insert(("first", "cy {i}"), comment_by("cy")) }
+    for i in 0..count { state.add_comment("first", "cy {i}", comment_by("cy")) }
   })
 
   expect is_within == (count == 1_000)
+}
+
+test "a standing has the number of its post's writer" {
+  expect not is_allowed("bo", state => state.writers.put(1, "cy"))
+  expect not is_allowed("bo", state => _ =
+    state.standings.update("first", it => { it.writer = each(0, 2) }))
+}
+
+test "a post's commenters follow its comments" {
+  expect is_allowed("cy", state => state.add_comment("first", "2", comment_by("cy")))
+  expect not is_allowed("cy", state => state.comments.insert(("first", "2"), comment_by("cy")))
+  expect not is_allowed("cy", state => state.commenters.insert(("first", "cy"), true))
+  expect not is_allowed("cy", state => state.commenters.remove(("first", "bo")))
+  expect not is_allowed("cy", state => _ =
+    state.standings.update("first", it => { it.commenter_count = 2 }))
+  expect not is_allowed("cy", state => {
+    state.comments.insert(("first", "2"), comment_by("cy"))
+    state.commenters.insert(("first", "cy"), true)
+  })
 }
 
 fn decision_by(member_id: Str, target: Target, reason: Reason? = "Spam") -> Decision {

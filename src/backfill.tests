@@ -1,0 +1,94 @@
+// before-moderation/record.py shows what's in the data that these scenes start on.
+import server/saved_state
+import server/scenarios { kill, start, wait }
+import ./scenes { comment_on, listed, log_in }
+import ./state { Byline, Comment, Post, Topic }
+
+const saved_files = embed "../before-moderation/data/"
+
+fn with_old_data(scene: fn()) {
+  files = saved_files.map(((name, bytes)) => ("data/{name}", bytes))
+  scenes.with_server_on(files.map(it => (it.0[..], it.1[..])), () => {
+    wait(1m)  // The data was saved a little way into its scene.
+    scene()
+  })
+}
+
+test "a member who commented before the upgrade isn't counted again" with scenarios {
+  with_old_data(() => {
+    if each(false, true) {
+      kill()
+      start([])
+    }
+
+    (ann, cyd) = (log_in("ann"), log_in("cyd"))
+    art = listed(ann, "/topics/art/posts", "id")
+    for (member, discussion) in [(cyd, 2), (ann, 3)] {
+      comment_on(art, member)
+      expect ann.get("/posts/{art}").int_at("discussion") == discussion
+    }
+  })
+}
+
+type Member = ann | bo | cy
+
+fn byline_of(member: Member) -> Byline {
+  Byline { member_id: member.name, name: "", at: Moment.epoch() }
+}
+
+// Returns the state that these posts and their comments leave today.
+fn state_with(posts: [(Member, List<Member>)]) -> State {
+  var made = State()
+  made.topics.insert("news", Topic { description: "" })
+  for i, (writer, commenters) in posts {
+    id = i.zero_pad(6)
+    made.add_post(id, Post { topic: "news", byline: byline_of(writer), title: "Hi", body: "" })
+    for j, member in commenters {
+      made.add_comment(id, "{j}", Comment { byline: byline_of(member), text: "Yes" })
+    }
+  }
+
+  made
+}
+
+// Makes one of the backfill's changes, which has to obey the rules.
+fn by_the_rules<K: Copy + Owned>(edit data: State, fill: fn(edit State) -> K?) -> K? {
+  before = copy data
+  last = fill(edit data)
+  var tx = saved_state.fake_tx("", Moment.epoch())
+  saved_state.run_rules(before, data, edit tx)
+  expect tx.broken_rule is none
+  last
+}
+
+test "old rows end up as new ones would be, wherever a crash stops the first try" (
+  posts: List<(Member, List<Member>)>,
+  first_try: u8,
+) {
+  wanted = state_with(posts)
+  var saved = copy wanted
+  saved.commenters.clear()
+  saved.writers.clear()
+  for id in saved.standings.all().keys() {
+    _ = saved.standings.update(id, it => { it.writer = 0 })
+  }
+
+  for most_changes in [Int(first_try) % 16, Int.max_value()] {
+    if is_done(saved) { break }
+    var comment = (Text(""), Text("")), post = Text(""), left = most_changes
+    while left > 0 {
+      comment = by_the_rules(edit saved, data => list_commenters(edit data, comment, 2)) else break
+      left -= 1
+    }
+
+    while left > 0 {
+      post = by_the_rules(edit saved, data => number_writers(edit data, post, 2)) else break
+      left -= 1
+    }
+  }
+
+  expect is_done(saved)
+  expect saved.standings.all().to_list() == wanted.standings.all().to_list()
+  expect saved.writers.all().to_list() == wanted.writers.all().to_list()
+  expect saved.commenters.all().keys() == wanted.commenters.all().keys()
+}
