@@ -4,7 +4,7 @@ import server/http { Created, Reply, Request, Response, SignedIn }
 import server/verbs { Verbs }
 import ./access
 import ./paging { Listing, PageQuery, listing }
-import ./state { Comment, CommentText, byline_for, database }
+import ./state { Comment, CommentText, State, byline_for, database }
 
 pub fn add_routes(edit router: http.Router<Text>) {
   router.write("POST /posts/:id/comments", create)
@@ -12,10 +12,16 @@ pub fn add_routes(edit router: http.Router<Text>) {
 }
 
 data NewComment is Json { text: CommentText }
-data CommentView is Json { id: Text, writer: Text, posted_at: Moment, text: Text }
+data CommentView is Json { id: Text, writer: Text, posted_at: Moment, text: Text, hidden: Bool }
 
-fn view(id: Str, comment: Comment) -> CommentView {
-  CommentView { id, writer: comment.byline.name, posted_at: comment.byline.at, text: comment.text }
+fn view(state: State, key: (Text, Text), comment: Comment) -> CommentView {
+  CommentView {
+    id: key.1,
+    writer: comment.byline.name,
+    posted_at: comment.byline.at,
+    text: comment.text,
+    hidden: state.is_comment_hidden(key),
+  }
 }
 
 fn create(caller: SignedIn<Text>, request: Request, id: Str, new: NewComment) -> Response {
@@ -24,7 +30,7 @@ fn create(caller: SignedIn<Text>, request: Request, id: Str, new: NewComment) ->
     comment_id = tx.new_id()
     comment = Comment { byline: byline_for(tx), text: new.text }
     state.add_comment(id, comment_id, comment)
-    Created(view(comment_id, comment)).respond()
+    Created(view(state, (id, comment_id), comment)).respond()
   })
 }
 
@@ -37,6 +43,9 @@ fn list(
   database.read(request, state => {
     access.permit_reading(caller, state, id)
     oldest_first = state.comments.all().under(id)
-    listing(oldest_first.page(query.from, query.limit, (key, comment) => view(key.1, comment)))
+    listing(oldest_first.page(query.from, query.limit, (key, comment) => {
+      shown = view(state, key, comment)
+      if access.may_read(caller, shown.hidden) { shown } else { none }
+    }))
   })
 }

@@ -30,6 +30,8 @@ type Step =
   | unflag(u8)
   | hide(u8)
   | unhide(u8)
+  | hide_comment(u8, which: u8)
+  | unhide_comment(u8, which: u8)
   | choose(Choice)
   | stop
   | cutoff
@@ -37,11 +39,13 @@ type Step =
 
 type Age = new | missed_once | past
 
+data ModelComment { id: Text, member: Member, is_hidden: Bool = false }
+
 data ModelPost {
   id: Text,
   topic: Text,
   age: Age,
-  commenters: Set<Text> = Set(),
+  comments: List<ModelComment> = [],
   is_flagged: Bool = false,
   posted_turn: Int,
   flagged_turn: Int = 0,
@@ -51,10 +55,17 @@ data ModelPost {
   is_hidden: Bool = false,
 }
 
+fn ModelPost.discussion(self) -> Int {
+  Member.all.count(
+    member => member is not :writer
+      and @comments.any(it => it.member == member and not it.is_hidden)
+  )
+}
+
 fn ModelPost.is_on_offer(self) -> Bool {
   if @was_shown or @is_hidden { return false }
   if @is_flagged { return @is_awaited }
-  @age is :new or (@age is :missed_once and @commenters.size > 0)
+  @age is :new or (@age is :missed_once and @discussion() > 0)
 }
 
 fn ModelPost.turn(self) -> Int {
@@ -64,7 +75,7 @@ fn ModelPost.turn(self) -> Int {
 // No two posts have the same turn, so just one of any two beats the other.
 fn ModelPost.beats(self, other: ModelPost) -> Bool {
   if @is_flagged != other.is_flagged { return @is_flagged }
-  if @commenters.size != other.commenters.size { return @commenters.size > other.commenters.size }
+  if @discussion() != other.discussion() { return @discussion() > other.discussion() }
   @turn() < other.turn()
 }
 
@@ -73,7 +84,7 @@ fn ModelPost.item(self) -> Item {
     post_id: @id,
     title: "About {@id}",
     writer: "Mx writer",
-    discussion: @commenters.size,
+    discussion: @discussion(),
     is_essential: @is_flagged,
     is_carried: if @is_flagged { @has_waited } else { @age is :missed_once },
   }
@@ -112,7 +123,7 @@ fn World.recent(self, pick: u8) -> Int { @posts.size - 1 - Int(pick) % min(@post
 
 fn World.comment(edit self, at: Int, member: Member, id: Str) {
   @state.add_comment(@posts[at].id, id, Comment { byline: @byline(member), text: "Yes" })
-  if member is not :writer { @posts[at].commenters.add(member.name) }
+  @posts[at].comments.push(ModelComment { id, member })
 }
 
 fn World.set_flag(edit self, at: Int, is_flagged: Bool) {
@@ -136,6 +147,13 @@ fn World.decide(edit self, target: Target, hides: Bool) {
 fn World.hide_post(edit self, at: Int, hides: Bool) {
   @decide(:post(@posts[at].id), hides)
   @posts[at].is_hidden = hides
+}
+
+fn World.hide_comment(edit self, at: Int, which: u8, hides: Bool) {
+  if @posts[at].comments.is_empty() { return }
+  chosen = Int(which) % @posts[at].comments.size
+  @decide(:comment(@posts[at].id, @posts[at].comments[chosen].id), hides)
+  @posts[at].comments[chosen].is_hidden = hides
 }
 
 fn World.choose(edit self, choice: Choice) {
@@ -245,6 +263,8 @@ fn check_history(first: Choice, steps: [Step]) {
       :unflag(pick) => world.set_flag(world.recent(pick), false)
       :hide(pick) => world.hide_post(world.recent(pick), true)
       :unhide(pick) => world.hide_post(world.recent(pick), false)
+      :hide_comment(pick, which) => world.hide_comment(world.recent(pick), which, true)
+      :unhide_comment(pick, which) => world.hide_comment(world.recent(pick), which, false)
       :choose(choice) => world.choose(choice)
       :stop => world.stop()
       :cutoff => world.reach_cutoff(0s)
@@ -296,10 +316,13 @@ test "editions agree with the model over long histories that are full of ties" {
 }
 
 fn random_moderation(edit rng: random.Rng) -> Step {
-  pick = u8(rng.below(8))
-  match rng.below(5) {
+  (pick, which) = (u8(rng.below(8)), u8(rng.below(6)))
+  match rng.below(14) {
     0..=1 => :hide(pick)
-    else => :unhide(pick)
+    2..=4 => :unhide(pick)
+    5..=7 => :hide_comment(pick, which)
+    8..=9 => :unhide_comment(pick, which)
+    else => :comment(pick, Member.all[rng.below(3)])
   }
 }
 

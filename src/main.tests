@@ -15,7 +15,8 @@ fn set_up_customer(name: Str) -> Customer {
   _ = sign_up("{name}-editor")
   expect admin.put("/editors/{name}-editor", "").status() == 204
   subscribe(member, [("{name}-news", 1)], 5)
-  _ = write_post(member, "{name}-news", "By {name}")
+  post_id = write_post(member, "{name}-news", "By {name}")
+  scenes.hide(admin, scenes.write_comment(member, post_id, "Abuse by {name}"))
   scenes.hide(admin, "/posts/{write_post(member, "{name}-news", "Spam by {name}")}")
   scenes.skip_ahead(24h)
   expect member.get("/editions/1").status() == 200
@@ -23,7 +24,8 @@ fn set_up_customer(name: Str) -> Customer {
     people: [member],
     staff: [admin],
     staff_only: [
-      "POST /topics", "/editors/*", "/posts/:id/essential", "/posts/:id/hidden", "/moderation",
+      "POST /topics", "/editors/*", "/posts/:id/essential", "/posts/:id/hidden",
+      "/posts/:id/comments/:comment/hidden", "/moderation",
     ],
     leavers: [(spare, spare.new_request("POST", "/logout", ""))],
   }

@@ -11,6 +11,8 @@ import ./state { Decision, Reason, State, Target, byline_for, database }
 pub fn add_routes(edit router: http.Router<Text>) {
   router.write("PUT /posts/:id/hidden", hide_post)
   router.write("DELETE /posts/:id/hidden", unhide_post)
+  router.write("PUT /posts/:id/comments/:comment/hidden", hide_comment)
+  router.write("DELETE /posts/:id/comments/:comment/hidden", unhide_comment)
   router.read("GET /moderation", list)
 }
 
@@ -31,6 +33,33 @@ fn decide_on_post(editor: Editor, request: Request, id: Str, reason: Reason?) ->
   })
 }
 
+fn hide_comment(
+  editor: Editor,
+  request: Request,
+  id: Str,
+  comment: Str,
+  grounds: Grounds,
+) -> Response {
+  decide_on_comment(editor, request, id, comment, grounds.reason)
+}
+
+fn unhide_comment(editor: Editor, request: Request, id: Str, comment: Str) -> Response {
+  decide_on_comment(editor, request, id, comment, none)
+}
+
+fn decide_on_comment(
+  editor: Editor,
+  request: Request,
+  post_id: Str,
+  id: Str,
+  reason: Reason?,
+) -> Response {
+  database.write(request, editor.caller, (state, tx) => {
+    if not state.comments.has((post_id, id)) { fail error.not_found() }
+    decide(edit state, edit tx, :comment(post_id, id), reason)
+  })
+}
+
 fn decide(edit state: State, edit tx: Tx, target: Target, reason: Reason?) -> Response {
   tx.allow_when_full()  // A flood of spam may be what filled it.
   state.decide(tx.new_id(), Decision { byline: byline_for(tx), target, reason })
@@ -45,6 +74,7 @@ data DecisionView is Json {
   action: Action,
   reason: Text?,
   post: Text? = none,
+  comment: Text? = none,
 }
 
 fn view(decision: Decision) -> DecisionView {
@@ -53,6 +83,7 @@ fn view(decision: Decision) -> DecisionView {
   shown = DecisionView { at: byline.at, editor: byline.name, action, reason }
   match target {
     :post(id) => DecisionView { ..shown, post: id }
+    :comment(post_id, id) => DecisionView { ..shown, post: post_id, comment: id }
   }
 }
 

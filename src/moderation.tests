@@ -3,7 +3,7 @@ import json
 import server/scenarios { TestClient, anonymous, day, kill, start }
 import ./scenes {
   admin_with_topics, comment_on, grounds, hide, listed, sign_up, skip_ahead, split, subscribe,
-  titles, unhide, with_server, write_post,
+  titles, unhide, with_server, write_comment, write_post,
 }
 
 with scenarios
@@ -66,6 +66,30 @@ test "pages stay full, and end with the last post that isn't hidden" {
   })
 }
 
+test "only editors read a hidden comment, and pages of comments stay full" {
+  with_server(() => {
+    (root, ann) = (admin_with_topics(["news"]), sign_up("ann"))
+    id = write_post(root, "news", "A")
+    paths = ["a", "b", "c"].map(text => write_comment(ann, id, text))
+    for _ in 0..2 { hide(root, paths[0], "Rude") }
+    kill()
+    start([])
+
+    comments = "/posts/{id}/comments"
+    expect listed(ann, "{comments}?limit=2", "text") == "b c"
+    expect listed(root, comments, "text") == "a b c"
+      and listed(root, comments, "hidden") == "true false false"
+    unhide(root, paths[0])
+    expect listed(ann, comments, "hidden") == "false false false"
+
+    target = "\"post\":\"{id}\",\"comment\":\"{paths[0].trim_prefix("{comments}/")}\""
+    expect entries(root).map(entry => entry.replace(target, "TARGET")) == [
+      `{"editor":"root","action":"unhide",TARGET}`,
+      `{"editor":"root","action":"hide","reason":"Rude",TARGET}`,
+    ]
+  })
+}
+
 test "hidden posts still count toward the quota" {
   with_server(() => {
     (root, bob) = (admin_with_topics(["news"]), sign_up("bob"))
@@ -78,8 +102,9 @@ test "hidden posts still count toward the quota" {
 test "only an editor decides, and needs a reason and a target that exists" {
   with_server(() => {
     (root, ann) = (admin_with_topics(["news"]), sign_up("ann"))
-    post = "/posts/{write_post(ann, "news", "A")}"
-    for path in ["{post}/hidden"] {
+    (id, other) = (write_post(ann, "news", "A"), write_post(ann, "news", "B"))
+    comment = write_comment(ann, id)
+    for path in ["/posts/{id}/hidden", "{comment}/hidden"] {
       for (caller, status) in [(ann, 403), (anonymous(), 401)] {
         expect caller.put(path, grounds("Spam")).status() == status
         expect caller.delete(path).status() == status
@@ -93,11 +118,15 @@ test "only an editor decides, and needs a reason and a target that exists" {
       expect root.put(path, grounds("é".repeat(200))).status() == 204
     }
 
-    for path in ["/posts/nothing/hidden"] {
+    for path in [
+      "/posts/nothing/hidden",
+      "/posts/{id}/comments/nothing/hidden",
+      "{comment.replace(id, other)}/hidden",
+    ] {
       expect root.put(path, grounds("Spam")).status() == 404 and root.delete(path).status() == 404
     }
 
-    expect listed(root, "/moderation", "action") == "hide"
+    expect listed(root, "/moderation", "action") == "hide hide"
   })
 }
 
@@ -215,5 +244,22 @@ test "an unhidden post has the chances of one that was left out meanwhile" {
     expect next_edition(ann) == "C 0 essential carried, 0 left out"
     flag(root, d)
     expect next_edition(ann) == "D 1 essential, 0 left out"
+  })
+}
+
+test "a hidden comment neither ranks a post nor gives it a second chance" {
+  hides_last = each(false, true)
+  with_server(() => {
+    (root, ann, bob, cyd) = cast(1)
+    (a, b) = (write_post(bob, "news", "A"), write_post(bob, "news", "B"))
+    comment_on(a, cyd)
+    (first, last) = (write_comment(cyd, b), write_comment(cyd, b))
+    for comment in [write_comment(sign_up("dee"), b), first] { hide(root, comment) }
+    expect ann.get("/posts/{b}").int_at("discussion") == 1
+    expect ann.get("/posts/{b}/comments").int_at("items.size") == 1
+    expect next_edition(ann) == "A 1, 1 left out"
+
+    if hides_last { hide(root, last) }
+    expect next_edition(ann) == if hides_last { "0 left out" } else { "B 1 carried, 0 left out" }
   })
 }

@@ -44,6 +44,12 @@ pub fn comment_on(post_id: Str, member: TestClient) {
   expect member.post("/posts/{post_id}/comments", `{"text":"I agree."}`).status() == 201
 }
 
+// Returns the new comment's path.
+pub fn write_comment(member: TestClient, post_id: Str, text: Str = "I agree.") -> Text {
+  path = "/posts/{post_id}/comments"
+  "{path}/{member.post(path, json.object().put("text", text).finish()).text_at("id")}"
+}
+
 pub fn grounds(reason: Str) -> Text { json.object().put("reason", reason).finish() }
 
 // `path` is a post's or a comment's.

@@ -109,10 +109,17 @@ pub CommentIndexes is store.Indexes<(Text, Text), Comment> {
   }
 }
 
+// A hidden comment's row is its writer's id. `commenter` is by post and member.
+pub data HiddenCommentIndexes { commenter: store.Index<(Text, Text)> }
+
+pub HiddenCommentIndexes is store.Indexes<(Text, Text), Text> {
+  fn add_keys(edit self, key: (Text, Text), member_id: Text) { @commenter.add((key.0, member_id)) }
+}
+
 pub type Reason = Text
   where not it.is_blank() and it.char_count() <= 200, "must be 1 to 200 characters, and not blank"
 
-pub type Target = post(id: Text)
+pub type Target = post(id: Text) | comment(post_id: Text, id: Text)
 
 // What an editor did. With a reason it hides its target, and without one it undoes that.
 pub data Decision { byline: Byline, target: Target, reason: Reason? }
@@ -133,7 +140,10 @@ pub type State {
   pub standings: store.Table<Text, Standing, store.InMemory, StandingIndexes> = store.Table(),
   // by post and id
   pub comments: store.Table<(Text, Text), Comment, store.OnDisk, CommentIndexes> = store.Table(),
-  // The members who have a comment on another's post, by post and member.
+  // The comments that have been hidden singly, by post and id.
+  pub hidden_comments: store.Table<(Text, Text), Text, store.OnDisk, HiddenCommentIndexes> =
+    store.Table(),
+  // Who has a comment on another's post that hasn't been hidden singly, by post and member.
   pub commenters: store.Table<(Text, Text), Bool, store.OnDisk> = store.Table(),
   // The id of each member who has posted.
   pub writers: store.Table<WriterNumber, Text, store.InMemory, WriterIndexes> = store.Table(),
@@ -163,6 +173,7 @@ pub State is saved_state.Stored {
       posts,
       standings,
       comments,
+      hidden_comments,
       commenters,
       writers,
       digests,
@@ -256,6 +267,12 @@ pub State is saved_state.Stored {
         after.is_listed_rightly(post_id, kept.byline.member_id)
           and after.is_counted_rightly(post_id)
       })
+      and hidden_comments.all_changes(before.hidden_comments, (key, _, member_id) => {
+        comment = comments.get(key) else return false
+        (member_id is none or member_id == comment.byline.member_id)
+          and after.is_listed_rightly(key.0, comment.byline.member_id)
+          and after.is_counted_rightly(key.0)
+      })
       and standings.all_changes(before.standings, (id, was, standing) => {
         (was?.commenter_count else 0) == standing?.commenter_count or after.is_counted_rightly(id)
       })
@@ -271,6 +288,9 @@ pub State is saved_state.Stored {
     all_decided = standings.all_changes(before.standings, (id, _, _) => {
       after.follows_decision(before, :post(id))
     })
+      and hidden_comments.all_changes(before.hidden_comments, ((post_id, id), _, _) => {
+        after.follows_decision(before, :comment(post_id, id))
+      })
 
     tx.guard_rule("nothing is hidden or brought back without a decision", all_decided)
 
@@ -402,7 +422,8 @@ fn State.update_commenter(edit self, post_id: Str, member_id: Str) {
 
 // Returns whether the member belongs among the post's `commenters`, going by the comments alone.
 pub fn State.is_commenter(self, post_id: Str, member_id: Str) -> Bool {
-  @comments.count_by(it => it.commenter, (post_id, member_id)) > 0
+  key = (post_id, member_id)
+  @comments.count_by(it => it.commenter, key) > @hidden_comments.count_by(it => it.commenter, key)
     and @posts.read(post_id, post => post.byline.member_id != member_id) == true
 }
 
@@ -422,15 +443,28 @@ pub fn State.decide(edit self, id: Str, take decision: Decision) {
   match decision.target {
     :post(post_id) =>
       @standings.put(post_id, Standing { ..@standing(post_id), is_hidden_singly: hides })
+    :comment(post_id, comment_id) => @set_comment_hidden(post_id, comment_id, hides)
   }
 
   @decisions.insert(id, decision)
+}
+
+fn State.set_comment_hidden(edit self, post_id: Str, id: Str, hides: Bool) {
+  member_id = error.found(@comments.read((post_id, id), comment => comment.byline.member_id))
+  if hides {
+    @hidden_comments.put((post_id, id), member_id)
+  } else {
+    @hidden_comments.remove((post_id, id))
+  }
+
+  @update_commenter(post_id, member_id)
 }
 
 // Returns whether a decision about just this target is in force.
 fn State.is_singled_out(self, target: Target) -> Bool {
   match target {
     :post(id) => @standings.get(id)?.is_hidden_singly == true
+    :comment(post_id, id) => @hidden_comments.has((post_id, id))
   }
 }
 
@@ -444,6 +478,8 @@ fn State.follows_decision(self, before: State, target: Target) -> Bool {
 }
 
 pub fn State.is_post_hidden(self, standing: Standing) -> Bool { standing.is_hidden_singly }
+
+pub fn State.is_comment_hidden(self, key: (Text, Text)) -> Bool { @hidden_comments.has(key) }
 
 pub fn State.standing(self, post_id: Str) -> Standing {
   @standings.get(post_id) else panic("each post has a standing")

@@ -11,6 +11,8 @@ fn sample_state() -> State {
   sample.add_comment("first", "1", comment_by("bo"))
   sample.add_post("spam", post_by("bo"))
   sample.decide("1", decision_by("ed", :post("spam")))
+  sample.add_comment("spam", "1", comment_by("di"))
+  sample.decide("1a", decision_by("ed", :comment("spam", "1")))
   sample.digests.insert("ann", digest_of("ann"))
   _ = sample.add_edition("ann", edition_of(["first"]))
   sample
@@ -154,6 +156,11 @@ test "a post's commenters follow its comments" {
     state.comments.insert(("first", "2"), comment_by("cy"))
     state.commenters.insert(("first", "cy"), true)
   })
+
+  expect not is_allowed("ed", state => {
+    state.decisions.insert("2", decision_by("ed", :comment("first", "1")))
+    state.hidden_comments.insert(("first", "1"), each("bo", "cy"))
+  })
 }
 
 fn decision_by(member_id: Str, target: Target, reason: Reason? = "Spam") -> Decision {
@@ -170,7 +177,12 @@ test "a decision is added by its editor, and never changes" {
 }
 
 test "nothing is hidden or brought back without a decision" {
-  decision = each(decision_by("ed", :post("first")), decision_by("ed", :post("spam"), none))
+  decision = each(
+    decision_by("ed", :post("first")),
+    decision_by("ed", :post("spam"), none),
+    decision_by("ed", :comment("first", "1")),
+    decision_by("ed", :comment("spam", "1"), none),
+  )
   reversed = decision_by("ed", decision.target, if decision.reason is none { "Spam" } else { none })
   listed = each(
     none,
