@@ -2,6 +2,7 @@
 // and decide what's hidden, which only they may read. An admin also appoints editors. A reader's
 // digest is theirs alone, even from an admin.
 import error
+import json
 import server/http
 import server/private_rows { Private, Reader }
 import server/saved_state { Tx }
@@ -26,12 +27,36 @@ pub fn permit_reading(caller: http.SignedIn<Text>, state: State, post_id: Str) {
   if not may_read(caller, state.is_post_hidden(standing)) { fail hidden_post() }
 }
 
-// Fails unless the post exists, and isn't hidden. Not even an editor comments on one that is.
-pub fn permit_commenting(state: State, post_id: Str) {
+// Fails if whoever the change is for is suspended, and tells them why.
+pub fn permit_writing(state: State, tx: Tx) {
+  reason = state.suspensions.get(tx.user_id) else return
+  fail error.with_sentence(error.forbidden(code: "suspended"), "You're suspended", [
+    ("reason", reason),
+  ])
+}
+
+// Returns the response for any failure. An error's own message is logged, so it can't hold an
+// editor's words, and this adds them.
+pub fn refusal(request: http.Request, failure: error.Error) -> http.Response {
+  if failure.client_code() == "suspended"
+      and failure.sentence() is some((sentence, [(_, reason)])) {
+    body = json.object().put("error", "suspended").put("message", "{sentence}: {reason}")
+    return http.json(failure.status, body.finish())
+  }
+
+  http.coded_errors(request, failure)
+}
+
+// Fails unless the writer may write, and the post exists and isn't hidden. Not even an editor
+// comments on one that is.
+pub fn permit_commenting(state: State, tx: Tx, post_id: Str) {
+  permit_writing(state, tx)
   if state.is_post_hidden(error.found(state.standings.get(post_id))) { fail hidden_post() }
 }
 
 fn hidden_post() -> error.Error { error.new(410, "That post is hidden.", code: "hidden") }
+
+pub fn may_be_suspended(role: Int) -> Bool { role < editor_role }
 
 // The right to read one member's private rows.
 pub check Viewer { reader: Reader }

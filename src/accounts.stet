@@ -41,7 +41,12 @@ fn dismiss_editor(admin: Staff<Text>, request: Request, name: Str) -> Response {
 
 fn set_role(admin: Staff<Text>, request: Request, name: Str, role: Int) -> Response {
   permission = members.as_staff(admin)
-  database.write(request, admin, (_, tx) => {
+  database.write(request, admin, (state, tx) => {
+    is_suspended = tx.members.any_by_name(name) is some(named) and state.suspensions.has(named.id)
+    if is_suspended and not access.may_be_suspended(role) {
+      fail error.conflict("That member is suspended.", code: "suspended")
+    }
+
     member = error.found(tx.members.by_name(name))
     members.set_role(edit tx, member.id, role, permission, database)
     http.empty(204)

@@ -1,7 +1,7 @@
 // before-moderation/record.py shows what's in the data that these scenes start on.
 import server/saved_state
 import server/scenarios { kill, start, wait }
-import ./scenes { comment_on, listed, log_in }
+import ./scenes { comment_on, listed, log_in, skip_ahead, titles }
 import ./state { Byline, Comment, Post, Topic }
 
 const saved_files = embed "../before-moderation/data/"
@@ -26,6 +26,27 @@ test "a member who commented before the upgrade isn't counted again" with scenar
     for (member, discussion) in [(cyd, 2), (ann, 3)] {
       comment_on(art, member)
       expect ann.get("/posts/{art}").int_at("discussion") == discussion
+    }
+  })
+}
+
+test "a suspension covers the posts and comments from before the upgrade" with scenarios {
+  with_old_data(() => {
+    (root, ann) = (log_in("root"), log_in("ann"))
+    scenes.suspend(root, "eve")
+    skip_ahead(24h)
+    edition = ann.get("/editions/1")
+    expect titles(ann, 1) == "A B" and edition.int_at("left_out") == 0
+    for i in 0..2 {
+      expect edition.int_at("sections.0.items.{i}.discussion") == 0
+    }
+
+    // Cyd has two comments here, and Eve and the writer have one each.
+    art = "/posts/{listed(ann, "/topics/art/posts", "id")}"
+    comments = listed(ann, "{art}/comments", "id").words().list()
+    for (comment, discussion) in [(comments[0], 1), (comments[1], 1), (comments[2], 0)] {
+      scenes.hide(root, "{art}/comments/{comment}")
+      expect ann.get(art).int_at("discussion") == discussion
     }
   })
 }

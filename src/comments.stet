@@ -20,13 +20,13 @@ fn view(state: State, key: (Text, Text), comment: Comment) -> CommentView {
     writer: comment.byline.name,
     posted_at: comment.byline.at,
     text: comment.text,
-    hidden: state.is_comment_hidden(key),
+    hidden: state.is_comment_hidden(key, comment),
   }
 }
 
 fn create(caller: SignedIn<Text>, request: Request, id: Str, new: NewComment) -> Response {
   database.write(request, caller, (state, tx) => {
-    access.permit_commenting(state, id)
+    access.permit_commenting(state, tx, id)
     comment_id = tx.new_id()
     comment = Comment { byline: byline_for(tx), text: new.text }
     state.add_comment(id, comment_id, comment)

@@ -10,7 +10,7 @@ import ./state { Byline, Comment, Decision, Post, Target, Topic }
 import ./subscriptions
 
 type TopicId = art | news | sport
-type Member = writer | bo | cy
+type Member = al | bo | cy
 type Short = Int where 1 <= it <= 4
 
 // The reader lists `first`, and then each of the `others` that isn't listed yet.
@@ -23,8 +23,8 @@ data Choice {
 
 // A u8 picks one of the latest posts.
 type Step =
-  | post(TopicId)
-  | burst(TopicId)
+  | post(TopicId, Member)
+  | burst(TopicId, Member)
   | comment(u8, Member)
   | flag(u8)
   | unflag(u8)
@@ -32,6 +32,8 @@ type Step =
   | unhide(u8)
   | hide_comment(u8, which: u8)
   | unhide_comment(u8, which: u8)
+  | suspend(Member)
+  | reinstate(Member)
   | choose(Choice)
   | stop
   | cutoff
@@ -44,6 +46,7 @@ data ModelComment { id: Text, member: Member, is_hidden: Bool = false }
 data ModelPost {
   id: Text,
   topic: Text,
+  writer: Member,
   age: Age,
   comments: List<ModelComment> = [],
   is_flagged: Bool = false,
@@ -53,17 +56,19 @@ data ModelPost {
   has_waited: Bool = false,  // There's been an edition since it was flagged.
   was_shown: Bool = false,
   is_hidden: Bool = false,
+  suspended: List<Member> = [],  // Each post has a copy of who is.
 }
 
 fn ModelPost.discussion(self) -> Int {
   Member.all.count(
-    member => member is not :writer
+    member => member != @writer
+      and not @suspended.has(member)
       and @comments.any(it => it.member == member and not it.is_hidden)
   )
 }
 
 fn ModelPost.is_on_offer(self) -> Bool {
-  if @was_shown or @is_hidden { return false }
+  if @was_shown or @is_hidden or @suspended.has(@writer) { return false }
   if @is_flagged { return @is_awaited }
   @age is :new or (@age is :missed_once and @discussion() > 0)
 }
@@ -83,7 +88,7 @@ fn ModelPost.item(self) -> Item {
   Item {
     post_id: @id,
     title: "About {@id}",
-    writer: "Mx writer",
+    writer: "Mx {@writer.name}",
     discussion: @discussion(),
     is_essential: @is_flagged,
     is_carried: if @is_flagged { @has_waited } else { @age is :missed_once },
@@ -98,6 +103,7 @@ type World {
   issued: Int = 0,
   turns: Int = 0,  // how many times anyone has posted or flagged
   ledger: Ledger = Ledger(),
+  suspended: List<Member> = [],
 }
 
 fn World.tx(self) -> Tx { saved_state.fake_tx("ann", @now) }
@@ -106,22 +112,31 @@ fn World.byline(self, member: Member) -> Byline {
   Byline { member_id: member.name, name: "Mx {member.name}", at: @now }
 }
 
-fn World.post(edit self, topic: TopicId) {
+fn World.post(edit self, topic: TopicId, writer: Member) {
+  if @suspended.has(writer) { return }
   id = "p{@posts.size}"
   @state.add_post(id, Post {
     topic: topic.name,
-    byline: @byline(:writer),
+    byline: @byline(writer),
     title: "About {id}",
     body: "",
   })
 
   @turns += 1
-  @posts.push(ModelPost { id, topic: topic.name, age: :new, posted_turn: @turns })
+  @posts.push(ModelPost {
+    id,
+    topic: topic.name,
+    writer,
+    age: :new,
+    posted_turn: @turns,
+    suspended: @suspended,
+  })
 }
 
 fn World.recent(self, pick: u8) -> Int { @posts.size - 1 - Int(pick) % min(@posts.size, 8) }
 
 fn World.comment(edit self, at: Int, member: Member, id: Str) {
+  if @suspended.has(member) { return }
   @state.add_comment(@posts[at].id, id, Comment { byline: @byline(member), text: "Yes" })
   @posts[at].comments.push(ModelComment { id, member })
 }
@@ -154,6 +169,13 @@ fn World.hide_comment(edit self, at: Int, which: u8, hides: Bool) {
   chosen = Int(which) % @posts[at].comments.size
   @decide(:comment(@posts[at].id, @posts[at].comments[chosen].id), hides)
   @posts[at].comments[chosen].is_hidden = hides
+}
+
+fn World.suspend(edit self, member: Member, suspends: Bool) {
+  @decide(:member(member.name), suspends)
+  @suspended.retain(it => it != member)
+  if suspends { @suspended.push(member) }
+  for edit post in @posts { post.suspended = @suspended }
 }
 
 fn World.choose(edit self, choice: Choice) {
@@ -252,12 +274,12 @@ fn check_history(first: Choice, steps: [Step]) {
     world.state.topics.insert(topic.name, Topic { description: "" })
   }
 
-  world.post(:art)
+  world.post(:art, :al)
   world.choose(first)
   for i, step in steps + [Step.cutoff, Step.cutoff, Step.cutoff] {
     match step {
-      :post(topic) => world.post(topic)
-      :burst(topic) => for _ in 0..4 { world.post(topic) }
+      :post(topic, writer) => world.post(topic, writer)
+      :burst(topic, writer) => for _ in 0..4 { world.post(topic, writer) }
       :comment(pick, member) => world.comment(world.recent(pick), member, "{i}")
       :flag(pick) => world.set_flag(world.recent(pick), true)
       :unflag(pick) => world.set_flag(world.recent(pick), false)
@@ -265,6 +287,8 @@ fn check_history(first: Choice, steps: [Step]) {
       :unhide(pick) => world.hide_post(world.recent(pick), false)
       :hide_comment(pick, which) => world.hide_comment(world.recent(pick), which, true)
       :unhide_comment(pick, which) => world.hide_comment(world.recent(pick), which, false)
+      :suspend(member) => world.suspend(member, true)
+      :reinstate(member) => world.suspend(member, false)
       :choose(choice) => world.choose(choice)
       :stop => world.stop()
       :cutoff => world.reach_cutoff(0s)
@@ -294,11 +318,11 @@ fn random_choice(edit rng: random.Rng) -> Choice {
 }
 
 fn random_step(edit rng: random.Rng) -> Step {
-  (topic, pick) = (TopicId.all[rng.below(3)], u8(rng.below(8)))
+  (topic, pick, member) = (TopicId.all[rng.below(3)], u8(rng.below(8)), Member.all[rng.below(3)])
   match rng.below(100) {
-    0..=19 => :post(topic)
-    20..=27 => :burst(topic)
-    28..=49 => :comment(pick, Member.all[rng.below(3)])
+    0..=19 => :post(topic, member)
+    20..=27 => :burst(topic, member)
+    28..=49 => :comment(pick, member)
     50..=69 => :flag(pick)
     70..=77 => :unflag(pick)
     78..=85 => :choose(random_choice(edit rng))
@@ -316,13 +340,15 @@ test "editions agree with the model over long histories that are full of ties" {
 }
 
 fn random_moderation(edit rng: random.Rng) -> Step {
-  (pick, which) = (u8(rng.below(8)), u8(rng.below(6)))
-  match rng.below(14) {
+  (pick, which, member) = (u8(rng.below(8)), u8(rng.below(6)), Member.all[rng.below(3)])
+  match rng.below(18) {
     0..=1 => :hide(pick)
     2..=4 => :unhide(pick)
     5..=7 => :hide_comment(pick, which)
     8..=9 => :unhide_comment(pick, which)
-    else => :comment(pick, Member.all[rng.below(3)])
+    10 => :suspend(member)
+    11..=13 => :reinstate(member)
+    else => :comment(pick, member)
   }
 }
 
@@ -345,7 +371,7 @@ fn crowded_world(topic_count: Int) -> World {
   }
 
   schedule = Schedule { repeat: :daily, hour: 0, time_zone: "UTC" }
-  (tx, byline) = (world.tx(), world.byline(:writer))
+  (tx, byline) = (world.tx(), world.byline(:al))
   _ = subscriptions.set_subscription(edit world.state, tx, Subscription {
     topics,
     length: 10,

@@ -64,7 +64,7 @@ fn main() {
         port,
         http_config,
         sign_in,
-        http.coded_errors,
+        access.refusal,
         add_routes,
         store: database.upkeep(),
       )

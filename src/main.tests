@@ -18,6 +18,8 @@ fn set_up_customer(name: Str) -> Customer {
   post_id = write_post(member, "{name}-news", "By {name}")
   scenes.hide(admin, scenes.write_comment(member, post_id, "Abuse by {name}"))
   scenes.hide(admin, "/posts/{write_post(member, "{name}-news", "Spam by {name}")}")
+  _ = write_post(sign_up("{name}-spammer"), "{name}-news", "Pills from {name}")
+  scenes.suspend(admin, "{name}-spammer")
   scenes.skip_ahead(24h)
   expect member.get("/editions/1").status() == 200
   Customer {
@@ -25,7 +27,7 @@ fn set_up_customer(name: Str) -> Customer {
     staff: [admin],
     staff_only: [
       "POST /topics", "/editors/*", "/posts/:id/essential", "/posts/:id/hidden",
-      "/posts/:id/comments/:comment/hidden", "/moderation",
+      "/posts/:id/comments/:comment/hidden", "/members/*", "/moderation",
     ],
     leavers: [(spare, spare.new_request("POST", "/logout", ""))],
   }

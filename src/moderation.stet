@@ -1,7 +1,8 @@
-// Hiding spam and abuse, and the list of what the editors have decided.
+// Hiding spam and abuse, suspending their writers, and the list of what the editors have decided.
 import error
 import json { Json }
 import server/http { Request, Response }
+import server/members { Members }
 import server/saved_state { Tx }
 import server/verbs { Verbs }
 import ./access { Editor }
@@ -13,6 +14,8 @@ pub fn add_routes(edit router: http.Router<Text>) {
   router.write("DELETE /posts/:id/hidden", unhide_post)
   router.write("PUT /posts/:id/comments/:comment/hidden", hide_comment)
   router.write("DELETE /posts/:id/comments/:comment/hidden", unhide_comment)
+  router.write("PUT /members/:name/suspended", suspend_member)
+  router.write("DELETE /members/:name/suspended", reinstate_member)
   router.read("GET /moderation", list)
 }
 
@@ -60,13 +63,33 @@ fn decide_on_comment(
   })
 }
 
+fn suspend_member(editor: Editor, request: Request, name: Str, grounds: Grounds) -> Response {
+  decide_on_member(editor, request, name, grounds.reason)
+}
+
+fn reinstate_member(editor: Editor, request: Request, name: Str) -> Response {
+  decide_on_member(editor, request, name, none)
+}
+
+fn decide_on_member(editor: Editor, request: Request, name: Str, reason: Reason?) -> Response {
+  database.write(request, editor.caller, (state, tx) => {
+    // The editor means whoever posts under this name, even if it's an address that isn't theirs.
+    member = error.found(tx.members.any_by_name(name))
+    if reason is not none and not access.may_be_suspended(member.role) {
+      fail error.conflict("An editor or an admin can't be suspended.", code: "editor")
+    }
+
+    decide(edit state, edit tx, :member(member.id), reason)
+  })
+}
+
 fn decide(edit state: State, edit tx: Tx, target: Target, reason: Reason?) -> Response {
   tx.allow_when_full()  // A flood of spam may be what filled it.
   state.decide(tx.new_id(), Decision { byline: byline_for(tx), target, reason })
   http.empty(204)
 }
 
-type Action = hide | unhide
+type Action = hide | unhide | suspend | reinstate
 
 data DecisionView is Json {
   at: Moment,
@@ -75,21 +98,34 @@ data DecisionView is Json {
   reason: Text?,
   post: Text? = none,
   comment: Text? = none,
+  member: Text? = none,
 }
 
-fn view(decision: Decision) -> DecisionView {
+table action_on(target: Target, is_undoing: Bool) -> Action {
+  :member(_) | false => :suspend
+  :member(_) | true  => :reinstate
+  _          | false => :hide
+  _          | true  => :unhide
+}
+
+fn view(accounts: Members, decision: Decision) -> DecisionView {
   Decision { byline, target, reason } = decision
-  action = if reason is none { Action.unhide } else { Action.hide }
+  action = action_on(target, is_undoing: reason is none)
   shown = DecisionView { at: byline.at, editor: byline.name, action, reason }
   match target {
     :post(id) => DecisionView { ..shown, post: id }
     :comment(post_id, id) => DecisionView { ..shown, post: post_id, comment: id }
+    :member(id) => DecisionView {
+      ..shown,
+      member: (accounts.get(id) else panic("no account is removed")).name,
+    }
   }
 }
 
 fn list(_: Editor, request: Request, query: PageQuery) -> Listing<DecisionView> {
+  accounts = database.members()
   database.read(request, state => {
     newest_first = state.decisions.all().reversed()
-    listing(newest_first.page(query.from, query.limit, (_, decision) => view(decision)))
+    listing(newest_first.page(query.from, query.limit, (_, decision) => view(accounts, decision)))
   })
 }

@@ -1,9 +1,10 @@
 import arrays
 import json
+import tasks
 import server/scenarios { TestClient, anonymous, day, kill, start }
 import ./scenes {
-  admin_with_topics, comment_on, grounds, hide, listed, sign_up, skip_ahead, split, subscribe,
-  titles, unhide, with_server, write_comment, write_post,
+  admin_with_topics, comment_on, grounds, hide, listed, reinstate, suspend, sign_up, skip_ahead,
+  split, subscribe, titles, unhide, with_server, write_comment, write_post,
 }
 
 with scenarios
@@ -104,7 +105,7 @@ test "only an editor decides, and needs a reason and a target that exists" {
     (root, ann) = (admin_with_topics(["news"]), sign_up("ann"))
     (id, other) = (write_post(ann, "news", "A"), write_post(ann, "news", "B"))
     comment = write_comment(ann, id)
-    for path in ["/posts/{id}/hidden", "{comment}/hidden"] {
+    for path in ["/posts/{id}/hidden", "{comment}/hidden", "/members/ann/suspended"] {
       for (caller, status) in [(ann, 403), (anonymous(), 401)] {
         expect caller.put(path, grounds("Spam")).status() == status
         expect caller.delete(path).status() == status
@@ -122,11 +123,12 @@ test "only an editor decides, and needs a reason and a target that exists" {
       "/posts/nothing/hidden",
       "/posts/{id}/comments/nothing/hidden",
       "{comment.replace(id, other)}/hidden",
+      "/members/nobody/suspended",
     ] {
       expect root.put(path, grounds("Spam")).status() == 404 and root.delete(path).status() == 404
     }
 
-    expect listed(root, "/moderation", "action") == "hide hide"
+    expect listed(root, "/moderation", "action") == "suspend hide hide"
   })
 }
 
@@ -146,8 +148,14 @@ test "each decision that changes something is listed, newest first" {
     a = write_post(bob, "news", "A")
     for reason in ["Spam", "Rude"] { hide(root, "/posts/{a}", reason) }
     for _ in 0..2 { unhide(root, "/posts/{a}") }
+    for reason in ["Spam", "Rude"] { suspend(root, "BOB", reason) }
+    expect bob.post("/topics/news/posts", `{"title":"Hi"}`).text_at("message")
+      == "You're suspended: Spam"
+    for _ in 0..2 { reinstate(root, "bob") }
 
     expect entries(root).map(entry => entry.replace(a, "A")) == [
+      `{"editor":"root","action":"reinstate","member":"bob"}`,
+      `{"editor":"root","action":"suspend","reason":"Spam","member":"bob"}`,
       `{"editor":"root","action":"unhide","post":"A"}`,
       `{"editor":"root","action":"hide","reason":"Spam","post":"A"}`,
     ]
@@ -157,7 +165,7 @@ test "each decision that changes something is listed, newest first" {
     start([])
     expect root.get("/moderation").body == saved
     next = root.get("/moderation?limit=1").text_at("next")
-    expect listed(root, "/moderation?from={next}", "action") == "hide"
+    expect listed(root, "/moderation?from={next}", "action") == "suspend unhide hide"
   })
 }
 
@@ -261,5 +269,115 @@ test "a hidden comment neither ranks a post nor gives it a second chance" {
 
     if hides_last { hide(root, last) }
     expect next_edition(ann) == if hides_last { "0 left out" } else { "B 1 carried, 0 left out" }
+  })
+}
+
+test "a suspension covers all that a member wrote, and lifting it leaves what's hidden singly" {
+  with_server(() => {
+    (root, ann, bob, cyd) = cast(3)
+    eve = sign_up("eve@example.org")
+    subscribe(eve, [("news", 1)], 3)
+    (e1, e2) = (write_post(eve, "news", "E1"), write_post(eve, "news", "E2"))
+    (_, b) = (write_post(bob, "news", "A"), write_post(bob, "news", "B"))
+    for id in [e1, e2] { comment_on(id, cyd) }
+    comment_on(b, eve)
+    hide(root, "/posts/{e2}")
+    suspend(root, "eve@example.org", "Selling pills")
+    kill()
+    start([])
+
+    refusals = [
+      eve.post("/topics/news/posts", `{"title":"E3"}`),
+      eve.post("/posts/{b}/comments", `{"text":"Yes"}`),
+      eve.post("/posts/{e1}/comments", `{"text":"Yes"}`),
+    ]
+
+    for reply in refusals {
+      expect reply.status() == 403 and reply.text_at("error") == "suspended"
+      expect reply.text_at("message").contains("Selling pills")
+    }
+
+    unhide(root, "/posts/{e1}")
+    expect listed(root, "/moderation", "action") == "suspend hide"
+    expect_hidden(ann, "/posts/{e1}")
+    expect listed(scenes.log_in("eve@example.org"), "/topics/news/posts", "title") == "B A"
+    expect listed(root, "/topics/news/posts", "hidden") == "false false true true"
+    expect listed(ann, "/posts/{b}/comments", "text") == ""
+    expect listed(root, "/posts/{b}/comments", "hidden") == "true"
+    expect listed(root, "/posts/{e1}/comments", "hidden") == "false"
+    expect root.get("/posts/{b}").int_at("discussion") == 0
+    subscribe(eve, [("news", 2)], 3)
+    expect next_edition(ann) == "A 0, B 0, 0 left out" and last_edition(eve) == last_edition(ann)
+
+    reinstate(root, "eve@example.org")
+    expect ann.get("/posts/{b}").int_at("discussion") == 1
+    expect_hidden(ann, "/posts/{e2}")
+    expect next_edition(ann) == "E1 1 carried, 0 left out"
+    comment_on(b, eve)
+  })
+}
+
+test "an issued edition stays as it is, and its post doesn't come again" {
+  with_server(() => {
+    (root, ann, bob, _) = cast(2)
+    a = write_post(bob, "news", "A")
+    expect next_edition(ann) == "A 0, 0 left out"
+    issued = ann.get("/editions/1").body
+    hide(root, "/posts/{a}")
+    suspend(root, "bob")
+    expect ann.get("/editions/1").body == issued
+
+    unhide(root, "/posts/{a}")
+    reinstate(root, "bob")
+    flag(root, a)
+    expect next_edition(ann) == "0 left out"
+  })
+}
+
+test "a member of any name can be suspended, and is told the reason just as it was given" {
+  (name, reason) = (each("a b", "a%2Fb", "a?#b@x.org", "a\\b", "é"), `"{reason}" <b> \ é`)
+  with_server(() => {
+    root = admin_with_topics(["news"])
+    login = json.object().put("name", name).put("password", "a long password").finish()
+    member = scenarios.as_user("member").with_login(anonymous().post("/join", login))
+    suspend(root, name, reason)
+    expect member.post("/topics/news/posts", `{"title":"Hi"}`).text_at("message")
+      == "You're suspended: {reason}"
+    expect root.put("/editors/{name.percent_encode()}", "").status() == 409
+  })
+}
+
+test "an editor isn't suspended, and a suspended member isn't appointed" {
+  with_server(() => {
+    (root, ed, _) = (admin_with_topics([]), sign_up("ed"), sign_up("bob"))
+    expect root.put("/editors/ed", "").status() == 204
+    for name in ["root", "ed"] {
+      expect root.put("/members/{name}/suspended", grounds("Spam")).status() == 409
+      reinstate(root, name)
+    }
+
+    suspend(ed, "bob")
+    expect root.put("/editors/bob", "").status() == 409
+    expect root.delete("/editors/bob").status() == 204
+    expect listed(root, "/moderation", "editor") == "ed"
+    reinstate(root, "bob")
+    expect root.put("/editors/bob", "").status() == 204
+  })
+}
+
+test "of an appointment and two suspensions at the same time, just one takes effect" {
+  with_server(() => {
+    (root, _) = (admin_with_topics([]), sign_up("bob"))
+    (appointed, first, second) = simulate(
+      only: [],
+      () => tasks.all(
+        () => root.put("/editors/bob", "").status(),
+        () => root.put("/members/bob/suspended", grounds("Spam")).status(),
+        () => root.put("/members/bob/suspended", grounds("Rude")).status(),
+      ),
+    )
+
+    expect (appointed, first, second, listed(root, "/moderation", "action")) is (204, 409, 409, "")
+      | (409, 204, 204, "suspend")
   })
 }

@@ -89,14 +89,15 @@ fn candidates(
     prove position > start
     prove standing.topic == topic and standing.is_essential() == is_essential
     if state.is_post_hidden(standing) { continue }
-    if digest.is_leftover(position) and not is_good_leftover(standing) { continue }
+    discussion = state.discussion(post_id, standing)
+    if digest.is_leftover(position) and not is_good_leftover(standing, discussion) { continue }
     if post_id <= newest_delivered and state.deliveries.has((reader, post_id)) { continue }
 
     // The store's claims don't say that a walk gives each row only once.
     if position <= last_position { panic("positions rise along a queue") }
     last_position = position
 
-    post = Candidate { post_id, discussion: standing.commenter_count, position }
+    post = Candidate { post_id, discussion, position }
     spec found = found + [post]
     best.add(post)
   }
@@ -120,8 +121,8 @@ pub fn horizon(state: State, reader: Str, digest: Digest, topic: Str) -> Positio
   settled
 }
 
-fn is_good_leftover(standing: Standing) -> Bool {
-  standing.is_essential() or standing.commenter_count > 0
+fn is_good_leftover(standing: Standing, discussion: Size) -> Bool {
+  standing.is_essential() or discussion > 0
 }
 
 pub spec fn are_unseen(state: State, reader: Str, posts: [Candidate]) -> Bool {

@@ -38,7 +38,7 @@ fn view(state: State, id: Str, post: Post) -> PostView {
     posted_at: post.byline.at,
     title: post.title,
     body: post.body,
-    discussion: standing.commenter_count,
+    discussion: state.discussion(id, standing),
     essential: standing.is_essential(),
     hidden: state.is_post_hidden(standing),
   }
@@ -46,6 +46,7 @@ fn view(state: State, id: Str, post: Post) -> PostView {
 
 fn create(caller: SignedIn<Text>, request: Request, topic: TopicName, new: NewPost) -> Response {
   database.write(request, caller, (state, tx) => {
+    access.permit_writing(state, tx)
     _ = error.found(state.topics.get(topic))
     id = tx.new_id()
     post = Post { topic, byline: byline_for(tx), title: new.title, body: new.body }

@@ -61,6 +61,14 @@ pub fn unhide(editor: TestClient, path: Str) {
   expect editor.delete("{path}/hidden").status() == 204
 }
 
+pub fn suspend(editor: TestClient, name: Str, reason: Str = "Spam") {
+  expect editor.put("/members/{name.percent_encode()}/suspended", grounds(reason)).status() == 204
+}
+
+pub fn reinstate(editor: TestClient, name: Str) {
+  expect editor.delete("/members/{name.percent_encode()}/suspended").status() == 204
+}
+
 // Returns one field of each item on a page, as JSON without its quotes.
 pub fn listed(member: TestClient, path: Str, field: Str) -> Text {
   page = json.parse(member.get(path).body)

@@ -119,9 +119,10 @@ pub HiddenCommentIndexes is store.Indexes<(Text, Text), Text> {
 pub type Reason = Text
   where not it.is_blank() and it.char_count() <= 200, "must be 1 to 200 characters, and not blank"
 
-pub type Target = post(id: Text) | comment(post_id: Text, id: Text)
+pub type Target = post(id: Text) | comment(post_id: Text, id: Text) | member(id: Text)
 
-// What an editor did. With a reason it hides its target, and without one it undoes that.
+// What an editor did. With a reason it hides or suspends its target, and without one it undoes
+// that.
 pub data Decision { byline: Byline, target: Target, reason: Reason? }
 
 pub data DigestIndexes { cutoff: store.Due }
@@ -153,6 +154,7 @@ pub type State {
   pub editions: store.Table<(Text, Int), Private<Edition>, store.OnDisk> = store.Table(),
   // The number of the edition in which a reader had a post, by reader and post.
   pub deliveries: store.Table<(Text, Text), Int, store.OnDisk> = store.Table(),
+  pub suspensions: store.Table<Text, Reason> = store.Table(),                // by member
   pub decisions: store.Table<Text, Decision, store.OnDisk> = store.Table(),  // oldest first
   pub readonly latest: Position = 0,
 }
@@ -179,6 +181,7 @@ pub State is saved_state.Stored {
       digests,
       editions,
       deliveries,
+      suspensions,
       decisions,
       latest,
     } = after
@@ -291,8 +294,18 @@ pub State is saved_state.Stored {
       and hidden_comments.all_changes(before.hidden_comments, ((post_id, id), _, _) => {
         after.follows_decision(before, :comment(post_id, id))
       })
+      and suspensions.all_changes(before.suspensions, (id, _, _) => {
+        after.follows_decision(before, :member(id))
+      })
 
     tx.guard_rule("nothing is hidden or brought back without a decision", all_decided)
+
+    writes_nothing = posts.all_changes(before.posts, (_, _, _) => false)
+      and comments.all_changes(before.comments, (_, _, _) => false)
+    tx.guard_rule(
+      "a suspended member neither posts nor comments",
+      writes_nothing or not suspensions.has(tx.user_id),
+    )
 
     own_digest = digests.all_changes(before.digests, (reader, _, digest) => {
       reader == tx.user_id and (digest is none or digest?.owner == reader)
@@ -444,6 +457,10 @@ pub fn State.decide(edit self, id: Str, take decision: Decision) {
     :post(post_id) =>
       @standings.put(post_id, Standing { ..@standing(post_id), is_hidden_singly: hides })
     :comment(post_id, comment_id) => @set_comment_hidden(post_id, comment_id, hides)
+    :member(member_id) => match decision.reason {
+      some(reason) => @suspensions.put(member_id, reason)
+      none => @suspensions.remove(member_id)
+    }
   }
 
   @decisions.insert(id, decision)
@@ -465,6 +482,7 @@ fn State.is_singled_out(self, target: Target) -> Bool {
   match target {
     :post(id) => @standings.get(id)?.is_hidden_singly == true
     :comment(post_id, id) => @hidden_comments.has((post_id, id))
+    :member(id) => @suspensions.has(id)
   }
 }
 
@@ -477,9 +495,23 @@ fn State.follows_decision(self, before: State, target: Target) -> Bool {
     })
 }
 
-pub fn State.is_post_hidden(self, standing: Standing) -> Bool { standing.is_hidden_singly }
+// A suspension changes no other row, so that it covers any number at once. These three apply it.
+pub fn State.is_post_hidden(self, standing: Standing) -> Bool {
+  if standing.is_hidden_singly { return true }
+  if @suspensions.size() == 0 { return false }
+  @suspensions.has(@writers.get(standing.writer) else panic("each post's writer has a number"))
+}
 
-pub fn State.is_comment_hidden(self, key: (Text, Text)) -> Bool { @hidden_comments.has(key) }
+pub fn State.is_comment_hidden(self, key: (Text, Text), comment: Comment) -> Bool {
+  @suspensions.has(comment.byline.member_id) or @hidden_comments.has(key)
+}
+
+// Returns how many of the post's commenters aren't suspended.
+pub fn State.discussion(self, post_id: Str, standing: Standing) -> Size {
+  // This spares a cutoff from reading the disk.
+  if standing.commenter_count == 0 or @suspensions.size() == 0 { return standing.commenter_count }
+  @commenters.all().under(post_id).keys().count(((_, member_id)) => not @suspensions.has(member_id))
+}
 
 pub fn State.standing(self, post_id: Str) -> Standing {
   @standings.get(post_id) else panic("each post has a standing")

@@ -13,6 +13,7 @@ fn sample_state() -> State {
   sample.decide("1", decision_by("ed", :post("spam")))
   sample.add_comment("spam", "1", comment_by("di"))
   sample.decide("1a", decision_by("ed", :comment("spam", "1")))
+  sample.decide("1b", decision_by("ed", :member("eve")))
   sample.digests.insert("ann", digest_of("ann"))
   _ = sample.add_edition("ann", edition_of(["first"]))
   sample
@@ -182,6 +183,8 @@ test "nothing is hidden or brought back without a decision" {
     decision_by("ed", :post("spam"), none),
     decision_by("ed", :comment("first", "1")),
     decision_by("ed", :comment("spam", "1"), none),
+    decision_by("ed", :member("bo")),
+    decision_by("ed", :member("eve"), none),
   )
   reversed = decision_by("ed", decision.target, if decision.reason is none { "Spam" } else { none })
   listed = each(
@@ -197,6 +200,12 @@ test "nothing is hidden or brought back without a decision" {
   })
 
   expect is_decided == (listed == decision)
+}
+
+test "a suspended member neither posts nor comments" {
+  expect not is_allowed("eve", state => state.add_post("second", post_by("eve")))
+  expect not is_allowed("eve", state => state.add_comment("first", "2", comment_by("eve")))
+  expect is_allowed("eve", state => state.digests.insert("eve", digest_of("eve")))
 }
 
 test "a digest is changed only for its reader" {
