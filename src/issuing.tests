@@ -268,7 +268,9 @@ fn check_edition(edition: Edition, length: Int, on_offer: [ModelPost]) {
   }
 }
 
-fn check_history(first: Choice, steps: [Step]) {
+fn check_history(first: Choice, steps: [Step]) { _ = play(first, steps) }
+
+fn play(first: Choice, steps: [Step]) -> World {
   var world = World {}
   for topic in TopicId.all {
     world.state.topics.insert(topic.name, Topic { description: "" })
@@ -295,6 +297,8 @@ fn check_history(first: Choice, steps: [Step]) {
       :outage => world.reach_cutoff(400h)
     }
   }
+
+  world
 }
 
 test "editions agree with the model, whatever the reader and the others do" (
@@ -358,6 +362,27 @@ test "editions agree with the model over long histories of hiding and undoing it
   check_history(first, List.filled_by(400, _ => {
     if rng.below(5) < 2 { random_moderation(edit rng) } else { random_step(edit rng) }
   }))
+}
+
+fn World.editions(self) -> List<Edition?> {
+  List.filled_by(@issued, i => access.writer_for(@tx()).edition(@state, i + 1))
+}
+
+test "hiding or suspending that's undone at once leaves every edition as it would have been" {
+  var rng = random.new(u64(each(0..10)))
+  first = random_choice(edit rng)
+  steps = List.filled_by(200, _ => random_step(edit rng))
+  var with_slips = List<Step>()
+  for step in steps {
+    (pick, which, member) = (u8(rng.below(8)), u8(rng.below(6)), Member.all[rng.below(3)])
+    var slip: List<Step> = [:hide(pick), :hide_comment(pick, which), :suspend(member)]
+    var undoing: List<Step> = [:unhide(pick), :unhide_comment(pick, which), :reinstate(member)]
+    rng.shuffle(edit slip)
+    rng.shuffle(edit undoing)
+    with_slips += [step] + slip + undoing
+  }
+
+  expect play(first, with_slips).editions() == play(first, steps).editions()
 }
 
 const crowd_size = 20_000

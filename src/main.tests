@@ -1,5 +1,6 @@
 // Tests that find every route by themselves. If one can't make a request work, send that route one
 // in `set_up_customer`.
+import json
 import tasks
 import server/access_test { Customer }
 import server/request_search
@@ -105,5 +106,38 @@ test "nobody else can tell what's in Ann's edition, even at the same cutoff" {
     )
     pass_cutoffs(edit worlds, bo)
     expect ann.get("/editions/1").status() == 200
+  })
+}
+
+// Eve's words differ in the two worlds. An editor can tell, so Root is the secret's owner.
+test "no member can tell what a hidden post or comment says" {
+  set_time_limit(5m)
+  (is_comment, is_suspended) = (each(false, true), each(false, true))
+  two_worlds.run(with_server, worlds => {
+    (root, ann, eve) = (admin_with_topics(["news"]), sign_up("ann"), sign_up("eve"))
+    subscribe(ann, [("news", 1)], 5)
+    comments = "/posts/{write_post(ann, "news", "Plain")}/comments"
+    (path, field) = if is_comment {
+      (comments, "text")
+    } else {
+      (Text("/topics/news/posts"), "title")
+    }
+
+    written = worlds.secretly_either(
+      owner: root,
+      outsiders: [ann, scenarios.anonymous()],
+      () => eve.post(path, json.object().put(field, "Pills").finish()),
+      () => eve.post(path, json.object().put(field, "Loans").finish()),
+    )
+
+    id = written.text_at("id")
+    if is_suspended {
+      scenes.suspend(root, "eve")
+    } else {
+      scenes.hide(root, if is_comment { "{comments}/{id}" } else { "/posts/{id}" })
+    }
+
+    scenarios.wait(3h + 1m)
+    expect scenes.titles(ann, 1) == "Plain"
   })
 }

@@ -381,3 +381,40 @@ test "of an appointment and two suspensions at the same time, just one takes eff
       | (409, 204, 204, "suspend")
   })
 }
+
+test "a suspension that races with a comment and a cutoff is all in the edition, or not at all" {
+  with_server(() => {
+    (root, ann, bob, cyd) = cast(2)
+    (_, b) = (write_post(cyd, "news", "C"), write_post(bob, "news", "B"))
+    comment_on(b, cyd)
+    (_, late, _) = simulate(only: [], () => {
+      scenarios.move_clock(3h)
+      tasks.all(
+        () => suspend(root, "cyd"),
+        () => cyd.post("/posts/{b}/comments", `{"text":"Again"}`).status(),
+        () => scenarios.wait(5s),
+      )
+    })
+
+    expect last_edition(ann) is "B 1, C 0, 0 left out" | "B 0, 0 left out"
+    expect (late, listed(root, "/posts/{b}/comments", "hidden")) is (201, "true true")
+      | (403, "true")
+    expect listed(ann, "/posts/{b}/comments", "text") == ""
+  })
+}
+
+test "whatever fails, a comment is hidden along with its entry and its discussion, or none is" {
+  set_time_limit(120s)
+  with_server(() => {
+    (root, ann, bob, cyd) = cast(2)
+    id = write_post(bob, "news", "A")
+    comment = write_comment(cyd, id)
+    reply = simulate(() => root.put("{comment}/hidden", grounds("Spam")))
+    scenarios.wait(2m)
+
+    shown = ann.get("/posts/{id}/comments").int_at("items.size")
+    expect ann.get("/posts/{id}").int_at("discussion") == shown
+    expect root.get("/moderation").int_at("items.size") == 1 - shown
+    if reply.end is :status(204) { expect shown == 0 }
+  })
+}

@@ -384,6 +384,14 @@ pub State is saved_state.Stored {
     kept_no_repeats =
       tx.keeps_rule("an edition delivers only posts that its reader hasn't had", no_repeats)
     proved require kept_no_repeats
+
+    nothing_hidden = editions.all_changes(before.editions, ((_, number), _, _) => {
+      viewer.edition(after, number) is some(edition) and edition.post_ids().all(post_id => {
+        not (standings.get(post_id) is some(standing) and after.is_post_hidden(standing))
+      })
+    })
+
+    tx.guard_rule("an edition shows no post that's hidden", nothing_hidden)
   }
 }
 

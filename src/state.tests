@@ -13,6 +13,8 @@ fn sample_state() -> State {
   sample.decide("1", decision_by("ed", :post("spam")))
   sample.add_comment("spam", "1", comment_by("di"))
   sample.decide("1a", decision_by("ed", :comment("spam", "1")))
+  sample.add_post("fine", post_by("bo"))
+  sample.add_post("pills", post_by("eve"))
   sample.decide("1b", decision_by("ed", :member("eve")))
   sample.digests.insert("ann", digest_of("ann"))
   _ = sample.add_edition("ann", edition_of(["first"]))
@@ -97,7 +99,7 @@ test "each post has a standing in its own topic" {
 }
 
 test "a post or a flag comes after all earlier ones" {
-  position = each(2, 3, 4)
+  position = each(4, 5, 6)
   is_post_allowed = is_allowed("ed", state => {
     state.add_post("second", post_by("ed"))
     state.standings.put("second", Standing { ..state.standing("second"), posted: position })
@@ -108,14 +110,14 @@ test "a post or a flag comes after all earlier ones" {
     state.standings.put("first", Standing { ..state.standing("first"), flagged: position })
   })
 
-  expect is_post_allowed == (position == 3) and is_flag_allowed == (position == 3)
+  expect is_post_allowed == (position == 5) and is_flag_allowed == (position == 5)
 }
 
 test "a post keeps its position, and none is handed out again" {
   expect not is_allowed("ed", state => { state.latest = 0 })
   expect not is_allowed("ed", state => {
-    state.latest = 3
-    state.standings.put("first", Standing { ..state.standing("first"), posted: 3 })
+    state.latest = 5
+    state.standings.put("first", Standing { ..state.standing("first"), posted: 5 })
   })
 }
 
@@ -286,6 +288,12 @@ test "an edition delivers only posts that its reader hasn't had" {
     _ = state.add_edition("ann", edition_of(["a"]))
     force_edition(edit state, 3, ["a"])
   })
+}
+
+test "an edition shows no post that's hidden" {
+  expect is_allowed_at_cutoff(state => _ = state.add_edition("ann", edition_of(["fine"])))
+  expect not is_allowed_at_cutoff(state => _ =
+    state.add_edition("ann", edition_of([each("spam", "pills")])))
 }
 
 test "a delivery is never forgotten" {
