@@ -9,13 +9,11 @@ const rows_per_change = 2_000
 pub fn run() {
   if is_done(database.state()) { return }
   Log.line("filling in the writers and commenters of older posts")
-  database.upkeep().run(() => {
-    in_batches(
-      (Text(""), Text("")),
-      (state, last) => list_commenters(edit state, last, rows_per_change),
-    )
-    in_batches(Text(""), (state, last) => number_writers(edit state, last, rows_per_change))
-  })
+  in_batches(
+    (Text(""), Text("")),
+    (state, last) => list_commenters(edit state, last, rows_per_change),
+  )
+  in_batches(Text(""), (state, last) => number_writers(edit state, last, rows_per_change))
 }
 
 // The newest post's writer is the last thing to be filled in.
@@ -36,9 +34,7 @@ fn list_commenters(edit state: State, last: (Text, Text), limit: Size) -> (Text,
     .after(last)
     .limit(limit)
     .map(row => (row.key(), row.read(it => it.byline.member_id)))
-  for ((post_id, _), member_id) in batch {
-    if state.is_commenter(post_id, member_id) { state.commenters.put((post_id, member_id), true) }
-  }
+  for ((post_id, _), member_id) in batch { state.list_commenter(post_id, member_id) }
 
   (try batch.last()).0
 }

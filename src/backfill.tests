@@ -2,7 +2,7 @@
 import server/saved_state
 import server/scenarios { kill, start, wait }
 import ./scenes { comment_on, listed, log_in, skip_ahead, titles }
-import ./state { Byline, Comment, Post, Topic }
+import ./state { Byline, Comment, Post, Standing, Topic }
 
 const saved_files = embed "../before-moderation/data/"
 
@@ -87,11 +87,11 @@ test "old rows end up as new ones would be, wherever a crash stops the first try
   first_try: u8,
 ) {
   wanted = state_with(posts)
-  var saved = copy wanted
-  saved.commenters.clear()
-  saved.writers.clear()
-  for id in saved.standings.all().keys() {
-    _ = saved.standings.update(id, it => { it.writer = 0 })
+  var saved = State()
+  saved.posts = copy wanted.posts
+  saved.comments = copy wanted.comments
+  for (id, standing) in wanted.standings.all().to_list() {
+    saved.standings.insert(id, Standing { ..standing, writer: 0 })
   }
 
   for most_changes in [Int(first_try) % 16, Int.max_value()] {
@@ -109,7 +109,14 @@ test "old rows end up as new ones would be, wherever a crash stops the first try
   }
 
   expect is_done(saved)
-  expect saved.standings.all().to_list() == wanted.standings.all().to_list()
-  expect saved.writers.all().to_list() == wanted.writers.all().to_list()
-  expect saved.commenters.all().keys() == wanted.commenters.all().keys()
+  expect described(saved) == described(wanted)
+}
+
+// Returns each standing with its writer and commenters by id, since their numbers may differ.
+fn described(data: State) -> List<(Standing, Text?, List<Text>)> {
+  data.standings.all().values().map(standing => {
+    commenters =
+      data.commenters.all().under(standing.posted).keys().filter_map(key => data.writers.get(key.1))
+    (Standing { ..standing, writer: 0 }, data.writers.get(standing.writer), commenters.sorted())
+  })
 }

@@ -89,7 +89,7 @@ fn candidates(
     prove position > start
     prove standing.topic == topic and standing.is_essential() == is_essential
     if state.is_post_hidden(standing) { continue }
-    discussion = state.discussion(post_id, standing)
+    discussion = state.discussion(standing)
     if digest.is_leftover(position) and not is_good_leftover(standing, discussion) { continue }
     if post_id <= newest_delivered and state.deliveries.has((reader, post_id)) { continue }
 

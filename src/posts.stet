@@ -38,7 +38,7 @@ fn view(state: State, id: Str, post: Post) -> PostView {
     posted_at: post.byline.at,
     title: post.title,
     body: post.body,
-    discussion: state.discussion(id, standing),
+    discussion: state.discussion(standing),
     essential: standing.is_essential(),
     hidden: state.is_post_hidden(standing),
   }

@@ -62,7 +62,7 @@ pub data Standing {
 
 pub Standing is store.Row { commenter_count as "discussion" }
 
-// Every standing stays in memory, so it has a number for its writer in place of their long id.
+// The rows that stay in memory have a number for each member, in place of their long id.
 pub type WriterNumber = u32
 
 pub data WriterIndexes { member: store.Index<Text> }
@@ -144,9 +144,10 @@ pub type State {
   // The comments that have been hidden singly, by post and id.
   pub hidden_comments: store.Table<(Text, Text), Text, store.OnDisk, HiddenCommentIndexes> =
     store.Table(),
-  // Who has a comment on another's post that hasn't been hidden singly, by post and member.
-  pub commenters: store.Table<(Text, Text), Bool, store.OnDisk> = store.Table(),
-  // The id of each member who has posted.
+  // Who has a comment on another's post that hasn't been hidden singly, by the post's `posted` and
+  // their number. Cutoffs read many of these, so they're small enough to keep in memory.
+  pub readonly commenters: store.Table<(Int, WriterNumber), Bool> = store.Table(),
+  // The id of each member who has posted or commented.
   pub writers: store.Table<WriterNumber, Text, store.InMemory, WriterIndexes> = store.Table(),
   // by reader
   pub digests: store.Table<Text, Private<Digest>, store.InMemory, DigestIndexes> = store.Table(),
@@ -176,7 +177,7 @@ pub State is saved_state.Stored {
       standings,
       comments,
       hidden_comments,
-      commenters,
+      commenters: _,
       writers,
       digests,
       editions,
@@ -261,25 +262,22 @@ pub State is saved_state.Stored {
       message: "You may comment 1,000 times a day.",
     )
 
-    commenters_match = commenters.all_changes(
-      before.commenters,
-      (key, _, _) => after.is_listed_rightly(key.0, key.1),
-    )
-      and comments.all_changes(before.comments, ((post_id, _), _, comment) => {
-        kept = comment else return true
-        after.is_listed_rightly(post_id, kept.byline.member_id)
-          and after.is_counted_rightly(post_id)
-      })
-      and hidden_comments.all_changes(before.hidden_comments, (key, _, member_id) => {
-        comment = comments.get(key) else return false
-        (member_id is none or member_id == comment.byline.member_id)
-          and after.is_listed_rightly(key.0, comment.byline.member_id)
-          and after.is_counted_rightly(key.0)
-      })
-      and standings.all_changes(before.standings, (id, was, standing) => {
-        (was?.commenter_count else 0) == standing?.commenter_count or after.is_counted_rightly(id)
-      })
+    comments_listed = comments.all_changes(before.comments, ((post_id, _), _, comment) => {
+      kept = comment else return true
+      after.is_listed_rightly(post_id, kept.byline.member_id)
+    })
 
+    hiding_listed = hidden_comments.all_changes(before.hidden_comments, (key, _, member_id) => {
+      comment = comments.get(key) else return false
+      (member_id is none or member_id == comment.byline.member_id)
+        and after.is_listed_rightly(key.0, comment.byline.member_id)
+    })
+
+    counts_match = standings.all_changes(before.standings, (id, was, standing) => {
+      (was?.commenter_count else 0) == standing?.commenter_count or after.is_counted_rightly(id)
+    })
+
+    commenters_match = comments_listed and hiding_listed and counts_match
     tx.guard_rule("a post's commenters follow its comments", commenters_match)
 
     editors_decide = decisions.all_changes(before.decisions, (_, was, decision) => {
@@ -428,32 +426,41 @@ pub fn State.add_comment(edit self, post_id: Str, id: Str, take comment: Comment
 
 // Call this whenever the member's comments on the post have changed.
 fn State.update_commenter(edit self, post_id: Str, member_id: Str) {
-  counts = @is_commenter(post_id, member_id)
-  if counts == @commenters.has((post_id, member_id)) { return }
-  if counts {
-    @commenters.insert((post_id, member_id), true)
-  } else {
-    @commenters.remove((post_id, member_id))
+  @list_commenter(post_id, member_id)
+  standing = @standing(post_id)
+  commenter_count = @commenters.count_under(standing.posted)
+  if commenter_count != standing.commenter_count {
+    @standings.put(post_id, Standing { ..standing, commenter_count })
   }
-
-  _ = @standings.update(post_id, standing => {
-    standing.commenter_count += if counts { 1 } else { -1 }
-  })
 }
 
-// Returns whether the member belongs among the post's `commenters`, going by the comments alone.
-pub fn State.is_commenter(self, post_id: Str, member_id: Str) -> Bool {
+// Adds the member to the post's `commenters`, or takes them off, as their comments call for.
+pub fn State.list_commenter(edit self, post_id: Str, member_id: Str) {
+  number = @number_writer(member_id)
+  key = (Int(@standing(post_id).posted), number)
+  if not @is_commenter(post_id, member_id) {
+    @commenters.remove(key)
+  } else if not @commenters.has(key) {
+    @commenters.insert(key, true)
+  }
+}
+
+fn State.is_commenter(self, post_id: Str, member_id: Str) -> Bool {
   key = (post_id, member_id)
   @comments.count_by(it => it.commenter, key) > @hidden_comments.count_by(it => it.commenter, key)
     and @posts.read(post_id, post => post.byline.member_id != member_id) == true
 }
 
 fn State.is_listed_rightly(self, post_id: Str, member_id: Str) -> Bool {
-  @commenters.has((post_id, member_id)) == @is_commenter(post_id, member_id)
+  standing = @standings.get(post_id) else return false
+  (number, _) = @writers.find(it => it.member, member_id) else return false
+  @commenters.has((standing.posted, number)) == @is_commenter(post_id, member_id)
+    and @is_counted_rightly(post_id)
 }
 
 fn State.is_counted_rightly(self, post_id: Str) -> Bool {
-  @standings.get(post_id)?.commenter_count == @commenters.count_under(post_id)
+  @standings.get(post_id) is some(standing)
+    and standing.commenter_count == @commenters.count_under(standing.posted)
 }
 
 // Carries out the decision and lists it, unless it asks for what's already so.
@@ -505,9 +512,7 @@ fn State.follows_decision(self, before: State, target: Target) -> Bool {
 
 // A suspension changes no other row, so that it covers any number at once. These three apply it.
 pub fn State.is_post_hidden(self, standing: Standing) -> Bool {
-  if standing.is_hidden_singly { return true }
-  if @suspensions.size() == 0 { return false }
-  @suspensions.has(@writers.get(standing.writer) else panic("each post's writer has a number"))
+  standing.is_hidden_singly or @is_suspended(standing.writer)
 }
 
 pub fn State.is_comment_hidden(self, key: (Text, Text), comment: Comment) -> Bool {
@@ -515,10 +520,14 @@ pub fn State.is_comment_hidden(self, key: (Text, Text), comment: Comment) -> Boo
 }
 
 // Returns how many of the post's commenters aren't suspended.
-pub fn State.discussion(self, post_id: Str, standing: Standing) -> Size {
-  // This spares a cutoff from reading the disk.
+pub fn State.discussion(self, standing: Standing) -> Size {
   if standing.commenter_count == 0 or @suspensions.size() == 0 { return standing.commenter_count }
-  @commenters.all().under(post_id).keys().count(((_, member_id)) => not @suspensions.has(member_id))
+  @commenters.all().under(standing.posted).keys().count(((_, number)) => not @is_suspended(number))
+}
+
+fn State.is_suspended(self, writer: WriterNumber) -> Bool {
+  @suspensions.size() > 0
+    and (@writers.read(writer, id => @suspensions.has(id)) else panic("each writer has a number"))
 }
 
 pub fn State.standing(self, post_id: Str) -> Standing {

@@ -151,13 +151,11 @@ test "a standing has the number of its post's writer" {
 test "a post's commenters follow its comments" {
   expect is_allowed("cy", state => state.add_comment("first", "2", comment_by("cy")))
   expect not is_allowed("cy", state => state.comments.insert(("first", "2"), comment_by("cy")))
-  expect not is_allowed("cy", state => state.commenters.insert(("first", "cy"), true))
-  expect not is_allowed("cy", state => state.commenters.remove(("first", "bo")))
   expect not is_allowed("cy", state => _ =
     state.standings.update("first", it => { it.commenter_count = 2 }))
   expect not is_allowed("cy", state => {
     state.comments.insert(("first", "2"), comment_by("cy"))
-    state.commenters.insert(("first", "cy"), true)
+    state.list_commenter("first", "cy")
   })
 
   expect not is_allowed("ed", state => {
