@@ -82,7 +82,6 @@ fn compose(
   interests = digest.subscription.topics
   length = digest.subscription.length
   offers = interests.map(interest => offering.offer_for(state, reader, digest, interest))
-  horizons = interests.map(interest => offering.horizon(state, reader, digest, interest.topic))
 
   var sections = List<Section>(), memory = Map<Text, TopicMemory>()
   selections = selection.select(length, offers)
@@ -99,7 +98,7 @@ fn compose(
 
     invariant every j in 0..i {
       memory.get(interests[j].topic) is some(kept)
-        and is_memory_after(kept, selections[j], digest, horizons[j])
+        and is_memory_after(kept, state, reader, digest, interests[j].topic, selections[j])
     }
 
     invariant every j in i..interests.size { not memory.has(interests[j].topic) }
@@ -121,7 +120,7 @@ fn compose(
     prove chosen.ordinary.picked.size + chosen.ordinary.left_out.count == offers[i].ordinary.size
 
     sections.push(section_for(state, digest, interests[i], chosen))
-    memory[interests[i].topic] = memory_after(chosen, digest, horizons[i])
+    memory[interests[i].topic] = memory_after(state, reader, digest, interests[i].topic, chosen)
   }
 
   // A post on offer was either picked, and so is shown, or left out, and so is remembered.
@@ -135,10 +134,18 @@ fn compose(
   (Edition { cutoff: digest.next_cutoff, issued_at: now, length, sections }, memory)
 }
 
-// An essential post is carried until it has a place, and an ordinary one is carried once.
-fn memory_after(chosen: Selection, digest: Digest, horizon: Position) -> TopicMemory {
-  claim is_memory_after(result, chosen, digest, horizon)
+// An essential post is carried until it has a place, even while it's hidden, and an ordinary one is
+// carried once.
+fn memory_after(
+  state: State,
+  reader: Str,
+  digest: Digest,
+  topic: Str,
+  chosen: Selection,
+) -> TopicMemory {
+  claim is_memory_after(result, state, reader, digest, topic, chosen)
 
+  horizon = offering.horizon(state, reader, digest, topic)
   oldest_waiting = chosen.essential.left_out.earliest
   TopicMemory {
     owed: chosen.owed,

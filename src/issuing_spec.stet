@@ -37,7 +37,7 @@ spec fn is_next_edition(
         offering.is_offer_for(offers[i], state, reader, digest, interests[i])
           and is_section_for(edition.sections[i], state, digest, interests[i], chosen)
           and memory.get(interests[i].topic) is some(kept)
-          and is_memory_after(kept, chosen, digest, state.latest)
+          and is_memory_after(kept, state, reader, digest, interests[i].topic, chosen)
       }
   }
 }
@@ -57,22 +57,31 @@ spec fn drops_none(
   }
 }
 
+// The next edition looks back just as far as the first essential post that's left out or hidden.
 spec fn is_memory_after(
   memory: TopicMemory,
-  chosen: Selection,
+  state: State,
+  reader: Str,
   digest: Digest,
-  latest: Int,
+  topic: Str,
+  chosen: Selection,
 ) -> Bool {
   opaque
-  waiting = chosen.essential.left_out.posts
+  (waiting, start) = (chosen.essential.left_out.posts, memory.essential_after)
   memory.owed == chosen.owed
     and memory.ordinary_after == digest.seen_through
-    and every post in waiting { post.position > memory.essential_after }
-    and if waiting.is_empty() {
-      memory.essential_after == latest
-    } else {
-      any post in waiting { post.position == memory.essential_after + 1 }
+    and start <= state.latest
+    and every post in waiting { post.position > start }
+    and every id: Text {
+      if offering.withheld_at(state, reader, digest, topic, id) is some(position) {
+        position > start
+      }
     }
+    and (start == state.latest
+      or any post in waiting { post.position == start + 1 }
+      or any id: Text {
+        offering.withheld_at(state, reader, digest, topic, id) == start + 1
+      })
 }
 
 spec fn is_section_for(
@@ -124,6 +133,6 @@ proof fn none_is_dropped(
     offering.on_offer(state, reader, digest, interest.topic, is_essential: true),
   )
   require is_section_for(section, state, digest, interest, chosen)
-  require is_memory_after(kept, chosen, digest, state.latest)
+  require is_memory_after(kept, state, reader, digest, interest.topic, chosen)
   claim drops_none(section, kept, state, reader, digest)
 }

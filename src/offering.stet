@@ -109,11 +109,32 @@ fn candidates(
 // Returns how far this edition can settle the topic's essential posts. That's all the way, unless
 // the reader is waiting for one that's hidden, and then it's to just before the first of those.
 pub fn horizon(state: State, reader: Str, digest: Digest, topic: Str) -> Position {
+  claim result <= state.latest
+  claim every id: Text {
+    if withheld_at(state, reader, digest, topic, id) is some(position) { position > result }
+  }
+
+  claim result == state.latest
+    or any id: Text { withheld_at(state, reader, digest, topic, id) == result + 1 }
+
   start = digest.memory_of(topic).essential_after
   var settled = state.latest
   for row in state.queue_after(topic, is_essential: true, start: start) {
+    invariant settled <= state.latest
+    invariant settled == state.latest
+      or any id: Text { withheld_at(state, reader, digest, topic, id) == settled + 1 }
+    invariant every id: Text {
+      if withheld_at(state, reader, digest, topic, id) is some(position) {
+        position > settled or _rest.rows_left().has(id)
+      }
+    }
+
     standing = row.value()
+    prove state.standings.row(row.key()) == standing
+    prove standing.position() > start
+    prove standing.topic == topic and standing.is_essential()
     if state.is_post_hidden(standing) and not state.deliveries.has((reader, row.key())) {
+      prove withheld_at(state, reader, digest, topic, row.key()) == standing.position()
       settled = min(settled, standing.position() - 1)
     }
   }
@@ -154,16 +175,18 @@ pub spec fn on_offer(
 spec fn all_posts(state: State) -> [Candidate] {
   claim result.all_distinct(it => it.post_id)
   claim every post_id: Text {
-    if state.standings.row(post_id) is some(standing) { result.has(candidate(post_id, standing)) }
+    if state.standings.row(post_id) is some(standing) {
+      result.has(candidate(state, post_id, standing))
+    }
   }
 
-  state.standings.contents().entry_list().map(entry => candidate(entry.key, entry.value))
+  state.standings.contents().entry_list().map(entry => candidate(state, entry.key, entry.value))
 }
 
-spec fn candidate(post_id: Text, standing: Standing) -> Candidate {
+spec fn candidate(state: State, post_id: Text, standing: Standing) -> Candidate {
   Candidate {
     post_id,
-    discussion: standing.commenter_count,
+    discussion: state.discussion_of(standing),
     position: standing.flagged else standing.posted,
   }
 }
@@ -179,9 +202,9 @@ pub spec fn is_on_offer(
   post: Candidate,
 ) -> Bool {
   standing = state.standings.row(post.post_id) else return false
-  if standing.topic != topic or post != candidate(post.post_id, standing) { return false }
+  if standing.topic != topic or post != candidate(state, post.post_id, standing) { return false }
   if state.deliveries.row((reader, post.post_id)) is not none { return false }
-  if standing.is_hidden_singly { return false }
+  if state.hides(standing) { return false }
 
   memory = digest.memory.get(topic)
   if standing.flagged is not none {
@@ -191,6 +214,23 @@ pub spec fn is_on_offer(
   not is_essential
     and post.position > (memory?.ordinary_after else digest.seen_through)
     and (post.position > digest.seen_through or post.discussion > 0)
+}
+
+// The position of an essential post that would be on offer if it weren't hidden, or none for any
+// other post.
+pub spec fn withheld_at(
+  state: State,
+  reader: Str,
+  digest: Digest,
+  topic: Str,
+  post_id: Text,
+) -> Int? {
+  standing = state.standings.row(post_id) else return none
+  position = standing.flagged else return none
+  is_awaited = standing.topic == topic
+    and state.deliveries.row((reader, post_id)) is none
+    and position > (digest.memory.get(topic)?.essential_after else digest.seen_through)
+  if is_awaited and state.hides(standing) { position } else { none }
 }
 
 // Two lists that have the same posts, each only once, differ only in their order.

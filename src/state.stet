@@ -512,6 +512,8 @@ fn State.follows_decision(self, before: State, target: Target) -> Bool {
 
 // A suspension changes no other row, so that it covers any number at once. These three apply it.
 pub fn State.is_post_hidden(self, standing: Standing) -> Bool {
+  claim result == @hides(standing)
+
   standing.is_hidden_singly or @is_suspended(standing.writer)
 }
 
@@ -521,13 +523,51 @@ pub fn State.is_comment_hidden(self, key: (Text, Text), comment: Comment) -> Boo
 
 // Returns how many of the post's commenters aren't suspended.
 pub fn State.discussion(self, standing: Standing) -> Size {
+  claim result == @discussion_of(standing)
+
   if standing.commenter_count == 0 or @suspensions.size() == 0 { return standing.commenter_count }
-  @commenters.all().under(standing.posted).keys().count(((_, number)) => not @is_suspended(number))
+  keys = @commenters.all().under(standing.posted).keys()
+  prove keys.all_distinct(key => key)
+  prove every key in keys { @commenters_of(standing).has(key) }
+  prove every key in @commenters_of(standing) { keys.has(key) }
+  prove is_permutation(keys, @commenters_of(standing))
+  prove keys.count(key => not @suspends(key.1)) == @discussion_of(standing)
+  keys.count(key => not @is_suspended(key.1))
 }
 
 fn State.is_suspended(self, writer: WriterNumber) -> Bool {
+  claim result == @suspends(writer)
+
   @suspensions.size() > 0
     and (@writers.read(writer, id => @suspensions.has(id)) else panic("each writer has a number"))
+}
+
+pub spec fn State.hides(self, standing: Standing) -> Bool {
+  opaque
+  standing.is_hidden_singly or @suspends(standing.writer)
+}
+
+pub spec fn State.discussion_of(self, standing: Standing) -> Size {
+  opaque
+  if standing.commenter_count == 0 or @suspensions.contents().size() == 0 {
+    return standing.commenter_count
+  }
+
+  // A proof's tables have no limit, so this says that the count fits in a Size.
+  min(@commenters_of(standing).count(key => not @suspends(key.1)), 1 << 56)
+}
+
+spec fn State.commenters_of(self, standing: Standing) -> [(Int, WriterNumber)] {
+  claim result.all_distinct(key => key)
+  claim every key: (Int, WriterNumber) {
+    result.has(key) == (key.0 == standing.posted and @commenters.row(key) is not none)
+  }
+
+  @commenters.contents().keys().filter(key => key.0 == standing.posted)
+}
+
+spec fn State.suspends(self, writer: WriterNumber) -> Bool {
+  @writers.row(writer) is some(id) and @suspensions.row(id) is not none
 }
 
 pub fn State.standing(self, post_id: Str) -> Standing {
