@@ -23,6 +23,10 @@ pub fn may_read(caller: http.SignedIn<Text>, is_hidden: Bool) -> Bool {
 
 // Fails unless the post exists, and the caller may read it.
 pub fn permit_reading(caller: http.SignedIn<Text>, state: State, post_id: Str) {
+  claim succeeds
+    == (state.standings.row(post_id) is some(it)
+      and (caller.role >= editor_role or not state.hides(it)))
+
   standing = error.found(state.standings.get(post_id))
   if not may_read(caller, state.is_post_hidden(standing)) { fail hidden_post() }
 }

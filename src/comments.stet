@@ -44,8 +44,22 @@ fn list(
     access.permit_reading(caller, state, id)
     oldest_first = state.comments.all().under(id)
     listing(oldest_first.page(query.from, query.limit, (key, comment) => {
-      shown = view(state, key, comment)
-      if access.may_read(caller, shown.hidden) { shown } else { none }
+      item_for(caller, state, key, comment)
     }))
   })
+}
+
+// Returns none if the caller's lists skip this comment.
+fn item_for(
+  caller: SignedIn<Text>,
+  state: State,
+  key: (Text, Text),
+  comment: Comment,
+) -> CommentView? {
+  spec is_hidden = state.hidden_comments.row(key) is not none
+    or state.suspensions.row(comment.byline.member_id) is not none
+  claim (result is none) == (caller.role < access.editor_role and is_hidden)
+
+  shown = view(state, key, comment)
+  if access.may_read(caller, shown.hidden) { shown } else { none }
 }

@@ -65,10 +65,18 @@ fn list(
     _ = error.found(state.topics.get(topic))
     newest_first = state.posts.all_with_key(it => it.topic, topic).reversed()
     listing(newest_first.page(query.from, query.limit, (id, post) => {
-      if not access.may_read(caller, state.is_post_hidden(state.standing(id))) { return none }
-      view(state, id, post)
+      item_for(caller, state, id, post)
     }))
   })
+}
+
+// Returns none if the caller's lists skip this post.
+fn item_for(caller: SignedIn<Text>, state: State, id: Str, post: Post) -> PostView? {
+  claim state.standings.row(id) is some(standing)
+    and (result is none) == (caller.role < access.editor_role and state.hides(standing))
+
+  if not access.may_read(caller, state.is_post_hidden(state.standing(id))) { return none }
+  view(state, id, post)
 }
 
 fn show(caller: SignedIn<Text>, request: Request, id: Str) -> PostView {
