@@ -25,7 +25,10 @@ fn is_done(state: State) -> Bool {
 fn in_batches<K: Copy + Owned>(take start: K, fill: fn(edit State, K) -> K?) {
   var last = start
   loop {
-    last = database.change(rules.no_caller(), (state, _) => fill(edit state, last)) else return
+    last = database.change(rules.no_caller(), (state, tx) => {
+      tx.allow_when_full()  // If spam has filled the memory, editors need the server all the more.
+      fill(edit state, last)
+    }) else return
   }
 }
 
