@@ -10,7 +10,8 @@ data Login is Json { name: Text, password: Text }
 data Joined is Json { token: Text }
 data Created is Json { id: Text }
 data Post is Json { title: Text, body: Text, essential: Bool }
-data Comment is Json { text: Text }
+data Comment is Json { text: Text, hidden: Bool }
+data Decision is Json { reason: Text }
 data Page<T> { items: List<T> }
 Page<T: Json> is Json
 
@@ -72,9 +73,21 @@ fn main() {
   }
 
   _ = send(api, "PUT", "/posts/{id}/essential", "")
+  longest_comment = "\{\"text\":\"{escaped_smile.repeat(2_000)}\"}"
+  grounds = "\{\"reason\":\"{escaped_smile.repeat(200)}\"}"
   for _ in 0..200 {
-    _ = send(api, "POST", "/posts/{id}/comments", "\{\"text\":\"{escaped_smile.repeat(2_000)}\"}")
+    comment = json.decode<Created>(send(api, "POST", "/posts/{id}/comments", longest_comment).body)
+    _ = send(api, "PUT", "/posts/{id}/comments/{comment.id}/hidden", grounds)
   }
+
+  longest_name = "{"e".repeat(52)}@example.org"
+  _ = send(api, "POST", "/join", json.encode(Login {
+    name: longest_name,
+    password: admin_password,
+  }))
+
+  _ = send(api, "PUT", "/members/{longest_name}/suspended", grounds)
+  _ = send(api, "PUT", "/posts/{id}/hidden", grounds)
 
   _ = exec.stop(server, :kill, 0s)
   server = start()
@@ -86,6 +99,12 @@ fn main() {
 
   comments = api.get_json<Page<Comment>>("/posts/{id}/comments?limit=200").items
   if comments[0].text != "😀".repeat(2_000) { panic("the comment is lost") }
+  if not comments.all(comment => comment.hidden) { panic("a comment is no longer hidden") }
+
+  decisions = api.get_json<Page<Decision>>("/moderation?limit=200").items
+  if decisions != List.filled(200, Decision { reason: "😀".repeat(200) }) {
+    panic("a decision is lost")
+  }
 
   // On Windows, :term is a kill.
   stopped = exec.stop(server, :term, 10s)
