@@ -418,3 +418,31 @@ test "whatever fails, a comment is hidden along with its entry and its discussio
     if reply.end is :status(204) { expect shown == 0 }
   })
 }
+
+test "what's hidden singly during a suspension stays hidden after it, and what's unhidden doesn't" {
+  with_server(() => {
+    (root, ann, bob, _) = cast(2)
+    (a, b) = (write_post(bob, "news", "A"), write_post(bob, "news", "B"))
+    hide(root, "/posts/{a}")
+    suspend(root, "bob")
+    unhide(root, "/posts/{a}")
+    hide(root, "/posts/{b}")
+    expect listed(ann, "/topics/news/posts", "title") == ""
+    reinstate(root, "bob")
+    expect listed(ann, "/topics/news/posts", "title") == "A"
+    expect listed(root, "/moderation", "action") == "reinstate hide unhide suspend hide"
+  })
+}
+
+test "a repeated write shows a hidden post's words only to someone who sends them" {
+  with_server(() => {
+    (root, _, bob, _) = cast(2)
+    retrying = bob.with_header("idempotency-key", "first-post")
+    first = retrying.post("/topics/news/posts", `{"title":"Pills"}`)
+    suspend(root, "bob")
+    expect retrying.post("/topics/news/posts", `{"title":"Pills"}`).body == first.body
+    guess = retrying.post("/topics/news/posts", `{"title":"Other"}`)
+    expect guess.status() == 409 and not guess.contains("Pills")
+    expect listed(root, "/topics/news/posts", "hidden") == "true"
+  })
+}
