@@ -30,8 +30,8 @@ None.
   discussed it by then.
 - A post has one topic.
 - Every member is a writer, and anyone may join. An admin appoints the editors.
-- No post, comment, topic or account can be edited or erased. An editor can hide a post or a comment,
-  or suspend a member who isn't an editor or an admin, and can undo either.
+- No post, comment, topic or account can be edited or erased. An editor can hide a post or a
+  comment, or suspend a member who isn't an editor or an admin, and can undo either.
 - All that a suspended member has written counts as hidden, and they can't post or comment.
   Reinstating them brings back all but what's been hidden singly.
 - A hidden post earns its topic no share. Once it's unhidden, it has the chances that it would have
@@ -40,7 +40,8 @@ None.
   changes nothing, not even the reason.
 - Hidden posts and comments still count toward their writer's quota, and their writer can't read
   them unless they're an editor.
-- A comment's `hidden` is true if it's hidden singly or its writer is suspended, whatever its post's is.
+- A comment's `hidden` is true if it's hidden singly or its writer is suspended, whatever its post's
+  is.
 - A suspended member who comments on a hidden post is told that they're suspended.
 - A write that's repeated under its `idempotency-key` gets its first reply, even if it's since been
   hidden. That reply has no words but those that the repeat itself sends.
@@ -59,10 +60,10 @@ None.
   begun again.
 - A topic that a reader adds begins from their last edition. One that's absent at a cutoff loses its
   leftovers and what it was owed.
-- Every cutoff has an edition, even an empty one. After an outage, one edition covers all the cutoffs
-  that were missed.
-- An edition goes by the posts, comments, flags and what's hidden as they are when it's issued, which
-  may be a little after its cutoff.
+- Every cutoff has an edition, even an empty one. After an outage, one edition covers all the
+  cutoffs that were missed.
+- An edition goes by the posts, comments, flags and what's hidden as they are when it's issued,
+  which may be a little after its cutoff.
 - A post that's flagged late still goes to each follower of its topic who hasn't had it.
 - Debts that were saved in whole millionths stand as recorded, and rules 8 and 9 count from there.
 - Rule 7 doesn't cover how long a cutoff takes, though `issued_at` hints at how many share it.

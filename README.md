@@ -12,6 +12,9 @@ local hour. At each cutoff the service issues that reader a numbered edition:
 4. What's left out is counted. A discussed leftover gets another chance in the next edition, and an
    essential one waits until it has a place.
 
+Editors can hide a post or a comment, or suspend a member, which hides all that they've written.
+What's hidden when an edition is issued counts for nothing in it, and only editors can read it.
+
 SPEC.md is the brief, and NOTES.md has what was decided where it's silent.
 
 ## Running it
@@ -52,7 +55,7 @@ go by the exact amounts, so two that differ at all are no tie, even if they're s
 |-|-|-|
 | `POST /join`, `POST /login` | Anyone | `name`, `password`. The reply has a bearer `token` |
 | `POST /logout` | Members | |
-| `PUT`, `DELETE /editors/:name` | Admins | |
+| `PUT`, `DELETE /editors/:name` | Admins | Appointing a suspended member gives 409 |
 | `POST /topics` | Editors | `name` (up to 40 of a-z, 0-9 and -), optional `description` (500 characters) |
 | `GET /topics` | Members | |
 | `POST /topics/:topic/posts` | Members | `title` (200 characters), optional `body` (10,000). 100 a day |
@@ -60,6 +63,10 @@ go by the exact amounts, so two that differ at all are no tie, even if they're s
 | `POST /posts/:id/comments` | Members | `text` (2,000 characters). 1,000 a day |
 | `GET /posts/:id/comments` | Members | |
 | `PUT`, `DELETE /posts/:id/essential` | Editors | |
+| `PUT`, `DELETE /posts/:id/hidden` | Editors | For `PUT`, a `reason` (200 characters) |
+| `PUT`, `DELETE /posts/:id/comments/:comment/hidden` | Editors | The same |
+| `PUT`, `DELETE /members/:name/suspended` | Editors | The same. An editor or an admin gives 409 |
+| `GET /moderation` | Editors | |
 | `PUT /subscription` | Its reader | Up to 50 `topics`, with weights of 1 to 100, a `length` of 1 to 100, and a `schedule`, whose `repeat` is `daily` or one of `mondays` to `sundays` |
 | `GET`, `DELETE /subscription` | Its reader | |
 | `GET /editions`, `GET /editions/:number` | Their reader | |
@@ -68,6 +75,15 @@ go by the exact amounts, so two that differ at all are no tie, even if they're s
 A list is `{"items": […], "next": …}`. Pass `next` back as `?from=`, and set the page's size with
 `?limit=`. An error is `{"error": code, "message": …}`. A write that repeats an `idempotency-key`
 header isn't done twice.
+
+Posts and comments have a field `hidden`. An ordinary member's lists skip those for which it's true,
+and fetching a hidden post or its comments gives them 410 `hidden`. Commenting on one gives
+everybody that. A suspended member who posts or comments gets 403 `suspended`, with the reason in
+the message.
+
+`GET /moderation` lists the editors' changes, newest first. Each has `at`, `editor`, `action`
+(`hide`, `unhide`, `suspend` or `reinstate`), any `reason`, and its target: `post`, `post` and
+`comment`, or `member`.
 
 ## What's proved, and what isn't
 
@@ -92,14 +108,16 @@ about an edition's contents stop at the edition that's stored.
   next one needs. For anyone else it does nothing. That it's run on time is only tested.
 - The edition has the cutoff that was due, the time that it was issued and the reader's `length`.
 - The posts on offer are exactly those of the reader's topics that they haven't had, from where the
-  last edition said to look, apart from ordinary leftovers that nobody has discussed. That the search
-  meets none twice is checked on every call.
+  last edition said to look, apart from ordinary leftovers that nobody has discussed, and posts that
+  are hidden or by a suspended member. That the search meets none twice is checked on every call.
 - Each post on offer is either shown or counted in its section's `left_out`. An edition is either
   full or leaves nothing out, so a quiet topic's places go to the others.
-- No essential post loses its place to an ordinary one. If one doesn't fit, the next edition is told
-  to look back far enough for it. For ordinary posts, it's told to look back one edition.
+- No essential post loses its place to an ordinary one. If one doesn't fit, or is hidden, the next
+  edition is told to look back far enough for it. For ordinary posts, it's told to look back one
+  edition.
 - Within a topic and a kind, the most discussed posts are picked and come first, and a tie goes to
-  the one that was posted or flagged first. Counting a post's discussion is only tested.
+  the one that was posted or flagged first. While anyone is suspended, a post's discussion leaves
+  them out. That the stored commenters follow the comments is checked at every change.
 - The places are divided twice, for essential posts and then for ordinary ones, by the reader's
   weights, in the order of their list, starting from the debts that their last edition left. The
   debts that result are handed on exactly, and shown to the nearest millionth, or as 0 if nothing.
@@ -113,20 +131,36 @@ about an edition's contents stop at the edition that's stored.
 - One that's accepted is saved as it was asked for, with a cutoff that's still to come. Which ones
   are accepted is only tested.
 
+**Proved of reading,** in src/access.stet, src/posts.stet and src/comments.stet
+- The check on fetching a post or its comments passes just if the post exists, and either it isn't
+  hidden or the caller is an editor.
+- A list's filter drops a post or a comment just if it's hidden and the caller isn't an editor. That
+  the routes use the check and the filters is only tested.
+
 **Proved of two replies,** in src/privacy.stet
 - Nothing in another reader's subscription or editions, or whether they have any, changes what
   `GET /subscription` or `GET /editions/:number` finds or refuses. That trusts the handlers to pass
   the real caller. It says nothing of timing, which shows in `issued_at` (see NOTES.md).
 
 **Checked at every change,** which saves nothing if one fails
-- No post is twice in one edition.
+- No post is twice in one edition, and none in a new edition is hidden.
 - Only editors add topics and flag posts. Posts and comments never change, and stay within quota.
-  Each post is queued under its own topic.
+  Each post is queued under its own topic, with its own writer.
+- Nothing is hidden, suspended or brought back without an editor's entry in the list, and no entry
+  changes. A suspended member neither posts nor comments.
+- Whenever a comment is added, hidden or unhidden, its writer counts among the post's commenters
+  just if they have one there that isn't hidden singly, and didn't write the post.
 
 **Only tested**
 - Reading and writing JSON.
-- Whole histories of posts, comments, flags, reordered topics, stops and outages, against a plain
-  model that says exactly which items each edition has, in what order, and which were carried.
+- Whole histories of posts, comments, flags, hiding, suspensions, reordered topics, stops and
+  outages, against a plain model that says exactly which items each edition has, in what order, and
+  which were carried.
+- That hiding or suspending, undone before a cutoff, leaves every edition as it would have been.
+- That no reply to an ordinary member gives away a hidden post's or comment's words.
+- That no editor is suspended, and no suspended member is appointed.
+- That posts and comments from before moderation can be hidden, and that a suspension covers them.
+  The sample is in before-moderation/.
 - Each topic's places and `owed` against an exact model, for up to ten years, and that shortchanged
   topics catch up.
 - That data which the first version saved opens with its editions unchanged, and goes on from its
@@ -143,15 +177,24 @@ about an edition's contents stop at the edition that's stored.
 Editions are issued one at a time, and other writes wait for each. One takes about 1.5 µs for each
 post on offer. With 50,000 on offer to each of 500 readers, the last came 34 s after the cutoff.
 
-Each post keeps about 100 bytes of memory for good. A cutoff only adds a shortlist for each topic.
+While anyone is suspended, each commenter on a post that's on offer adds about 0.6 µs. An essential
+post that stays hidden makes its readers' cutoffs look again at the topic's essential posts since.
+
+Each post keeps about 100 bytes of memory for good, and each of its commenters about 20. A cutoff
+only adds a shortlist for each topic.
 
 ## Limits for an operator
 
 - **Anyone may join, and nothing is erased.** One address can make 600 accounts an hour, and each
   may write 100 posts and 1,000 comments a day. A flood makes cutoffs late, and in the end fills the
   disk or the memory. Once three quarters of `STET_MEMORY` is in use, writes get 507 until you raise
-  it. So watch both, and limit `POST /join` at a proxy if you need to.
+  it. So watch both, and limit `POST /join` at a proxy if you need to. Editors can still hide and
+  suspend then, but that frees nothing, and doesn't stop someone from joining again. A list has to
+  step over what's hidden, which took 1.4 s for 300,000 posts in a row.
 - **Saved cutoffs stay if the machine's clock is set back.** If it was 20 days fast, nobody gets an
   edition for 20 days, unless they save their subscription again. Someone who saves theirs after
   it's gone back past their last cutoff gets a second edition for that cutoff, with no post
   repeated. So have the clock right before you start the server.
+- **The first start on data from before moderation is slow,** at about 20 s for each million posts
+  and comments, since it notes who wrote each. It goes on if it's interrupted. An older build can't
+  open the data afterward, so take a backup first.
