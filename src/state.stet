@@ -176,14 +176,14 @@ pub State is saved_state.Stored {
       posts,
       standings,
       comments,
-      hidden_comments,
+      hidden_comments: _,
       commenters: _,
-      writers,
+      writers: _,
       digests,
       editions,
       deliveries,
-      suspensions,
-      decisions,
+      suspensions: _,
+      decisions: _,
       latest,
     } = after
 
@@ -215,15 +215,6 @@ pub State is saved_state.Stored {
       })
 
     tx.guard_rule("each post has a standing in its own topic", standings_match)
-
-    writers_match = writers.all_old_rows(before.writers, _ => false)
-      and standings.all_changes(before.standings, (id, was, standing) => {
-        kept = standing else return true
-        was?.writer == kept.writer
-          or writers.get(kept.writer) == posts.read(id, post => post.byline.member_id)
-      })
-
-    tx.guard_rule("a standing has the number of its post's writer", writers_match)
 
     // Digests may have got as far as `before.latest`, and would miss anything that's put behind it.
     positions_are_new = latest >= before.latest
@@ -260,49 +251,6 @@ pub State is saved_state.Stored {
       "a member's comments are limited",
       few_comments,
       message: "You may comment 1,000 times a day.",
-    )
-
-    comments_listed = comments.all_changes(before.comments, ((post_id, _), _, comment) => {
-      kept = comment else return true
-      after.is_listed_rightly(post_id, kept.byline.member_id)
-    })
-
-    hiding_listed = hidden_comments.all_changes(before.hidden_comments, (key, _, member_id) => {
-      comment = comments.get(key) else return false
-      (member_id is none or member_id == comment.byline.member_id)
-        and after.is_listed_rightly(key.0, comment.byline.member_id)
-    })
-
-    counts_match = standings.all_changes(before.standings, (id, was, standing) => {
-      (was?.commenter_count else 0) == standing?.commenter_count or after.is_counted_rightly(id)
-    })
-
-    commenters_match = comments_listed and hiding_listed and counts_match
-    tx.guard_rule("a post's commenters follow its comments", commenters_match)
-
-    editors_decide = decisions.all_changes(before.decisions, (_, was, decision) => {
-      is_editor and was is none and decision?.byline.member_id == tx.user_id
-    })
-
-    tx.guard_rule("a decision is added by its editor, and never changes", editors_decide)
-
-    all_decided = standings.all_changes(before.standings, (id, _, _) => {
-      after.follows_decision(before, :post(id))
-    })
-      and hidden_comments.all_changes(before.hidden_comments, ((post_id, id), _, _) => {
-        after.follows_decision(before, :comment(post_id, id))
-      })
-      and suspensions.all_changes(before.suspensions, (id, _, _) => {
-        after.follows_decision(before, :member(id))
-      })
-
-    tx.guard_rule("nothing is hidden or brought back without a decision", all_decided)
-
-    writes_nothing = posts.all_changes(before.posts, (_, _, _) => false)
-      and comments.all_changes(before.comments, (_, _, _) => false)
-    tx.guard_rule(
-      "a suspended member neither posts nor comments",
-      writes_nothing or not suspensions.has(tx.user_id),
     )
 
     own_digest = digests.all_changes(before.digests, (reader, _, digest) => {
@@ -383,14 +331,86 @@ pub State is saved_state.Stored {
       tx.keeps_rule("an edition delivers only posts that its reader hasn't had", no_repeats)
     proved require kept_no_repeats
 
-    nothing_hidden = editions.all_changes(before.editions, ((_, number), _, _) => {
-      viewer.edition(after, number) is some(edition) and edition.post_ids().all(post_id => {
-        not (standings.get(post_id) is some(standing) and after.is_post_hidden(standing))
-      })
+    guard_moderation(before, after, edit tx)
+  }
+}
+
+// The rules about what's hidden, and about the rows that a suspension goes by.
+fn guard_moderation(before: State, after: State, edit tx: Tx) {
+  State {
+    posts,
+    standings,
+    comments,
+    hidden_comments,
+    writers,
+    editions,
+    suspensions,
+    decisions,
+    ..,
+  } = after
+
+  is_editor = tx.role >= access.editor_role
+
+  writers_match = writers.all_old_rows(before.writers, _ => false)
+    and standings.all_changes(before.standings, (id, was, standing) => {
+      kept = standing else return true
+      was?.writer == kept.writer
+        or writers.get(kept.writer) == posts.read(id, post => post.byline.member_id)
     })
 
-    tx.guard_rule("an edition shows no post that's hidden", nothing_hidden)
-  }
+  tx.guard_rule("a standing has the number of its post's writer", writers_match)
+
+  comments_listed = comments.all_changes(before.comments, ((post_id, _), _, comment) => {
+    kept = comment else return true
+    after.is_listed_rightly(post_id, kept.byline.member_id)
+  })
+
+  hiding_listed = hidden_comments.all_changes(before.hidden_comments, (key, _, member_id) => {
+    comment = comments.get(key) else return false
+    (member_id is none or member_id == comment.byline.member_id)
+      and after.is_listed_rightly(key.0, comment.byline.member_id)
+  })
+
+  counts_match = standings.all_changes(before.standings, (id, was, standing) => {
+    (was?.commenter_count else 0) == standing?.commenter_count or after.is_counted_rightly(id)
+  })
+
+  commenters_match = comments_listed and hiding_listed and counts_match
+  tx.guard_rule("a post's commenters follow its comments", commenters_match)
+
+  editors_decide = decisions.all_changes(before.decisions, (_, was, decision) => {
+    is_editor and was is none and decision?.byline.member_id == tx.user_id
+  })
+
+  tx.guard_rule("a decision is added by its editor, and never changes", editors_decide)
+
+  all_decided = standings.all_changes(before.standings, (id, _, _) => {
+    after.follows_decision(before, :post(id))
+  })
+    and hidden_comments.all_changes(before.hidden_comments, ((post_id, id), _, _) => {
+      after.follows_decision(before, :comment(post_id, id))
+    })
+    and suspensions.all_changes(before.suspensions, (id, _, _) => {
+      after.follows_decision(before, :member(id))
+    })
+
+  tx.guard_rule("nothing is hidden or brought back without a decision", all_decided)
+
+  writes_nothing = posts.all_changes(before.posts, (_, _, _) => false)
+    and comments.all_changes(before.comments, (_, _, _) => false)
+  tx.guard_rule(
+    "a suspended member neither posts nor comments",
+    writes_nothing or not suspensions.has(tx.user_id),
+  )
+
+  viewer = access.writer_for(tx)
+  nothing_hidden = editions.all_changes(before.editions, ((_, number), _, _) => {
+    viewer.edition(after, number) is some(edition) and edition.post_ids().all(post_id => {
+      not (standings.get(post_id) is some(standing) and after.is_post_hidden(standing))
+    })
+  })
+
+  tx.guard_rule("an edition shows no post that's hidden", nothing_hidden)
 }
 
 pub fn State.add_post(edit self, id: Str, take post: Post) {

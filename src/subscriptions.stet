@@ -39,12 +39,24 @@ pub fn subscription_for(viewer: access.Viewer, state: State) -> SubscriptionView
 
 fn save(caller: SignedIn<Text>, request: Request, wanted: Subscription) -> Response {
   database.write(request, caller, (state, tx) => {
+    // The rules need to know each row that these edit.
+    proof {
+      unfold set_subscription
+      unfold issuing.issue_if_due
+    }
+
     http.json_of(200, view(set_subscription(edit state, tx, wanted)))
   })
 }
 
 fn stop(caller: SignedIn<Text>, request: Request) -> Response {
   database.write(request, caller, (state, tx) => {
+    // The rules need to know each row that these edit.
+    proof {
+      unfold end_subscription
+      unfold issuing.issue_if_due
+    }
+
     end_subscription(edit state, tx)
     http.empty(204)
   })
