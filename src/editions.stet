@@ -20,9 +20,6 @@ pub fn add_routes(edit router: http.Router<Text>) {
       state => state.digests.times(it => it.cutoff),
       (state, tx, reader) => {
         tx.act_for(operator, reader)
-
-        // The rules need to know each row that it edits, which its claim doesn't say.
-        proof unfold issuing.issue_if_due
         issuing.issue_if_due(edit state, tx)
       },
     )

@@ -20,6 +20,8 @@ pub fn issue_if_due(edit state: State, tx: Tx) {
     identical(state, old state)
   }
 
+  claim edits_only_own_rows(old state, state, tx)
+
   viewer = access.writer_for(tx)
   digest = viewer.digest(state) else return
   if tx.now < digest.next_cutoff { return }
@@ -43,6 +45,7 @@ pub fn issue_if_due(edit state: State, tx: Tx) {
   prove next.next_cutoff > tx.now
   prove is_next_edition(issued, next.memory, old state, tx.user_id, due)
   prove has_issued(old state, state, tx, due, number)
+  prove has_added_edition(old state, state, tx, due.subscription.length, number)
 }
 
 // Returns the edition, and what to remember about each of its topics.

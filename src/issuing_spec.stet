@@ -18,6 +18,38 @@ spec fn has_issued(before: State, after: State, tx: Tx, due: Digest, number: Int
     and moved_on.next_cutoff > tx.now
 }
 
+// Whether a change has edited nothing but its reader's digest, and added their edition if one's
+// due. The proofs of `State.rules` go by this, since a cutoff is too long for them to look inside.
+pub spec fn edits_only_own_rows(before: State, after: State, tx: Tx) -> Bool {
+  after.digests.differs_only_at(before.digests, tx.user_id)
+    and every key: (Text, Text) {
+      if before.deliveries.row(key) is some(was) { after.deliveries.row(key) == was }
+    }
+    and if access.writer_for(tx).digest(before) is some(due) and tx.now >= due.next_cutoff {
+      any number: Int {
+        has_added_edition(before, after, tx, due.subscription.length, number)
+      }
+    } else {
+      identical(after.editions, before.editions)
+    }
+}
+
+// Whether the only new edition is the reader's next, and delivers posts that they haven't had.
+spec fn has_added_edition(before: State, after: State, tx: Tx, length: Int, number: Int) -> Bool {
+  reader = tx.user_id
+  stored = after.editions.row((reader, number)) else return false
+  edition = access.writer_for(tx).open(stored) else return false
+  after.editions.differs_only_at(before.editions, (reader, number))
+    and before.editions.row((reader, number)) is none
+    and (number == 1 or after.editions.row((reader, number - 1)) is not none)
+    and stored.owner == reader
+    and edition.size() <= length
+    and every post_id in edition.post_ids() {
+      before.deliveries.row((reader, post_id)) is none
+        and after.deliveries.row((reader, post_id)) == number
+    }
+}
+
 // Whether the edition shows, and the memory hands on, what `select` makes of the reader's offers.
 spec fn is_next_edition(
   edition: Edition,

@@ -642,6 +642,10 @@ fn State.record_deliveries(edit self, reader: Str, post_ids: [Text], number: Int
       and @deliveries.row((reader, post_id)) == number
   }
 
+  claim every key: (Text, Text) {
+    if (old @deliveries).row(key) is some(was) { @deliveries.row(key) == was }
+  }
+
   for done, post_id in post_ids {
     invariant every i in 0..done {
       (old @deliveries).row((reader, post_ids[i])) is none

@@ -39,24 +39,12 @@ pub fn subscription_for(viewer: access.Viewer, state: State) -> SubscriptionView
 
 fn save(caller: SignedIn<Text>, request: Request, wanted: Subscription) -> Response {
   database.write(request, caller, (state, tx) => {
-    // The rules need to know each row that these edit.
-    proof {
-      unfold set_subscription
-      unfold issuing.issue_if_due
-    }
-
     http.json_of(200, view(set_subscription(edit state, tx, wanted)))
   })
 }
 
 fn stop(caller: SignedIn<Text>, request: Request) -> Response {
   database.write(request, caller, (state, tx) => {
-    // The rules need to know each row that these edit.
-    proof {
-      unfold end_subscription
-      unfold issuing.issue_if_due
-    }
-
     end_subscription(edit state, tx)
     http.empty(204)
   })
@@ -67,6 +55,13 @@ pub fn set_subscription(edit state: State, tx: Tx, wanted: Subscription) -> Dige
     identical(access.writer_for(tx).digest(state), some(result))
       and result.subscription == wanted
       and result.next_cutoff > tx.now
+  }
+
+  claim if succeeds { issuing.edits_only_own_rows(old state, state, tx) }
+  claim if succeeds
+      and access.writer_for(tx).digest(old state) is some(was)
+      and tx.now < was.next_cutoff {
+    result.seen_through == was.seen_through and result.memory == was.memory
   }
 
   all_exist = wanted.topics.all(interest => state.topics.has(interest.topic))
