@@ -1,4 +1,3 @@
-import arrays
 import json
 import tasks
 import server/scenarios { TestClient, anonymous, day, kill, start }
@@ -236,7 +235,8 @@ test "a hidden post earns its topic no share" {
 test "an unhidden post has the chances of one that was left out meanwhile" {
   with_server(() => {
     (root, ann, bob, cyd) = cast(5)
-    [a, b, c, d] = arrays.map(["A", "B", "C", "D"], title => write_post(bob, "news", title))
+    (a, b) = (write_post(bob, "news", "A"), write_post(bob, "news", "B"))
+    (c, d) = (write_post(bob, "news", "C"), write_post(bob, "news", "D"))
     for id in [a, d] { comment_on(id, cyd) }
     flag(root, c)
     for id in [a, b, c, d] { hide(root, "/posts/{id}") }
