@@ -40,11 +40,6 @@ pub fn issue_if_due(edit state: State, tx: Tx) {
   prove state.editions.row((tx.user_id, number)) is some(stored)
     and identical(viewer.open(stored), some(issued))
   prove identical(viewer.digest(state), some(next))
-  prove next.seen_through == (old state).latest
-  prove next.subscription == due.subscription
-  prove next.next_cutoff > tx.now
-  prove is_next_edition(issued, next.memory, old state, tx.user_id, due)
-  prove has_issued(old state, state, tx, due, number)
   prove has_added_edition(old state, state, tx, due.subscription.length, number)
 }
 

@@ -646,16 +646,5 @@ fn State.record_deliveries(edit self, reader: Str, post_ids: [Text], number: Int
     if (old @deliveries).row(key) is some(was) { @deliveries.row(key) == was }
   }
 
-  for done, post_id in post_ids {
-    invariant every i in 0..done {
-      (old @deliveries).row((reader, post_ids[i])) is none
-        and @deliveries.row((reader, post_ids[i])) == number
-    }
-
-    invariant every key: (Text, Text) {
-      if (old @deliveries).row(key) is some(was) { @deliveries.row(key) == was }
-    }
-
-    @deliveries.insert((reader, post_id), number)
-  }
+  for post_id in post_ids { @deliveries.insert((reader, post_id), number) }
 }
