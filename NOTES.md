@@ -14,12 +14,15 @@ None.
 7. Nobody else can see or change my subscription or my editions.
 8. Of two topics that are owed the same, the one I listed first gets the place.
 9. A topic that has had exactly its share is shown as owed nothing, however long I've subscribed.
-10. No edition shows or counts a post that was hidden when it was issued, and a hidden comment never
-    helps a post to a place.
+10. No edition shows or counts a post, or quotes a comment, that was hidden when it was issued, and a
+    hidden comment never helps a post to a place.
 11. Apart from editions already issued, only editors can read what's hidden, and only they can hide,
     suspend or undo either.
 12. Hiding or suspending, undone before my next cutoff with nothing else done meanwhile, leaves my
     editions as they would have been.
+13. An excerpt is never longer than 140 characters. Apart from its spacing and a closing "…", it's
+    just the opening of what its writer wrote.
+14. Excerpts make no difference to which posts I get, or to their order.
 
 ## Other rules
 - A post's discussion is the number of members, other than its writer, who have a comment on it that
@@ -64,6 +67,12 @@ None.
   cutoffs that were missed.
 - An edition goes by the posts, comments, flags and what's hidden as they are when it's issued,
   which may be a little after its cutoff.
+- An item's `latest_comment` passes over comments that are hidden singly or by a suspended member,
+  even in an editor's edition. The newest is the last that was saved, whatever the clock said.
+- An item's excerpts stay as they were issued, even if the post or the comment is hidden later.
+- An edition that was issued before there were excerpts has neither field, as rule 3 requires.
+- In an excerpt, a character is a Unicode code point. A form feed or a no-break space is part of a
+  word, and a first word that doesn't fit may be cut between a letter and its accent.
 - A post that's flagged late still goes to each follower of its topic who hasn't had it.
 - Debts that were saved in whole millionths stand as recorded, and rules 8 and 9 count from there.
 - Rule 7 doesn't cover how long a cutoff takes, though `issued_at` hints at how many share it.
