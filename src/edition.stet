@@ -10,6 +10,7 @@ pub data Item {
   discussion: Size,
   is_essential: Bool,
   is_carried: Bool,
+  excerpt: Text? = none,  // It's none only in an edition from before there were excerpts.
 }
 
 // `owed` is the topic's debt after this edition, to the nearest millionth of a place.

@@ -35,6 +35,7 @@ pub data ItemView is Json {
   discussion: Int,
   essential: Bool,
   carried: Bool,
+  excerpt: Text?,
 }
 
 pub data SectionView is Json {
@@ -89,6 +90,7 @@ fn item_view(item: Item) -> ItemView {
     discussion: item.discussion,
     essential: item.is_essential,
     carried: item.is_carried,
+    excerpt: item.excerpt,
   }
 }
 

@@ -128,7 +128,7 @@ test "of two essential posts, the one that was flagged first goes first, and the
     expect editor.get("/editions/1").json_at("sections.0.items.0.carried") == "false"
     expect editor.get("/editions/2").json_at("sections").replace(older, "ID")
       == `[{"topic":"news","weight":7,"items":[{"post":"ID","title":"older","writer":"root",`
-        + `"discussion":0,"essential":true,"carried":true}],"left_out":0,"owed":0.000000}]`
+        + `"discussion":0,"essential":true,"carried":true,"excerpt":""}],"left_out":0,"owed":0.000000}]`
   })
 }
 

@@ -6,6 +6,7 @@ import server/saved_state { Tx }
 import ./access
 import ./digest { Digest, Interest, TopicMemory }
 import ./edition { Edition, Item, Section }
+import ./excerpt
 import ./selection { Offer, Selection }
 import ./shortlist { Candidate }
 import ./state { Position, Standing, State }
@@ -185,5 +186,6 @@ fn item_for(state: State, digest: Digest, candidate: Candidate, is_essential: Bo
     discussion: candidate.discussion,
     is_essential,
     is_carried: digest.is_leftover(candidate.position),
+    excerpt: excerpt.of(post.body),
   }
 }

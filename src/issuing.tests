@@ -4,6 +4,7 @@ import random
 import tasks
 import ./digest { Subscription }
 import ./ledger { Ledger, Supply }
+import ./plain_excerpt
 import ./schedule { Schedule }
 import ./shares { Weight }
 import ./state { Byline, Comment, Decision, Post, Target, Topic }
@@ -47,6 +48,7 @@ data ModelPost {
   id: Text,
   topic: Text,
   writer: Member,
+  body: Text,
   age: Age,
   comments: List<ModelComment> = [],
   is_flagged: Bool = false,
@@ -92,6 +94,7 @@ fn ModelPost.item(self) -> Item {
     discussion: @discussion(),
     is_essential: @is_flagged,
     is_carried: if @is_flagged { @has_waited } else { @age is :missed_once },
+    excerpt: plain_excerpt.of(@body),
   }
 }
 
@@ -115,11 +118,12 @@ fn World.byline(self, member: Member) -> Byline {
 fn World.post(edit self, topic: TopicId, writer: Member) {
   if @suspended.has(writer) { return }
   id = "p{@posts.size}"
+  body = "On\n{id} ".repeat(@posts.size * 13 % 40)  // Some are empty, and some too long to show.
   @state.add_post(id, Post {
     topic: topic.name,
     byline: @byline(writer),
     title: "About {id}",
-    body: "",
+    body,
   })
 
   @turns += 1
@@ -127,6 +131,7 @@ fn World.post(edit self, topic: TopicId, writer: Member) {
     id,
     topic: topic.name,
     writer,
+    body,
     age: :new,
     posted_turn: @turns,
     suspended: @suspended,

@@ -40,6 +40,11 @@ pub fn write_post(writer: TestClient, topic: Str, title: Str) -> Text {
   writer.post("/topics/{topic}/posts", json.object().put("title", title).finish()).text_at("id")
 }
 
+pub fn write_post_with_body(writer: TestClient, topic: Str, title: Str, body: Str) -> Text {
+  post = json.object().put("title", title).put("body", body).finish()
+  writer.post("/topics/{topic}/posts", post).text_at("id")
+}
+
 pub fn comment_on(post_id: Str, member: TestClient) {
   expect member.post("/posts/{post_id}/comments", `{"text":"I agree."}`).status() == 201
 }

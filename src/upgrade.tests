@@ -48,6 +48,7 @@ test "the next editions go on from the first version's debts, leftovers and deli
     expect titles(ann, 2) == "news5 news6 news7 news8 art6 art7 art8 sport6 sport7 sport8"
     expect ann.get("/editions/2").int_at("left_out") == 6
     expect titles(bo, 2) == "alerts2"
+    expect bo.get("/editions/2").text_at("sections.0.items.0.excerpt") == ""
     for reader in [ann, bo] { expect reader.get("/editions").int_at("items.size") == 2 }
   })
 }

@@ -1,0 +1,11 @@
+// A slow and obvious excerpt, which takes README.md's four steps one by one.
+
+pub fn of(text: Str) -> Text {
+  words = text.split_in(ascii_set(" \t\r\n")).filter(word => not word.is_empty())
+  if words.join(" ").char_count() <= 140 { return words.join(" ") }
+  for count in reverse 1..words.size {
+    if words[..count].join(" ").char_count() <= 139 { return "{words[..count].join(" ")}…" }
+  }
+
+  "{words[0].first_chars(139)}…"
+}
