@@ -51,6 +51,17 @@ test "a suspension covers the posts and comments from before the upgrade" with s
   })
 }
 
+test "an edition quotes the comments from before the upgrade" with scenarios {
+  with_old_data(() => {
+    ann = log_in("ann")
+    skip_ahead(24h)
+    expect titles(ann, 1) == "E B"
+    for i, writer in ["cyd", "eve"] {
+      expect ann.get("/editions/1").text_at("sections.0.items.{i}.latest_comment.writer") == writer
+    }
+  })
+}
+
 type Member = ann | bo | cy
 
 fn byline_of(member: Member) -> Byline {

@@ -3,6 +3,8 @@
 import ./digest { Length }
 import ./shares { Weight }
 
+pub data Quote { writer: Text, excerpt: Text }
+
 pub data Item {
   post_id: Text,
   title: Text,
@@ -11,6 +13,7 @@ pub data Item {
   is_essential: Bool,
   is_carried: Bool,
   excerpt: Text? = none,  // It's none only in an edition from before there were excerpts.
+  latest_comment: Quote? = none,
 }
 
 // `owed` is the topic's debt after this edition, to the nearest millionth of a place.

@@ -28,6 +28,8 @@ pub fn add_routes(edit router: http.Router<Text>) {
 
 pub type Places = Decimal(6)
 
+pub data QuoteView is Json { writer: Text, excerpt: Text }
+
 pub data ItemView is Json {
   post: Text,
   title: Text,
@@ -36,6 +38,7 @@ pub data ItemView is Json {
   essential: Bool,
   carried: Bool,
   excerpt: Text?,
+  latest_comment: QuoteView?,
 }
 
 pub data SectionView is Json {
@@ -91,6 +94,10 @@ fn item_view(item: Item) -> ItemView {
     essential: item.is_essential,
     carried: item.is_carried,
     excerpt: item.excerpt,
+    latest_comment: item.latest_comment.map(it => QuoteView {
+      writer: it.writer,
+      excerpt: it.excerpt,
+    }),
   }
 }
 

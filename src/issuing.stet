@@ -5,7 +5,7 @@ import server/private_rows { Private }
 import server/saved_state { Tx }
 import ./access
 import ./digest { Digest, Interest, TopicMemory }
-import ./edition { Edition, Item, Section }
+import ./edition { Edition, Item, Quote, Section }
 import ./excerpt
 import ./selection { Offer, Selection }
 import ./shortlist { Candidate }
@@ -187,5 +187,7 @@ fn item_for(state: State, digest: Digest, candidate: Candidate, is_essential: Bo
     is_essential,
     is_carried: digest.is_leftover(candidate.position),
     excerpt: excerpt.of(post.body),
+    latest_comment: state.latest_comment(candidate.post_id, post)
+      .map(comment => Quote { writer: comment.byline.name, excerpt: excerpt.of(comment.text) }),
   }
 }

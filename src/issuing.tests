@@ -61,6 +61,15 @@ data ModelPost {
   suspended: List<Member> = [],  // Each post has a copy of who is.
 }
 
+fn ModelComment.text(self) -> Text { " Re\t{@id}".repeat(1 + 20 * Int(@member)) }
+
+fn ModelPost.latest_comment(self) -> Quote? {
+  last = try @comments.last_where(
+    it => it.member != @writer and not @suspended.has(it.member) and not it.is_hidden
+  )
+  Quote { writer: "Mx {last.member.name}", excerpt: plain_excerpt.of(last.text()) }
+}
+
 fn ModelPost.discussion(self) -> Int {
   Member.all.count(
     member => member != @writer
@@ -95,6 +104,7 @@ fn ModelPost.item(self) -> Item {
     is_essential: @is_flagged,
     is_carried: if @is_flagged { @has_waited } else { @age is :missed_once },
     excerpt: plain_excerpt.of(@body),
+    latest_comment: @latest_comment(),
   }
 }
 
@@ -140,10 +150,12 @@ fn World.post(edit self, topic: TopicId, writer: Member) {
 
 fn World.recent(self, pick: u8) -> Int { @posts.size - 1 - Int(pick) % min(@posts.size, 8) }
 
-fn World.comment(edit self, at: Int, member: Member, id: Str) {
+fn World.comment(edit self, at: Int, member: Member) {
   if @suspended.has(member) { return }
-  @state.add_comment(@posts[at].id, id, Comment { byline: @byline(member), text: "Yes" })
-  @posts[at].comments.push(ModelComment { id, member })
+  id = @posts[at].comments.size.zero_pad(6)  // Ids rise, as the server's do.
+  comment = ModelComment { id, member }
+  @state.add_comment(@posts[at].id, id, Comment { byline: @byline(member), text: comment.text() })
+  @posts[at].comments.push(comment)
 }
 
 fn World.set_flag(edit self, at: Int, is_flagged: Bool) {
@@ -283,11 +295,11 @@ fn play(first: Choice, steps: [Step]) -> World {
 
   world.post(:art, :al)
   world.choose(first)
-  for i, step in steps + [Step.cutoff, Step.cutoff, Step.cutoff] {
+  for step in steps + [Step.cutoff, Step.cutoff, Step.cutoff] {
     match step {
       :post(topic, writer) => world.post(topic, writer)
       :burst(topic, writer) => for _ in 0..4 { world.post(topic, writer) }
-      :comment(pick, member) => world.comment(world.recent(pick), member, "{i}")
+      :comment(pick, member) => world.comment(world.recent(pick), member)
       :flag(pick) => world.set_flag(world.recent(pick), true)
       :unflag(pick) => world.set_flag(world.recent(pick), false)
       :hide(pick) => world.hide_post(world.recent(pick), true)

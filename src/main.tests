@@ -109,25 +109,27 @@ test "nobody else can tell what's in Ann's edition, even at the same cutoff" {
   })
 }
 
+// Returns a new post or comment that has these words in this field.
+fn saying(field: Str, words: Str) -> Text {
+  fields = json.object().put(field, words)
+  if field == "body" { fields.put("title", "Hi").finish() } else { fields.finish() }
+}
+
 // Eve's words differ in the two worlds. An editor can tell, so Root is the secret's owner.
 test "no member can tell what a hidden post or comment says" {
   set_time_limit(5m)
-  (is_comment, is_suspended) = (each(false, true), each(false, true))
+  (field, is_suspended) = (each("title", "body", "text"), each(false, true))
+  is_comment = field == "text"
   two_worlds.run(with_server, worlds => {
     (root, ann, eve) = (admin_with_topics(["news"]), sign_up("ann"), sign_up("eve"))
     subscribe(ann, [("news", 1)], 5)
     comments = "/posts/{write_post(ann, "news", "Plain")}/comments"
-    (path, field) = if is_comment {
-      (comments, "text")
-    } else {
-      (Text("/topics/news/posts"), "title")
-    }
-
+    path = if is_comment { comments } else { Text("/topics/news/posts") }
     written = worlds.secretly_either(
       owner: root,
       outsiders: [ann, scenarios.anonymous()],
-      () => eve.post(path, json.object().put(field, "Pills").finish()),
-      () => eve.post(path, json.object().put(field, "Loans").finish()),
+      () => eve.post(path, saying(field, "Pills")),
+      () => eve.post(path, saying(field, "Loans")),
     )
 
     id = written.text_at("id")

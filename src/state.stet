@@ -555,6 +555,19 @@ pub fn State.discussion(self, standing: Standing) -> Size {
   keys.count(key => not @is_suspended(key.1))
 }
 
+// Returns the post's newest comment that isn't hidden or by its own writer.
+pub fn State.latest_comment(self, post_id: Str, post: Post) -> Comment? {
+  for row in @comments.all().under(post_id).reversed() {
+    comment = row.value()
+    if comment.byline.member_id != post.byline.member_id
+        and not @is_comment_hidden(row.key(), comment) {
+      return comment
+    }
+  }
+
+  none
+}
+
 fn State.is_suspended(self, writer: WriterNumber) -> Bool {
   claim result == @suspends(writer)
 

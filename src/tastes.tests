@@ -1,9 +1,10 @@
 // What an edition's items show of their posts and comments.
 import json
-import server/scenarios { TestClient, day }
+import tasks
+import server/scenarios { TestClient, day, kill, start }
 import ./scenes {
-  admin_with_topics, sign_up, skip_ahead, subscribe, titles, with_server, write_post,
-  write_post_with_body,
+  admin_with_topics, hide, reinstate, suspend, unhide, write_comment, sign_up, skip_ahead,
+  subscribe, titles, with_server, write_post, write_post_with_body,
 }
 
 with scenarios
@@ -71,5 +72,146 @@ test "a long body is cut after the last whole word that fits" {
     expect shown
       == [repeated("word", 28), "{repeated("word", 28)}…", "{repeated("words", 23)}…", "a…"]
     expect shown.map(it => it.char_count()) == [139, 140, 138, 2]
+  })
+}
+
+// Returns each item, as in "A 2 carried (Alpha) dee: Yes", where 2 is its discussion.
+fn tastes(reader: TestClient, number: Int) -> List<Text> {
+  items(reader, number, item => {
+    marks = ["essential", "carried"].filter(mark => item.at(mark).bool()).map(mark => " {mark}")
+    heading = "{item.at("title").text()} {item.at("discussion").int()}{marks.join("")}"
+    quote =
+      item.get("latest_comment").map(it => " {it.at("writer").text()}: {it.at("excerpt").text()}")
+    "{heading} ({item.at("excerpt").text()}){quote else ""}"
+  })
+}
+
+test "the latest comment is the newest from anyone but the post's writer" {
+  with_server(() => {
+    (_, ann, bob) = cast()
+    (cyd, dee) = (sign_up("cyd"), sign_up("dee"))
+    [a, b, c] = ["A", "B", "C"].map(title => write_post(bob, "news", title)) else panic("three")
+    long = "y".repeat(200)
+    for (member, text) in [(cyd, "First"), (dee, "Second"), (bob, "Thanks")] {
+      _ = write_comment(member, a, text)
+    }
+
+    _ = write_comment(bob, b)
+    for (member, text) in [(dee, "Yes"), (cyd, "No"), (dee, long[..])] {
+      _ = write_comment(member, c, text)
+    }
+
+    skip_ahead(day)
+    expect tastes(ann, 1) == ["A 2 () dee: Second", "C 2 () dee: {"y".repeat(139)}…", "B 0 ()"]
+    expect ann.get("/editions/1").json_at("sections.0.items.0.latest_comment")
+      == `{"writer":"dee","excerpt":"Second"}`
+    expect ann.get("/posts/{c}/comments").text_at("items.2.text") == long
+  })
+}
+
+test "a carried item has the comment that's latest when its own edition is issued" {
+  with_server(() => {
+    (_, ann, bob) = cast(length: 1)
+    cyd = sign_up("cyd")
+    a = write_post_with_body(bob, "news", "A", "Alpha")
+    b = write_post_with_body(bob, "news", "B", "Beta")
+    for (id, text) in [(a, "One"), (b, "Two")] { _ = write_comment(cyd, id, text) }
+    skip_ahead(day)
+    expect tastes(ann, 1) == ["A 1 (Alpha) cyd: One"]
+    expect ann.get("/editions/1").int_at("left_out") == 1
+
+    _ = write_comment(sign_up("dee"), b, "Three\nand four")
+    kill()
+    start([])
+    skip_ahead(day)
+    expect tastes(ann, 2) == ["B 2 carried (Beta) dee: Three and four"]
+  })
+}
+
+test "an essential item has its taste too, and the list of editions has no items" {
+  with_server(() => {
+    (root, ann, bob) = cast(length: 2)
+    _ = write_post_with_body(bob, "news", "A", "Alpha")
+    b = write_post_with_body(bob, "news", "B", "Beta")
+    c = write_post_with_body(bob, "news", "C", "Gamma")
+    _ = write_comment(sign_up("cyd"), b, "One")
+    expect root.put("/posts/{c}/essential", "").status() == 204
+    skip_ahead(day)
+    expect tastes(ann, 1) == ["C 0 essential (Gamma)", "B 1 (Beta) cyd: One"]
+    expect ann.get("/editions/1").int_at("left_out") == 1
+    expect ann.get("/editions").int_at("items.0.size") == 2
+    expect not ann.get("/editions").contains("sections")
+  })
+}
+
+test "a hidden comment isn't quoted, even to an editor, unless it's been brought back" {
+  (hidden, is_undone, taste) = each(
+    (1, false, "A 2 () dee: Two"),
+    (2, false, "A 1 () cyd: One"),
+    (3, false, "A 0 ()"),
+    (3, true, "A 3 () eve: Four"),
+  )
+
+  with_server(() => {
+    (root, ann, bob) = cast()
+    subscribe(root, [("news", 1)], 10)
+    (a, dee) = (write_post(bob, "news", "A"), sign_up("dee"))
+    (one, two) = (write_comment(sign_up("cyd"), a, "One"), write_comment(dee, a, "Two"))
+    three = write_comment(dee, a, "Three")
+    _ = write_comment(sign_up("eve"), a, "Four")
+    paths = [three, two, one][..hidden]
+    for path in paths { hide(root, path) }
+    suspend(root, "eve")
+    if is_undone {
+      for path in paths { unhide(root, path) }
+      reinstate(root, "eve")
+    }
+
+    skip_ahead(day)
+    for reader in [ann, root] { expect tastes(reader, 1) == [taste] }
+  })
+}
+
+test "an issued edition keeps its tastes, whatever is written or hidden later" {
+  with_server(() => {
+    (root, ann, bob) = cast()
+    (a, cyd) = (write_post_with_body(bob, "news", "A", "Alpha"), sign_up("cyd"))
+    one = write_comment(cyd, a, "One")
+    skip_ahead(day)
+    _ = write_comment(cyd, a, "Two")
+    for path in [one, "/posts/{a}"] { hide(root, path) }
+    suspend(root, "cyd")
+    kill()
+    start([])
+    expect tastes(ann, 1) == ["A 1 (Alpha) cyd: One"]
+  })
+}
+
+test "the newest comment is the last that was saved, even if the clock was set back" {
+  with_server(() => {
+    (_, ann, bob) = cast()
+    a = write_post(bob, "news", "A")
+    _ = write_comment(sign_up("cyd"), a, "One")
+    kill()
+    scenarios.move_clock(-5h)
+    start([])
+    _ = write_comment(ann, a, "Two")
+    skip_ahead(day)
+    expect tastes(ann, 1) == ["A 2 () ann: Two"]
+  })
+}
+
+test "if a comment and a hiding race with the cutoff, the quote agrees with the discussion" {
+  with_server(() => {
+    (root, ann, bob) = cast()
+    (a, dee) = (write_post(bob, "news", "A"), sign_up("dee"))
+    one = write_comment(sign_up("cyd"), a, "One")
+    _ = simulate(only: [], () => {
+      scenarios.move_clock(3h)
+      tasks.all(() => hide(root, one), () => write_comment(dee, a, "Two"), () => scenarios.wait(5s))
+    })
+
+    expect tastes(ann, 1).join("") is "A 1 () cyd: One" | "A 0 ()" | "A 1 () dee: Two"
+      | "A 2 () dee: Two"
   })
 }
