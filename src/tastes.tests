@@ -172,6 +172,27 @@ test "a hidden comment isn't quoted, even to an editor, unless it's been brought
   })
 }
 
+test "a comment is found under a flood from the post's writer and a suspended member" {
+  with_server(() => {
+    (root, ann, bob) = cast()
+    (a, cyd, eve) = (write_post(bob, "news", "A"), sign_up("cyd"), sign_up("eve"))
+    for (member, text) in [(cyd, "One"), (ann, "Two"), (cyd, "Three")] {
+      _ = write_comment(member, a, text)
+    }
+
+    hide(root, write_comment(cyd, a, "Four"))
+    for _ in 0..20 {
+      for member in [bob, eve] { _ = write_comment(member, a) }
+    }
+
+    suspend(root, "eve")
+    kill()
+    start([])
+    skip_ahead(day)
+    expect tastes(ann, 1) == ["A 2 () cyd: Three"]
+  })
+}
+
 test "an issued edition keeps its tastes, whatever is written or hidden later" {
   with_server(() => {
     (root, ann, bob) = cast()
