@@ -1,15 +1,38 @@
 // The opening of a post or a comment, as an edition shows it.
+part excerpt_spec
 
 const max_characters = 140
 
-pub fn of(text: Str) -> Text { Text.from_chars(shortened(spaced_opening(text))) }
+pub fn of(text: Str) -> Text {
+  claim is_excerpt_of(result, text)
+  claim result.char_count() <= 140
+  claim adds_no_words(result.chars.remaining(), text.chars.remaining())
+
+  opening = spaced_opening(text)
+  shown = shortened(opening)
+  excerpt = Text.from_chars(shown)
+  spec words = spaced(text.chars.remaining())
+  prove excerpt.chars.remaining() == shown
+  prove is_cut_from(shown, words)
+  proof cut_adds_no_words(shown, text.chars.remaining())
+  excerpt
+}
 
 // Returns the words with one space between each. It stops once it has too many characters for an
 // excerpt, since a cutoff does this for every item of every reader.
 fn spaced_opening(text: Str) -> List<Char> {
+  claim result.is_prefix_of(spaced(text.chars.remaining()))
+  claim result.size > 140 or result == spaced(text.chars.remaining())
+
   var opening = List<Char>(), is_after_word = false
+  spec var done = List<Char>()
   for character in text.chars {
+    invariant done + _rest.chars.remaining() == text.chars.remaining()
+    invariant opening == spaced(done)
+    invariant is_after_word == (opening.size > 0 and is_spacing(done[done.size - 1]))
+
     if opening.size > max_characters { break }
+    spec done = done + [character]
     if character is ' ' | '\t' | '\r' | '\n' {
       is_after_word = not opening.is_empty()
     } else {
@@ -19,6 +42,7 @@ fn spaced_opening(text: Str) -> List<Char> {
     }
   }
 
+  proof spaced_only_grows(done, text.chars.remaining())
   opening
 }
 

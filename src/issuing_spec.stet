@@ -149,6 +149,23 @@ spec fn is_item_for(
     and item.discussion == candidate.discussion
     and item.is_essential == is_essential
     and item.is_carried == (candidate.position <= digest.seen_through)
+    and is_taste_of(item, state, candidate.post_id)
+}
+
+// Whether the item has its post's excerpt, and quotes nothing but a comment on it that may be
+// shown.
+spec fn is_taste_of(item: Item, state: State, post_id: Text) -> Bool {
+  opaque
+  post = state.posts.row(post_id) else return false
+  opening = item.excerpt else return false
+  if not excerpt.is_excerpt_of(opening, post.body) { return false }
+  quote = item.latest_comment else return true
+  any id: Text {
+    state.comments.row((post_id, id)) is some(comment)
+      and state.is_quotable(post, post_id, id)
+      and quote.writer == comment.byline.name
+      and excerpt.is_excerpt_of(quote.excerpt, comment.text)
+  }
 }
 
 proof fn none_is_dropped(

@@ -562,6 +562,12 @@ const steps_per_lookup = 10
 // end, but it may be under a flood of spam, which every reader's cutoff would have to step over. So
 // this stops walking once it would have been as quick to look up each commenter.
 pub fn State.latest_comment(self, post_id: Str, post: Post) -> Comment? {
+  claim if result is some(comment) {
+    any id: Text {
+      @comments.row((post_id, id)) == comment and @is_quotable(post, post_id, id)
+    }
+  }
+
   standing = @standing(post_id)
   most_steps = steps_per_lookup * @discussion(standing)
   for row in @comments.all().under(post_id).reversed().limit(most_steps) {
@@ -601,6 +607,13 @@ fn State.is_suspended(self, writer: WriterNumber) -> Bool {
 pub spec fn State.hides(self, standing: Standing) -> Bool {
   opaque
   standing.is_hidden_singly or @suspends(standing.writer)
+}
+
+pub spec fn State.is_quotable(self, post: Post, post_id: Text, id: Text) -> Bool {
+  comment = @comments.row((post_id, id)) else return false
+  comment.byline.member_id != post.byline.member_id
+    and @hidden_comments.row((post_id, id)) is none
+    and @suspensions.row(comment.byline.member_id) is none
 }
 
 pub spec fn State.discussion_of(self, standing: Standing) -> Size {
