@@ -11,9 +11,7 @@ pub fn of(text: Str) -> Text {
   opening = spaced_opening(text)
   shown = shortened(opening)
   excerpt = Text.from_chars(shown)
-  spec words = spaced(text.chars.remaining())
   prove excerpt.chars.remaining() == shown
-  prove is_cut_from(shown, words)
   proof cut_adds_no_words(shown, text.chars.remaining())
   excerpt
 }

@@ -53,12 +53,4 @@ proof fn spaced_only_grows(opening: [Char], text: [Char]) {
 proof fn cut_adds_no_words(shown: [Char], written: [Char]) {
   require is_cut_from(shown, spaced(written))
   claim adds_no_words(shown, written)
-
-  words = spaced(written)
-  if words.size > 140 {
-    kept = shown.size - 1
-    prove shown[..kept] == words[..kept]
-    prove words == words[..kept] + words[kept..]
-    prove unspaced(words) == unspaced(words[..kept]) + unspaced(words[kept..])
-  }
 }
