@@ -12,6 +12,8 @@ local hour. At each cutoff the service issues that reader a numbered edition:
 4. What's left out is counted. A discussed leftover gets another chance in the next edition, and an
    essential one waits until it has a place.
 
+Each item has an excerpt of its post, and of its latest comment.
+
 Editors can hide a post or a comment, or suspend a member, which hides all that they've written.
 What's hidden when an edition is issued counts for nothing in it, and only editors can read it.
 
@@ -34,7 +36,9 @@ In another terminal:
     curl $url/subscription --oauth2-bearer $ann -X PUT --json '{
       "topics": [{"topic": "gardens", "weight": 3}], "length": 10,
       "schedule": {"repeat": "daily", "hour": 7, "time_zone": "Europe/Paris"}}'
-    curl $url/topics/gardens/posts --oauth2-bearer $root --json '{"title": "Frost tonight"}'
+    post=$(curl -s $url/topics/gardens/posts --oauth2-bearer $root --json '{
+      "title": "Frost tonight", "body": "Cover the\ntomatoes."}' | sed 's/.*"id":"\([^"]*\)".*/\1/')
+    curl $url/posts/$post/comments --oauth2-bearer $ann --json '{"text": "And the beans."}'
     curl $url/editions --oauth2-bearer $ann
 
 That list is empty until 7:00 in Paris. Then `GET /editions/1` has something like this:
@@ -43,11 +47,23 @@ That list is empty until 7:00 in Paris. Then `GET /editions/1` has something lik
      "length": 10, "size": 1, "left_out": 0,
      "sections": [{"topic": "gardens", "weight": 3, "left_out": 0, "owed": 0.000000,
        "items": [{"post": "0664…", "title": "Frost tonight", "writer": "root",
-                  "discussion": 0, "essential": false, "carried": false}]}]}
+                  "discussion": 1, "essential": false, "carried": false,
+                  "excerpt": "Cover the tomatoes.",
+                  "latest_comment": {"writer": "ann", "excerpt": "And the beans."}}]}]}
 
 `owed` is the places that the topic is owed after this edition, and is negative if it's had extra.
 It's the topic's exact shares so far, less the places it got, shown to the nearest millionth. Places
 go by the exact amounts, so two that differ at all are no tie, even if they're shown alike.
+
+`excerpt` is the opening of the post's body, or `""` if it has none. `latest_comment` is the newest
+comment that isn't hidden or by the post's writer, and is absent if there's none. Both are fixed when
+the edition is issued. Each excerpt is made like this:
+
+1. Each run of spaces, tabs, carriage returns and line feeds becomes one space, and any at either end
+   is dropped.
+2. If that leaves 140 characters or fewer, it's the excerpt.
+3. Otherwise it's as many whole words as fit in 139 characters, and then "…".
+4. If even the first word doesn't fit, it's that word's first 139 characters, and then "…".
 
 ## Routes
 
@@ -126,6 +142,16 @@ about an edition's contents stop at the edition that's stored.
 - A division's shares add up to the places that it fills, and follow the weights exactly, unless a
   topic can fill no more. Each topic is then owed exactly what it was before, plus its share, less
   its places. One with nothing on offer keeps just what it was owed.
+- Each item has the excerpt of its own post's body. A `latest_comment` has the writer and the excerpt
+  of a comment on that post which isn't hidden, by a suspended member or by the post's writer. For
+  one that's found under a flood, those three are checked on every call. That it's the newest, and
+  is there whenever there is one, is only tested.
+- Which posts are picked, and their order, don't depend on any post's or comment's words.
+
+**Proved of an excerpt,** in src/excerpt.stet
+- It's exactly what the four steps above give.
+- It's never longer than 140 characters. Apart from its spacing and a closing "…", it's just the
+  opening of what was written.
 
 **Proved of a change of subscription,** in src/subscriptions.stet
 - One that's accepted is saved as it was asked for, with a cutoff that's still to come. Which ones
@@ -154,8 +180,8 @@ about an edition's contents stop at the edition that's stored.
 **Only tested**
 - Reading and writing JSON.
 - Whole histories of posts, comments, flags, hiding, suspensions, reordered topics, stops and
-  outages, against a plain model that says exactly which items each edition has, in what order, and
-  which were carried.
+  outages, against a plain model that says exactly which items each edition has, in what order, which
+  were carried, and what they quote.
 - That hiding or suspending, undone before a cutoff, leaves every edition as it would have been.
 - That no reply to an ordinary member gives away a hidden post's or comment's words.
 - That no editor is suspended, and no suspended member is appointed.
@@ -166,7 +192,8 @@ about an edition's contents stop at the edition that's stored.
 - That data which the first version saved opens with its editions unchanged, and goes on from its
   debts and leftovers. The sample is in first-version/.
 - When cutoffs fall, across time zones, clock changes, outages and schedule changes.
-- That a cutoff takes little memory, however many posts are on offer.
+- That a cutoff takes little memory, however many posts are on offer, and that a flood of comments
+  doesn't hold it up.
 - Crashes, disk faults and races at a cutoff.
 - That no other reply, such as the list of editions, gives away another's subscription or edition,
   before a cutoff or after it.
@@ -179,6 +206,10 @@ post on offer. With 50,000 on offer to each of 500 readers, the last came 34 s a
 
 While anyone is suspended, each commenter on a post that's on offer adds about 0.6 µs. An essential
 post that stays hidden makes its readers' cutoffs look again at the topic's essential posts since.
+
+Excerpts add 15 to 50 µs for each item. Stepping over a comment that can't be quoted takes 0.5 to
+1 µs. After ten of those for each of the post's commenters, the search looks up each commenter
+instead, so 100,000 comments by suspended members on a post with one other commenter add nothing.
 
 Each post keeps about 100 bytes of memory for good, and each of its commenters about 20. A cutoff
 only adds a shortlist for each topic.
@@ -198,3 +229,5 @@ only adds a shortlist for each topic.
 - **The first start on data from before moderation is slow,** at about 20 s for each million posts
   and comments, since it notes who wrote each. It goes on if it's interrupted. An older build can't
   open the data afterward, so take a backup first.
+- **A build from before excerpts can't open the data** once an edition has one, so take a backup
+  before you upgrade.
