@@ -2,7 +2,8 @@
 """Takes the built server through a real cutoff, under load.
 
 500 members each follow 50 topics, ask for the longest edition and write a full day's quota of
-posts, so every edition is chosen from 50,000. It waits for the real clock, for up to 35 minutes.
+posts, so every edition is chosen from 50,000. The posts that get the places have the longest body
+and the longest comment. It waits for the real clock, for up to 35 minutes.
 
     slow/cutoff.py PROGRAM [PORT]
 """
@@ -17,6 +18,8 @@ from concurrent.futures import ThreadPoolExecutor
 from datetime import datetime
 
 MEMBERS, TOPICS, POSTS_EACH, LENGTH = 500, 50, 100, 100
+DISCUSSED_WRITERS = 3  # Their posts are enough to fill any topic's places.
+BODY, COMMENT, EXCERPT = "😀" * 10_000, "😀" * 2_000, "😀" * 139 + "…"
 SECONDS_TO_LOAD = 180
 PASSWORD = "a long password"
 PORT = int(sys.argv[2]) if len(sys.argv) > 2 else 8097
@@ -61,8 +64,12 @@ def run(pool):
     list(pool.map(lambda member: member.call("PUT", "/subscription", wanted), members))
 
     def write_posts(member):
+        is_discussed = member in members[:DISCUSSED_WRITERS]
+        post = {"title": "x" * 200, "body": BODY if is_discussed else ""}
         for i in range(POSTS_EACH):
-            member.call("POST", f"/topics/{topics[i % TOPICS]}/posts", {"title": "x" * 200})
+            post_id = member.call("POST", f"/topics/{topics[i % TOPICS]}/posts", post)["id"]
+            if is_discussed:
+                admin.call("POST", f"/posts/{post_id}/comments", {"text": COMMENT})
 
     list(pool.map(write_posts, members))
     assert time.time() < cutoff, "the posts weren't written in time"
@@ -75,7 +82,11 @@ def run(pool):
             assert time.time() < cutoff + 300, "an edition is five minutes late"
             time.sleep(0.5)
         edition = member.call("GET", "/editions/1")
-        posts = {item["post"] for section in edition["sections"] for item in section["items"]}
+        items = [item for section in edition["sections"] for item in section["items"]]
+        for item in items:
+            assert item["excerpt"] == EXCERPT
+            assert item["latest_comment"] == {"writer": "root", "excerpt": EXCERPT}
+        posts = {item["post"] for item in items}
         assert len(posts) == LENGTH and edition["left_out"] == MEMBERS * POSTS_EACH - LENGTH
         issued_at = datetime.fromisoformat(edition["issued_at"].replace("Z", "+00:00"))
         latest = max(latest, issued_at.timestamp())
