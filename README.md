@@ -10,7 +10,7 @@ local hour. At each cutoff the service issues that reader a numbered edition:
    same, the one that the reader listed first gets the place, whether it's essential or ordinary.
 3. Each topic fills its places with the posts that the most members have commented on.
 4. What's left out is counted. A discussed leftover gets another chance in the next edition, and an
-   essential one waits until it has a place.
+   essential one waits until it has a place, for as long as the reader follows its topic.
 
 Each item has an excerpt of its post, and of its latest comment.
 
@@ -106,16 +106,20 @@ the message.
 The proofs cover calls that return, and trust the library's store, its indexes and sign-in. Those
 about an edition's contents stop at the edition that's stored.
 
+A post's `discussion`, its rank and its second chance all come from a stored list of its commenters,
+and the proofs trust that list. It should have everyone who has commented, apart from the post's
+writer and anyone whose comments there have each been hidden. That it does is only tested.
+
 **Proved of every route and job**
 - No post appears in two of a reader's editions.
 - No edition is longer than its reader asked for, none is changed or removed once issued, and each
   reader's are numbered from 1 without gaps.
-- A subscription is changed only by its reader or their cutoff. Changing it between cutoffs leaves
-  its debts alone, and where its next edition begins.
+- A subscription is changed only by its reader or their cutoff. Changing it between cutoffs alters
+  neither what its topics are owed nor where its next edition begins.
 - An edition is issued only when its reader's saved cutoff has come, and any next one is then in the
   future. Once a cutoff has come, the subscription can't be changed or stopped without an edition
   being issued. Both go by the machine's clock (see NOTES.md).
-- A new post or flag is put in order after all those of earlier changes.
+- A new post or flag is put in order after all earlier ones.
 - A subscription or an edition is opened only for its reader, apart from the cutoff's time, which
   the scheduler reads.
 
@@ -133,7 +137,7 @@ about an edition's contents stop at the edition that's stored.
   edition.
 - Within a topic and a kind, the most discussed posts are picked and come first, and a tie goes to
   the one that was posted or flagged first. While anyone is suspended, a post's discussion leaves
-  them out. That the stored commenters follow the comments is checked at every change.
+  them out.
 - The places are divided twice, for essential posts and then for ordinary ones, by the reader's
   weights, in the order of their list, starting from the debts that their last edition left. The
   debts that result are handed on exactly, and shown to the nearest millionth, or as 0 if nothing.
@@ -142,10 +146,11 @@ about an edition's contents stop at the edition that's stored.
 - A division's shares add up to the places that it fills, and follow the weights exactly, unless a
   topic can fill no more. Each topic is then owed exactly what it was before, plus its share, less
   its places. One with nothing on offer keeps just what it was owed.
-- Each item has the excerpt of its own post's body. A `latest_comment` has the writer and the excerpt
-  of a comment on that post which isn't hidden, by a suspended member or by the post's writer. For
-  one that's found under a flood, those three are checked on every call. That it's the newest, and
-  is there whenever there is one, is only tested.
+- Each item has the excerpt of its own post's body.
+- A `latest_comment` has the writer and the excerpt of a comment on that post. That it's the newest,
+  and is there whenever there's one to show, is only tested.
+- No comment is quoted that's hidden, by a suspended member or by the post's writer. If the search
+  has to skip a flood of those, this is checked on every call instead.
 - Which posts are picked, and their order, don't depend on any post's or comment's words.
 
 **Proved of an excerpt,** in src/excerpt.stet
@@ -174,8 +179,9 @@ about an edition's contents stop at the edition that's stored.
   Each post is queued under its own topic, with its own writer.
 - Nothing is hidden, suspended or brought back without an editor's entry in the list, and no entry
   changes. A suspended member neither posts nor comments.
-- Whenever a comment is added, hidden or unhidden, its writer counts among the post's commenters
-  just if they have one there that isn't hidden singly, and didn't write the post.
+- Whenever a comment is added, hidden or unhidden, the post's list of commenters and their count
+  are brought up to date. The check decides who belongs there by the same code that keeps the list,
+  so it would catch a missed update, but not a wrong rule.
 
 **Only tested**
 - Reading and writing JSON.
