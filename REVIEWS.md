@@ -46,3 +46,61 @@ README.md or NOTES.md names each of the first six. They were tried, and could hu
    and Japanese.
 8. **The time zones' rules are built into the program** (2026f), and README.md doesn't say so. If a
    country changes its clocks, its readers' cutoffs are off until there's a build with newer rules.
+
+## 2027-01-07, of 658d32d (a second review of the same code)
+
+**One small bug found.** It's rare, and loses nothing.
+
+### Bug: `GET /moderation` can panic while a new member is being suspended
+- **Input.** Three clients each make an account by `POST /join`, and as soon as that's answered,
+  send root's `PUT /members/NAME/suspended`, over and over. Three others keep asking for
+  `GET /moderation?limit=1` as root, 50 requests at a time on a connection. Four busy loops keep the
+  machine's four cores full.
+- **Right answer.** 200, with the list from either before or after the suspension. An editor may
+  always read it, and every request here is valid.
+- **What it did.** 500 `internal`, and the log had `Panic at src/moderation.stet:120 "no account is
+  removed"`. The server went on, and later requests worked.
+- **How often.** Three times in two runs of two minutes, which had 17,000 suspensions and 6.5 million
+  reads in all. It didn't happen in two gentler runs of 590 suspensions. So it would take something
+  like a bot that suspends spammers as they join, on a busy machine.
+
+### What else was tried
+The last review moved the clock, and modeled the editions. This one looked at upgrades, storage and
+load, on the built server with the real clock.
+
+- Data from a build of the first version, taken through the two later ones and three real cutoffs.
+  At each upgrade to today's build, 100 readers' old editions stayed the same to the byte, and their
+  next ones matched the older build's, apart from excerpts. Older builds then refused the data.
+- Upgrading 330,000 posts and comments from before moderation, with kills partway. It took 3 s, and
+  suspending their writers afterward hid them all.
+- 30,000 readers at one cutoff, whose editions took 40 s, while 4,000 of them changed or stopped
+  their subscriptions. Everyone whose request came after the cutoff got their edition first.
+- The same 30,000 with seven stops and kills, and with the disk refusing writes for a while. Each
+  got one whole edition.
+- The journal and the small files beside it cut short, changed or removed. The server either had
+  every post or refused to start. Also a linked data folder, and one replaced while in use.
+- Odd numbers, ids, zones and reasons, one `idempotency-key` from two members, a dismissed editor's
+  repeat, the comment quota, and README.md's example.
+
+### More for the owner to decide
+Each was seen, the second and third in a simulated scene.
+
+9. **A suspended member still gets editions, and no quota covers them.** 590 suspended accounts, each
+   with an edition of 100 long items, added 106 MB at one cutoff. One then changed its schedule, and
+   had another cutoff 15 minutes later. So editors can't stop a spammer's accounts from filling the
+   disk. Should a suspension pause the subscription?
+10. **Taking a flag off can drop a post unseen.** A discussed essential post had waited through two
+    of Ann's editions when its flag was taken off. Her next edition was empty, and didn't count it.
+11. **Stopping and starting again loses what was coming.** Ann stopped her subscription and at once
+    saved it again. An essential post from just before was neither shown nor counted. NOTES.md says
+    so, but there's no other way to pause.
+12. **A suspension doesn't hide a topic.** An editor added one with an abusive description, and was
+    dismissed and suspended. Every member's `GET /topics` still had it, and nothing can remove it.
+    README.md says that a suspension "hides all that they've written".
+13. **`GET /healthz` says ok while no edition can be issued.** With the disk refusing writes, or the
+    data folder moved, cutoffs stalled and posts got 507 or 503, but it still gave 200.
+14. **A member can pass for another.** "rооt", with Cyrillic o's, could join and post. A `writer` is
+    only a name, so readers can't tell it from the admin's, in an edition or anywhere else.
+15. **A suspended flood of comments slows its post for good,** as point 6 says of a topic. With
+    890,000 under one post, a page of its comments took about 1 s, and up to 28 s when 60 members
+    asked at once. Other routes stayed quick.
