@@ -4,16 +4,13 @@ import json
 import server/scenarios { TestClient, anonymous, as_user }
 import ./main
 
+pub const admin_settings: [Str] = ["ADMIN_NAME=root", "ADMIN_PASSWORD=root password"]
+
 pub fn with_server(scene: fn()) { with_server_on([], scene) }
 
 // The disk starts with these files.
 pub fn with_server_on(files: [(Str, [u8])], scene: fn()) {
-  scenarios.run(
-    main.main,
-    settings: ["ADMIN_NAME=root", "ADMIN_PASSWORD=root password"],
-    files: files,
-    scene,
-  )
+  scenarios.run(main.main, settings: admin_settings, files: files, scene)
 }
 
 pub fn sign_up(name: Str) -> TestClient {
