@@ -1,6 +1,7 @@
 // The stored data, and the rules that every change to it has to obey.
 import error
 import time
+import server/members { Members }
 import server/private_rows { Private }
 import server/saved_state { Tx }
 import server/store
@@ -165,6 +166,15 @@ pub State is store.Tables
 pub fn State.new() -> State { State {} }
 
 pub const database = saved_state.Database<State>.new()
+
+// Returns the State, and accounts that have every member whom it names. Others may save changes in
+// between, but no account is removed, so it's enough that the accounts are the newer of the two.
+pub fn state_and_accounts() -> (Frozen<State>, Frozen<Members>) {
+  claim before saved_state.Database.state(_) { saved_state.Database.members never called }
+
+  current = database.state()
+  (current, database.members())
+}
 
 pub State is saved_state.Stored {
   keeps_members = true
