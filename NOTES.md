@@ -23,6 +23,7 @@ None.
 13. An excerpt is never longer than 140 characters. Apart from its spacing and a closing "…", it's
     just the opening of what its writer wrote.
 14. Excerpts make no difference to which posts I get, or to their order.
+15. An editor can always read the moderation list, whatever others are doing meanwhile.
 
 ## Other rules
 - A post's discussion is the number of members, other than its writer, who have a comment on it that

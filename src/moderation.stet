@@ -7,7 +7,7 @@ import server/saved_state { Tx }
 import server/verbs { Verbs }
 import ./access { Editor }
 import ./paging { Listing, PageQuery, listing }
-import ./state { Decision, Reason, State, Target, byline_for, database }
+import ./state { Decision, Reason, State, Target, byline_for, database, state_and_accounts }
 
 pub fn add_routes(edit router: http.Router<Text>) {
   router.write("PUT /posts/:id/hidden", hide_post)
@@ -123,8 +123,8 @@ fn view(accounts: Members, decision: Decision) -> DecisionView {
 }
 
 fn list(_: Editor, request: Request, query: PageQuery) -> Listing<DecisionView> {
-  accounts = database.members()
-  database.read(request, state => {
+  (current, accounts) = state_and_accounts()
+  saved_state.read(request, current, state => {
     newest_first = state.decisions.all().reversed()
     listing(newest_first.page(query.from, query.limit, (_, decision) => view(accounts, decision)))
   })
