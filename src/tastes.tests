@@ -75,6 +75,28 @@ test "a long body is cut after the last whole word that fits" {
   })
 }
 
+test "a text is cut within a word, if whole words would come to fewer than 70 characters" {
+  with_server(() => {
+    (_, ann, bob) = cast()
+    for (start, letter) in [(Text("注意"), "字"), ("x".repeat(69), "y"), ("x".repeat(70), "y")] {
+      _ = write_post_with_body(bob, "news", "Hi", "{start} {letter.repeat(200)}")
+    }
+
+    d = write_post_with_body(bob, "news", "D", repeated("words", 30))
+    _ = write_comment(sign_up("cyd"), d, "a \n{"x".repeat(200)}")
+    skip_ahead(day)
+    expect excerpts(ann, 1) == [
+      "{repeated("words", 23)}…",
+      "注意 {"字".repeat(136)}…",
+      "{"x".repeat(69)} {"y".repeat(69)}…",
+      "{"x".repeat(70)}…",
+    ]
+
+    expect ann.get("/editions/1").text_at("sections.0.items.0.latest_comment.excerpt")
+      == "a {"x".repeat(137)}…"
+  })
+}
+
 // Returns each item, as in "A 2 carried (Alpha) dee: Yes", where 2 is its discussion.
 fn tastes(reader: TestClient, number: Int) -> List<Text> {
   items(reader, number, item => {
