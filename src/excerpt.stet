@@ -6,6 +6,7 @@ const max_characters = 140
 pub fn of(text: Str) -> Text {
   claim is_excerpt_of(result, text)
   claim result.char_count() <= 140
+  claim keeps_enough(result.chars.remaining(), text.chars.remaining())
   claim adds_no_words(result.chars.remaining(), text.chars.remaining())
 
   opening = spaced_opening(text)

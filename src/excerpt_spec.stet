@@ -35,6 +35,11 @@ spec fn is_cut_from(shown: [Char], words: [Char]) -> Bool {
     and (words[kept] == ' ' or (kept == 139 and every i in 0..139 { words[i] != ' ' }))
 }
 
+// Whether it has all the words, or else 70 to 139 characters and an ellipsis.
+spec fn keeps_enough(shown: [Char], written: [Char]) -> Bool {
+  shown == spaced(written) or (shown.last() == '…' and 70 <= shown.size - 1 <= 139)
+}
+
 // Whether, apart from spacing and a closing ellipsis, it's just the opening of what was written.
 spec fn adds_no_words(shown: [Char], written: [Char]) -> Bool {
   unspaced(shown) == unspaced(written)
