@@ -24,6 +24,7 @@ None.
     just the opening of what its writer wrote.
 14. Excerpts make no difference to which posts I get, or to their order.
 15. An editor can always read the moderation list, whatever others are doing meanwhile.
+16. An excerpt that's cut short has 70 to 139 characters before its "…".
 
 ## Other rules
 - A post's discussion is the number of members, other than its writer, who have a comment on it that
@@ -71,9 +72,10 @@ None.
 - An item's `latest_comment` passes over comments that are hidden singly or by a suspended member,
   even in an editor's edition. The newest is the last that was saved, whatever the clock said.
 - An item's excerpts stay as they were issued, even if the post or the comment is hidden later.
-- An edition that was issued before there were excerpts has neither field, as rule 3 requires.
+- An edition that was issued before there were excerpts has neither field, as rule 3 requires. For
+  the same reason, one from before rule 16 may have a shorter excerpt than that allows.
 - In an excerpt, a character is a Unicode code point. A form feed or a no-break space is part of a
-  word, and a first word that doesn't fit may be cut between a letter and its accent.
+  word, and a cut within a word may fall between a letter and its accent.
 - A post that's flagged late still goes to each follower of its topic who hasn't had it.
 - Debts that were saved in whole millionths stand as recorded, and rules 8 and 9 count from there.
 - Rule 7 doesn't cover how long a cutoff takes, though `issued_at` hints at how many share it.

@@ -63,7 +63,8 @@ the edition is issued. Each excerpt is made like this:
    is dropped.
 2. If that leaves 140 characters or fewer, it's the excerpt.
 3. Otherwise it's as many whole words as fit in 139 characters, and then "…".
-4. If even the first word doesn't fit, it's that word's first 139 characters, and then "…".
+4. If those words come to fewer than 70 characters, counting the spaces between them, it's instead
+   the first 139 characters that step 1 left, and then "…".
 
 ## Routes
 
@@ -157,6 +158,7 @@ writer and anyone whose comments there have each been hidden. That it does is on
 - It's exactly what the four steps above give.
 - It's never longer than 140 characters. Apart from its spacing and a closing "…", it's just the
   opening of what was written.
+- One that's cut short has 70 to 139 characters before its "…".
 
 **Proved of a change of subscription,** in src/subscriptions.stet
 - One that's accepted is saved as it was asked for, with a cutoff that's still to come. Which ones

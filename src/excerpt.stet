@@ -2,6 +2,7 @@
 part excerpt_spec
 
 const max_characters = 140
+const min_characters_kept = 70
 
 pub fn of(text: Str) -> Text {
   claim is_excerpt_of(result, text)
@@ -45,11 +46,14 @@ fn spaced_opening(text: Str) -> List<Char> {
   opening
 }
 
-// If it's too long, this cuts it after a whole word, or else in the first, and adds an ellipsis.
+// If it's too long, this cuts it and adds an ellipsis. The cut is after a whole word, unless that
+// would keep too little.
 fn shortened(take opening: List<Char>) -> List<Char> {
   if opening.size <= max_characters { return opening }
-  last_space = opening[..max_characters].find_last_where(character => character == ' ')
-  opening.truncate(last_space else (max_characters - 1))
+  whole_words = opening[..max_characters].find_last_where(character => character == ' ') else 0
+  opening.truncate(
+    if whole_words >= min_characters_kept { whole_words } else { max_characters - 1 }
+  )
   opening.push('…')
   opening
 }

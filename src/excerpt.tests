@@ -25,6 +25,16 @@ test "an excerpt agrees with the plain version, wherever words end near the limi
   }
 }
 
+test "an excerpt agrees with the plain version, wherever the words before a long run end" {
+  (letter, gap) = (each("x", "😀"), each(" ", "\r\n\t"))
+  for first in 0..=75 {
+    for second in 0..=3 {
+      text = [first, second, 200].map(size => letter.repeat(size)).join(gap)
+      expect of(text) == plain_excerpt.of(text)
+    }
+  }
+}
+
 table Piece       | characters: Str {
   letter          | "x"
   word            | "words "

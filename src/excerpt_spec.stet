@@ -25,14 +25,14 @@ spec fn spaced(text: [Char]) -> [Char] {
 }
 
 // Whether it's all of the words if they fit. If not, it has to be as many as fit in 139 characters,
-// or 139 of the first, and an ellipsis.
+// or the first 139 characters if those words come to fewer than 70, and an ellipsis.
 spec fn is_cut_from(shown: [Char], words: [Char]) -> Bool {
   if words.size <= 140 { return shown == words }
   kept = shown.size - 1
-  0 <= kept <= 139
+  70 <= kept <= 139
     and shown == words[..kept] + ['…']
     and every i in kept + 1..140 { words[i] != ' ' }
-    and (words[kept] == ' ' or (kept == 139 and every i in 0..139 { words[i] != ' ' }))
+    and (words[kept] == ' ' or (kept == 139 and every i in 70..139 { words[i] != ' ' }))
 }
 
 // Whether it has all the words, or else 70 to 139 characters and an ellipsis.

@@ -69,9 +69,13 @@ test "a long body is cut after the last whole word that fits" {
       "a {"x".repeat(200)}",
     ])
 
-    expect shown
-      == [repeated("word", 28), "{repeated("word", 28)}…", "{repeated("words", 23)}…", "a…"]
-    expect shown.map(it => it.char_count()) == [139, 140, 138, 2]
+    expect shown == [
+      repeated("word", 28),
+      "{repeated("word", 28)}…",
+      "{repeated("words", 23)}…",
+      "a {"x".repeat(137)}…",
+    ]
+    expect shown.map(it => it.char_count()) == [139, 140, 138, 140]
   })
 }
 
