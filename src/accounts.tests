@@ -44,3 +44,46 @@ test "nobody joins under a name that's made to look like the admin's" {
     for name in ["José", "Иван 2", "王小明abc", "r00t"] { expect_accepted(name) }
   })
 }
+
+type Kind = latin | look_alike | full_width | other
+
+// Both ends of each range that matters, and the characters just outside them that a name may have.
+table Letter        | spelling: Str | kind: Kind {
+  before_capital_a  | "@"           | :other
+  capital_a         | "A"           | :latin
+  capital_z         | "Z"           | :latin
+  after_capital_z   | "["           | :other
+  before_a          | "`"           | :other
+  a                 | "a"           | :latin
+  z                 | "z"           | :latin
+  after_z           | "\{"          | :other
+  digit             | "0"           | :other
+  accented          | "é"           | :other
+  before_greek      | "\u{36f}"     | :other
+  first_greek       | "\u{370}"     | :look_alike
+  cyrillic          | "\u{43e}"     | :look_alike
+  last_armenian     | "\u{58f}"     | :look_alike
+  after_armenian    | "\u{590}"     | :other
+  chinese           | "王"          | :other
+  before_full_width | "\u{ff00}"    | :other
+  first_full_width  | "\u{ff01}"    | :full_width
+  last_full_width   | "\u{ff5e}"    | :full_width
+  after_full_width  | "\u{ff5f}"    | :other
+  smile             | "😀"          | :other
+}
+
+test "a name is refused just if it mixes alphabets or has a full-width character" {
+  first = each(Letter.all)
+  with_server(() => {
+    for last in Letter.all {
+      // The digits keep the two apart, and tell names that differ only in case from each other.
+      name = "{Int(first)}{first.spelling}{Int(last)}{last.spelling}"
+      kinds = [first.kind, last.kind]
+      if kinds.has(:full_width) or (kinds.has(:latin) and kinds.has(:look_alike)) {
+        expect_refused(name)
+      } else {
+        expect_accepted(name)
+      }
+    }
+  })
+}
