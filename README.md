@@ -93,6 +93,10 @@ A list is `{"items": […], "next": …}`. Pass `next` back as `?from=`, and set
 `?limit=`. An error is `{"error": code, "message": …}`. A write that repeats an `idempotency-key`
 header isn't done twice.
 
+Joining gives 400 `bad_name` if the name has one of a to z or A to Z together with a Greek, Cyrillic
+or Armenian character (U+0370 to U+058F), or has any full-width character (U+FF01 to U+FF5E).
+Accounts that already have such names work as usual.
+
 Posts and comments have a field `hidden`. An ordinary member's lists skip those for which it's true,
 and fetching a hidden post or its comments gives them 410 `hidden`. Commenting on one gives
 everybody that. A suspended member who posts or comments gets 403 `suspended`, with the reason in
@@ -194,6 +198,7 @@ writer and anyone whose comments there have each been hidden. That it does is on
 - That no reply to an ordinary member gives away a hidden post's or comment's words.
 - That `GET /moderation` gives the list from before or after, wherever in the request a member joins
   and is suspended.
+- Which names may join.
 - That no editor is suspended, and no suspended member is appointed.
 - That posts and comments from before moderation can be hidden, and that a suspension covers them.
   The sample is in before-moderation/.
@@ -232,6 +237,8 @@ only adds a shortlist for each topic.
   it. So watch both, and limit `POST /join` at a proxy if you need to. Editors can still hide and
   suspend then, but that frees nothing, and doesn't stop someone from joining again. A list has to
   step over what's hidden, which took 1.4 s for 300,000 posts in a row.
+- **Other look-alike names, such as "r00t", can still join.** An edition shows only a writer's name,
+  so readers may take one for somebody else's. An editor can suspend it.
 - **Saved cutoffs stay if the machine's clock is set back.** If it was 20 days fast, nobody gets an
   edition for 20 days, unless they save their subscription again. Someone who saves theirs after
   it's gone back past their last cutoff gets a second edition for that cutoff, with no post

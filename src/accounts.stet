@@ -1,5 +1,6 @@
 // Signing up, logging in and out, and appointing editors.
 import error
+import server/account
 import server/http { Anyone, NoLimit, Request, Response, SignedIn, Staff }
 import server/members
 import server/verbs { Verbs }
@@ -20,11 +21,26 @@ pub fn add_routes(edit router: http.Router<Text>) {
 
 // server/members limits the rate of these two itself.
 fn join(_: Anyone<NoLimit>, request: Request) -> Response {
+  if is_look_alike(account.text_in(request, "name")) {
+    fail error.bad_request(
+      "A name can't mix a to z with Greek, Cyrillic or Armenian, or have full-width characters.",
+      code: "bad_name",
+    )
+  }
+
   members.sign_up_by_name(request, database)
 }
 
 fn log_in(_: Anyone<NoLimit>, request: Request) -> Response {
   members.log_in_by_name(request, database)
+}
+
+// Returns whether the name has one of the easiest ways to pass for somebody else's.
+fn is_look_alike(name: Str) -> Bool {
+  has_latin = name.chars.any(it => it is 'a'..='z' | 'A'..='Z')
+  has_greek_to_armenian = name.chars.any(it => it is '\u{370}'..='\u{58f}')
+  has_full_width = name.chars.any(it => it is '\u{ff01}'..='\u{ff5e}')
+  (has_latin and has_greek_to_armenian) or has_full_width
 }
 
 fn log_out(caller: SignedIn<Text>, request: Request) -> Response {
