@@ -35,6 +35,8 @@ type Step =
   | unhide_comment(u8, which: u8)
   | suspend(Member)
   | reinstate(Member)
+  | suspend_reader
+  | reinstate_reader
   | choose(Choice)
   | stop
   | cutoff
@@ -117,6 +119,7 @@ type World {
   turns: Int = 0,  // how many times anyone has posted or flagged
   ledger: Ledger = Ledger(),
   suspended: List<Member> = [],
+  is_reader_suspended: Bool = false,
 }
 
 fn World.tx(self) -> Tx { saved_state.fake_tx("ann", @now) }
@@ -195,6 +198,11 @@ fn World.suspend(edit self, member: Member, suspends: Bool) {
   for edit post in @posts { post.suspended = @suspended }
 }
 
+fn World.suspend_reader(edit self, suspends: Bool) {
+  @decide(:member("ann"), suspends)
+  @is_reader_suspended = suspends
+}
+
 fn World.choose(edit self, choice: Choice) {
   var topics = List<Interest>()
   for (topic, weight) in [choice.first] + choice.others {
@@ -235,8 +243,10 @@ fn World.reach_cutoff(edit self, late_by: Duration) {
   @now = cutoff + late_by
   tx = @tx()
   for _ in 0..2 { issue_if_due(edit @state, tx) }
-  @issued += 1
+  expect viewer.digest(@state)?.next_cutoff == wanted.schedule.next_cutoff(@now)
+  if not @is_reader_suspended { @issued += 1 }
   expect @state.editions.size() == @issued
+  if @is_reader_suspended { return }  // The model goes on as if there had been no cutoff.
 
   edition = viewer.edition(@state, @issued) else panic("it was just issued")
   expect (edition.cutoff, edition.issued_at, edition.length) == (cutoff, @now, wanted.length)
@@ -295,7 +305,7 @@ fn play(first: Choice, steps: [Step]) -> World {
 
   world.post(:art, :al)
   world.choose(first)
-  for step in steps + [Step.cutoff, Step.cutoff, Step.cutoff] {
+  for step in steps + [Step.reinstate_reader, Step.cutoff, Step.cutoff, Step.cutoff] {
     match step {
       :post(topic, writer) => world.post(topic, writer)
       :burst(topic, writer) => for _ in 0..4 { world.post(topic, writer) }
@@ -308,6 +318,8 @@ fn play(first: Choice, steps: [Step]) -> World {
       :unhide_comment(pick, which) => world.hide_comment(world.recent(pick), which, false)
       :suspend(member) => world.suspend(member, true)
       :reinstate(member) => world.suspend(member, false)
+      :suspend_reader => world.suspend_reader(true)
+      :reinstate_reader => world.suspend_reader(false)
       :choose(choice) => world.choose(choice)
       :stop => world.stop()
       :cutoff => world.reach_cutoff(0s)
@@ -378,6 +390,17 @@ test "editions agree with the model over long histories of hiding and undoing it
   first = random_choice(edit rng)
   check_history(first, List.filled_by(400, _ => {
     if rng.below(5) < 2 { random_moderation(edit rng) } else { random_step(edit rng) }
+  }))
+}
+
+test "editions agree with the model over long histories in which the reader is often suspended" {
+  var rng = random.new(u64(each(0..20)))
+  first = random_choice(edit rng)
+  check_history(first, List.filled_by(400, _ => match rng.below(20) {
+    0 => :suspend_reader
+    1 => :reinstate_reader
+    2..=4 => random_moderation(edit rng)
+    else => random_step(edit rng)
   }))
 }
 

@@ -295,18 +295,23 @@ pub State is saved_state.Stored {
       tx.keeps_rule("an edition is no longer than its reader asked for", within_length)
     proved require kept_within_length
 
+    issues_edition = not editions.all_changes(before.editions, (_, _, _) => false)
+    is_suspended = before.suspensions.has(tx.user_id)
+    kept_none_while_suspended =
+      tx.keeps_rule("a suspended reader is issued no edition", not (is_suspended and issues_edition))
+    proved require kept_none_while_suspended
+
     memory_stays = digests.all_changes(before.digests, (_, _, _) => {
       was = viewer.digest(before) else return true
       digest = viewer.digest(after) else return true
-      tx.now >= was.next_cutoff
+      issues_edition
         or (digest.seen_through == was.seen_through and digest.memory == was.memory)
     })
 
     kept_memory_stays =
-      tx.keeps_rule("a digest keeps its debts and its place until its cutoff", memory_stays)
+      tx.keeps_rule("a digest keeps its debts and its place until its next edition", memory_stays)
     proved require kept_memory_stays
 
-    issues_edition = not editions.all_changes(before.editions, (_, _, _) => false)
     cutoffs_have_editions = digests.all_changes(before.digests, (_, _, _) => {
       was = viewer.digest(before) else return true
       tx.now < was.next_cutoff or issues_edition

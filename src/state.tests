@@ -64,7 +64,10 @@ fn is_allowed(user_id: Str, make_edit: fn(edit State)) -> Bool {
 }
 
 fn is_allowed_at(now: Moment, user_id: Str, make_edit: fn(edit State)) -> Bool {
-  before = sample_state()
+  is_allowed_from(sample_state(), now, user_id, make_edit)
+}
+
+fn is_allowed_from(before: State, now: Moment, user_id: Str, make_edit: fn(edit State)) -> Bool {
   role = if user_id == "ed" { access.editor_role } else { 0 }
   var after = copy before, tx = saved_state.fake_tx(user_id, now, role)
   make_edit(edit after)
@@ -222,7 +225,7 @@ fn change_digest(edit state: State, change: fn(edit Digest)) {
   state.digests.put("ann", Private("ann", changed))
 }
 
-test "a digest keeps its debts and its place until its cutoff" {
+test "a digest keeps its debts and its place until its next edition" {
   expect is_allowed("ann", state => change_digest(edit state, it => { it.subscription.length = 5 }))
   expect not is_allowed("ann", state => change_digest(edit state, it => { it.seen_through = 1 }))
   expect not is_allowed("ann", state => change_digest(edit state, it => {
@@ -252,6 +255,20 @@ test "a cutoff that has come isn't passed without an edition" {
   })
 
   expect is_passed == issues
+}
+
+// Like `is_allowed_at_cutoff`, while Ann is suspended.
+fn is_allowed_at_skipped_cutoff(make_edit: fn(edit State)) -> Bool {
+  var before = sample_state()
+  before.decide("2", decision_by("ed", :member("ann")))
+  is_allowed_from(before, anns_cutoff, "ann", state => {
+    make_edit(edit state)
+    move_cutoff(edit state)
+  })
+}
+
+test "a suspended reader is issued no edition" {
+  expect not is_allowed_at_skipped_cutoff(state => force_edition(edit state, 2, []))
 }
 
 test "an edition uses up a cutoff that has come" {
