@@ -25,6 +25,8 @@ None.
 14. Excerpts make no difference to which posts I get, or to their order.
 15. An editor can always read the moderation list, whatever others are doing meanwhile.
 16. An excerpt that's cut short has 70 to 139 characters before its "…".
+17. I'm issued no edition while I'm suspended, and my next one afterward begins where my last one
+    ended.
 
 ## Other rules
 - A post's discussion is the number of members, other than its writer, who have a comment on it that
@@ -64,11 +66,15 @@ None.
 - An essential post is shown as `carried` if the reader has had an edition since it was flagged.
 - A topic keeps what it's owed if the reader moves it in their list, or changes its weight.
 - A subscription begins with the posts that come after it, and so does one that was stopped and
-  begun again.
+  begun again, even during a suspension.
 - A topic that a reader adds begins from their last edition. One that's absent at a cutoff loses its
   leftovers and what it was owed.
-- Every cutoff has an edition, even an empty one. After an outage, one edition covers all the
-  cutoffs that were missed.
+- Every cutoff has an edition, even an empty one, unless its reader is suspended. After an outage,
+  one edition covers all the cutoffs that were missed.
+- A cutoff goes by whether its reader is suspended when it's run, which may be a little after its
+  time. So one that's still waiting is skipped if they're suspended, and issued if they're reinstated.
+- A skipped cutoff counts for nothing in the rules here. It costs no leftover its second chance, and
+  a topic that's absent only then loses nothing.
 - An edition goes by the posts, comments, flags and what's hidden as they are when it's issued,
   which may be a little after its cutoff.
 - An item's `latest_comment` passes over comments that are hidden singly or by a suspended member,

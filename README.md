@@ -17,6 +17,10 @@ Each item has an excerpt of its post, and of its latest comment.
 Editors can hide a post or a comment, or suspend a member, which hides all that they've written.
 What's hidden when an edition is issued counts for nothing in it, and only editors can read it.
 
+A cutoff that finds its reader suspended issues nothing, and uses up no number. They can still read
+their old editions, and change or stop their subscription. Once they're reinstated, their next cutoff
+brings the edition that it would have if the skipped ones had never been on their schedule.
+
 SPEC.md is the brief, and NOTES.md has what was decided where it's silent.
 
 ## Running it
@@ -119,18 +123,20 @@ writer and anyone whose comments there have each been hidden. That it does is on
 - No post appears in two of a reader's editions.
 - No edition is longer than its reader asked for, none is changed or removed once issued, and each
   reader's are numbered from 1 without gaps.
-- A subscription is changed only by its reader or their cutoff. Changing it between cutoffs alters
-  neither what its topics are owed nor where its next edition begins.
+- No edition is issued to a reader who's suspended.
+- A subscription is changed only by its reader or their cutoff. Unless it's stopped, only an edition
+  alters what its topics are owed or where its next edition begins, so a skipped cutoff doesn't.
 - An edition is issued only when its reader's saved cutoff has come, and any next one is then in the
   future. Once a cutoff has come, the subscription can't be changed or stopped without an edition
-  being issued. Both go by the machine's clock (see NOTES.md).
+  being issued, unless its reader is suspended. Both go by the machine's clock (see NOTES.md).
 - A new post or flag is put in order after all earlier ones.
 - A subscription or an edition is opened only for its reader, apart from the cutoff's time, which
   the scheduler reads.
 
 **Proved of a cutoff,** in src/issuing.stet and what it calls
 - When it's run for a reader who's due, it saves the edition that's described here, and what the
-  next one needs. For anyone else it does nothing. That it's run on time is only tested.
+  next one needs. If they're suspended, it only moves their cutoff into the future. For anyone else it
+  does nothing. That it's run on time, and when the next one falls, are only tested.
 - The edition has the cutoff that was due, the time that it was issued and the reader's `length`.
 - The posts on offer are exactly those of the reader's topics that they haven't had, from where the
   last edition said to look, apart from ordinary leftovers that nobody has discussed, and posts that
@@ -191,9 +197,9 @@ writer and anyone whose comments there have each been hidden. That it does is on
 
 **Only tested**
 - Reading and writing JSON.
-- Whole histories of posts, comments, flags, hiding, suspensions, reordered topics, stops and
-  outages, against a plain model that says exactly which items each edition has, in what order, which
-  were carried, and what they quote.
+- Whole histories of posts, comments, flags, hiding, suspensions of writers and of the reader,
+  reordered topics, stops and outages, against a plain model that says exactly which items each
+  edition has, in what order, which were carried, and what they quote.
 - That hiding or suspending, undone before a cutoff, leaves every edition as it would have been.
 - That no reply to an ordinary member gives away a hidden post's or comment's words.
 - That `GET /moderation` gives the list from before or after, wherever in the request a member joins
@@ -235,8 +241,9 @@ only adds a shortlist for each topic.
   may write 100 posts and 1,000 comments a day. A flood makes cutoffs late, and in the end fills the
   disk or the memory. Once three quarters of `STET_MEMORY` is in use, writes get 507 until you raise
   it. So watch both, and limit `POST /join` at a proxy if you need to. Editors can still hide and
-  suspend then, but that frees nothing, and doesn't stop someone from joining again. A list has to
-  step over what's hidden, which took 1.4 s for 300,000 posts in a row.
+  suspend then. Suspending stops an account's editions, but frees nothing, and doesn't stop someone
+  from joining again. A list has to step over what's hidden, which took 1.4 s for 300,000 posts in a
+  row.
 - **Other look-alike names, such as "r00t", can still join.** An edition shows only a writer's name,
   so readers may take one for somebody else's. An editor can suspend it.
 - **Saved cutoffs stay if the machine's clock is set back.** If it was 20 days fast, nobody gets an

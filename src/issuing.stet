@@ -13,20 +13,44 @@ import ./state { Position, Standing, State }
 import ./offering
 
 // Issues the next edition of whoever the change is for, if their cutoff has come. If several have,
-// as after an outage, one edition covers them all.
+// as after an outage, one edition covers them all. A suspended reader's cutoff just moves on.
 pub fn issue_if_due(edit state: State, tx: Tx) {
   claim if access.writer_for(tx).digest(old state) is some(due) and tx.now >= due.next_cutoff {
-    any number: Int { has_issued(old state, state, tx, due, number) }
+    if is_suspended(old state, tx) {
+      has_skipped(old state, state, tx, due)
+    } else {
+      any number: Int { has_issued(old state, state, tx, due, number) }
+    }
   } else {
     identical(state, old state)
   }
 
   claim edits_only_own_rows(old state, state, tx)
 
-  viewer = access.writer_for(tx)
-  digest = viewer.digest(state) else return
+  digest = access.writer_for(tx).digest(state) else return
   if tx.now < digest.next_cutoff { return }
+  if state.suspensions.has(tx.user_id) {
+    skip(edit state, tx, digest)
+  } else {
+    issue(edit state, tx, digest)
+  }
+}
 
+fn skip(edit state: State, tx: Tx, take digest: Digest) {
+  claim has_skipped(old state, state, tx, old digest)
+  claim state.digests.differs_only_at((old state).digests, tx.user_id)
+
+  next_cutoff = digest.subscription.schedule.next_cutoff(tx.now)
+  state.digests.put(tx.user_id, Private(tx.user_id, Digest { ..digest, next_cutoff }))
+}
+
+fn issue(edit state: State, tx: Tx, take digest: Digest) {
+  proved require identical(access.writer_for(tx).digest(state), some(digest))
+  proved require tx.now >= digest.next_cutoff and not is_suspended(state, tx)
+  claim any number: Int { has_issued(old state, state, tx, old digest, number) }
+  claim edits_only_own_rows(old state, state, tx)
+
+  spec viewer = access.writer_for(tx)
   spec due = digest
   (edition, memory) = compose(state, tx.user_id, digest, tx.now)
   spec issued = edition

@@ -18,14 +18,28 @@ spec fn has_issued(before: State, after: State, tx: Tx, due: Digest, number: Int
     and moved_on.next_cutoff > tx.now
 }
 
+pub spec fn is_suspended(state: State, tx: Tx) -> Bool {
+  state.suspensions.row(tx.user_id) is not none
+}
+
+// Whether nothing was issued, and the digest is as it was but for a cutoff that's still to come.
+spec fn has_skipped(before: State, after: State, tx: Tx, due: Digest) -> Bool {
+  moved_on = access.writer_for(tx).digest(after) else return false
+  identical(after.editions, before.editions)
+    and identical(after.deliveries, before.deliveries)
+    and identical(moved_on, Digest { ..due, next_cutoff: moved_on.next_cutoff })
+    and moved_on.next_cutoff > tx.now
+}
+
 // Whether a change has edited nothing but its reader's digest, and added their edition if one's
 // due. The proofs of `State.rules` go by this, since a cutoff is too long for them to look inside.
 pub spec fn edits_only_own_rows(before: State, after: State, tx: Tx) -> Bool {
+  digest = access.writer_for(tx).digest(before)
   after.digests.differs_only_at(before.digests, tx.user_id)
     and every key: (Text, Text) {
       if before.deliveries.row(key) is some(was) { after.deliveries.row(key) == was }
     }
-    and if access.writer_for(tx).digest(before) is some(due) and tx.now >= due.next_cutoff {
+    and if digest is some(due) and tx.now >= due.next_cutoff and not is_suspended(before, tx) {
       any number: Int {
         has_added_edition(before, after, tx, due.subscription.length, number)
       }
@@ -36,6 +50,7 @@ pub spec fn edits_only_own_rows(before: State, after: State, tx: Tx) -> Bool {
 
 // Whether the only new edition is the reader's next, and delivers posts that they haven't had.
 spec fn has_added_edition(before: State, after: State, tx: Tx, length: Int, number: Int) -> Bool {
+  if not (Int.min_value() < number <= Int.max_value()) { return false }
   reader = tx.user_id
   stored = after.editions.row((reader, number)) else return false
   edition = access.writer_for(tx).open(stored) else return false

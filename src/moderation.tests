@@ -310,7 +310,7 @@ test "a suspension covers all that a member wrote, and lifting it leaves what's 
     expect listed(root, "/posts/{e1}/comments", "hidden") == "false"
     expect root.get("/posts/{b}").int_at("discussion") == 0
     subscribe(eve, [("news", 2)], 3)
-    expect next_edition(ann) == "A 0, B 0, 0 left out" and last_edition(eve) == last_edition(ann)
+    expect next_edition(ann) == "A 0, B 0, 0 left out" and edition_count(eve) == 0
 
     reinstate(root, "eve@example.org")
     expect ann.get("/posts/{b}").int_at("discussion") == 1

@@ -297,15 +297,16 @@ pub State is saved_state.Stored {
 
     issues_edition = not editions.all_changes(before.editions, (_, _, _) => false)
     is_suspended = before.suspensions.has(tx.user_id)
-    kept_none_while_suspended =
-      tx.keeps_rule("a suspended reader is issued no edition", not (is_suspended and issues_edition))
+    kept_none_while_suspended = tx.keeps_rule(
+      "a suspended reader is issued no edition",
+      not (is_suspended and issues_edition),
+    )
     proved require kept_none_while_suspended
 
     memory_stays = digests.all_changes(before.digests, (_, _, _) => {
       was = viewer.digest(before) else return true
       digest = viewer.digest(after) else return true
-      issues_edition
-        or (digest.seen_through == was.seen_through and digest.memory == was.memory)
+      issues_edition or (digest.seen_through == was.seen_through and digest.memory == was.memory)
     })
 
     kept_memory_stays =
@@ -314,11 +315,13 @@ pub State is saved_state.Stored {
 
     cutoffs_have_editions = digests.all_changes(before.digests, (_, _, _) => {
       was = viewer.digest(before) else return true
-      tx.now < was.next_cutoff or issues_edition
+      tx.now < was.next_cutoff or issues_edition or is_suspended
     })
 
-    kept_cutoffs_have_editions =
-      tx.keeps_rule("a cutoff that has come isn't passed without an edition", cutoffs_have_editions)
+    kept_cutoffs_have_editions = tx.keeps_rule(
+      "only a suspended reader's cutoff passes without an edition",
+      cutoffs_have_editions,
+    )
     proved require kept_cutoffs_have_editions
 
     editions_have_cutoffs = editions.all_changes(before.editions, (_, _, _) => {

@@ -247,7 +247,7 @@ fn is_allowed_at_cutoff(make_edit: fn(edit State)) -> Bool {
   })
 }
 
-test "a cutoff that has come isn't passed without an edition" {
+test "only a suspended reader's cutoff passes without an edition" {
   (stops, issues) = (each(false, true), each(false, true))
   is_passed = is_allowed_at(anns_cutoff, "ann", state => {
     if issues { force_edition(edit state, 2, []) }
@@ -269,6 +269,17 @@ fn is_allowed_at_skipped_cutoff(make_edit: fn(edit State)) -> Bool {
 
 test "a suspended reader is issued no edition" {
   expect not is_allowed_at_skipped_cutoff(state => force_edition(edit state, 2, []))
+}
+
+test "a skipped cutoff leaves a digest's debts and its place as they were" {
+  expect is_allowed_at_skipped_cutoff(_ => {})
+  expect not is_allowed_at_skipped_cutoff(state => change_digest(edit state, it => {
+    it.seen_through = 1
+  }))
+
+  expect not is_allowed_at_skipped_cutoff(state => change_digest(edit state, it => {
+    it.memory["news"] = it.memory_of("news")
+  }))
 }
 
 test "an edition uses up a cutoff that has come" {
