@@ -87,4 +87,6 @@ None.
 - A post that's flagged late still goes to each follower of its topic who hasn't had it.
 - Debts that were saved in whole millionths stand as recorded, and rules 8 and 9 count from there.
 - Rule 7 doesn't cover how long a cutoff takes, though `issued_at` hints at how many share it.
+- For the health check, a suspended reader's cutoff is waiting until its skipping has been saved.
+  Time that the server was down counts as waiting.
 - Saved cutoffs stay as they are if the machine's clock is set back.

@@ -110,6 +110,14 @@ the message.
 (`hide`, `unhide`, `suspend` or `reinstate`), any `reason`, and its target: `post`, `post` and
 `comment`, or `member`.
 
+`GET /healthz` gives 503 while any reader's cutoff has been waiting for more than five minutes, and
+200 again once none has. So a 503 means that editions aren't going out on time: the data can't be
+saved, or the server is still working through a backlog, as after an outage. The log says which
+cutoffs are stuck and why, but the reply doesn't, and other routes go on as usual. A cutoff that was
+skipped for a suspension isn't waiting. The check also gives 503 while the server is shutting down,
+blocked or nearly out of memory, and may not answer at all if the disk hangs. Its answer may be a
+quarter of a second old.
+
 ## What's proved, and what isn't
 
 The proofs cover calls that return, and trust the library's store, its indexes and sign-in. Those
@@ -215,7 +223,7 @@ writer and anyone whose comments there have each been hidden. That it does is on
 - When cutoffs fall, across time zones, clock changes, outages and schedule changes.
 - That a cutoff takes little memory, however many posts are on offer, and that a flood of comments
   doesn't hold it up.
-- Crashes, disk faults and races at a cutoff.
+- Crashes, disk faults and races at a cutoff, and what `GET /healthz` says while one is held up.
 - That no other reply, such as the list of editions, gives away another's subscription or edition,
   before a cutoff or after it.
 - The largest inputs, by test/run.stet, and a real cutoff under load, by slow/cutoff.py.

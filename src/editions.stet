@@ -26,6 +26,14 @@ pub fn add_routes(edit router: http.Router<Text>) {
   })
 }
 
+const longest_wait = 5m
+
+// Returns whether anyone's cutoff has been waiting too long. It reads only the scheduler's index,
+// which is in memory, so it works while the disk doesn't.
+pub fn are_late(state: State, now: Moment) -> Bool {
+  state.digests.all_by(it => it.cutoff.index).before(now - longest_wait).count() > 0
+}
+
 pub type Places = Decimal(6)
 
 pub data QuoteView is Json { writer: Text, excerpt: Text }

@@ -34,7 +34,7 @@ fn add_routes(edit router: http.Router<Text>) {
   moderation.add_routes(edit router)
   subscriptions.add_routes(edit router)
   editions.add_routes(edit router)
-  router.health("/healthz", () => true)
+  router.health("/healthz", () => not editions.are_late(database.state(), Clock.now()))
 }
 
 fn sign_in(request: http.SignInRequest) -> auth.SignIn<Text> {
