@@ -212,7 +212,8 @@ writer and anyone whose comments there have each been hidden. That it does is on
 - That no reply to an ordinary member gives away a hidden post's or comment's words.
 - That `GET /moderation` gives the list from before or after, wherever in the request a member joins
   and is suspended.
-- Which names may join.
+- Which names may join, and that an account which already has a look-alike name works. The sample is
+  in before-look-alikes/.
 - That no editor is suspended, and no suspended member is appointed.
 - That posts and comments from before moderation can be hidden, and that a suspension covers them.
   The sample is in before-moderation/.
