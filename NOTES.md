@@ -54,7 +54,7 @@ None.
   hidden. That reply has no words but those that the repeat itself sends.
 - A member whose name looks like an email address can't be made an editor, since nothing confirms
   that the address is theirs.
-- A look-alike name gets `bad_name` even if it's taken, or the password is bad too. The rule is only
+- A look-alike name gets `bad_name` even if it's taken, or the password is too weak. The rule is only
   for joining, so it doesn't cover the operator's `ADMIN_NAME`.
 - A day's quota runs from midnight to midnight in UTC.
 - If the clocks skip a reader's hour, that day's cutoff is as they jump. If they repeat it, it's the

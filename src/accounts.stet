@@ -1,6 +1,5 @@
 // Signing up, logging in and out, and appointing editors.
 import error
-import server/account
 import server/http { Anyone, NoLimit, Request, Response, SignedIn, Staff }
 import server/members
 import server/verbs { Verbs }
@@ -21,7 +20,7 @@ pub fn add_routes(edit router: http.Router<Text>) {
 
 // server/members limits the rate of these two itself.
 fn join(_: Anyone<NoLimit>, request: Request) -> Response {
-  if is_look_alike(account.text_in(request, "name")) {
+  if is_look_alike(members.login_in(request, "name").name) {
     fail error.bad_request(
       "A name can't mix a to z with Greek, Cyrillic or Armenian, or have full-width characters.",
       code: "bad_name",

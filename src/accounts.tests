@@ -45,6 +45,21 @@ test "nobody joins under a name that's made to look like the admin's" {
   })
 }
 
+test "joining without one name that can be read gives bad_name" {
+  with_server(() => {
+    for body in [
+      "",
+      "[",
+      `{}`,
+      `{"name":5}`,
+      `{"name":"a","name":"b","password":"a long password"}`,
+    ] {
+      reply = anonymous().post("/join", body)
+      expect reply.status() == 400 and reply.text_at("error") == "bad_name"
+    }
+  })
+}
+
 type Kind = latin | look_alike | full_width | other
 
 // Both ends of each range that matters, and the characters just outside them that a name may have.
