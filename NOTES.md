@@ -1,7 +1,9 @@
 # Notes
 
 ## Open questions
-None.
+- Should a late cutoff be skipped if its reader was suspended at its time, but has been reinstated
+  before it's run? Today it's issued, since it doesn't find them suspended. Skipping it would mean
+  storing when each suspension ended.
 
 ## Rules that must always hold
 1. I never get the same post in two editions, whatever I do to my schedule or my topics.
@@ -54,8 +56,8 @@ None.
   hidden. That reply has no words but those that the repeat itself sends.
 - A member whose name looks like an email address can't be made an editor, since nothing confirms
   that the address is theirs.
-- A look-alike name gets `bad_name` even if it's taken, or the password is too weak. The rule is only
-  for joining, so it doesn't cover the operator's `ADMIN_NAME`.
+- A look-alike name gets `bad_name` even if it's taken, or the password is too weak. The rule is
+  only for joining, so it doesn't cover the operator's `ADMIN_NAME`.
 - A day's quota runs from midnight to midnight in UTC.
 - If the clocks skip a reader's hour, that day's cutoff is as they jump. If they repeat it, it's the
   first time.
@@ -72,7 +74,8 @@ None.
 - Every cutoff has an edition, even an empty one, unless its reader is suspended. After an outage,
   one edition covers all the cutoffs that were missed.
 - A cutoff goes by whether its reader is suspended when it's run, which may be a little after its
-  time. So one that's still waiting is skipped if they're suspended, and issued if they're reinstated.
+  time. So one that's still waiting is skipped if they're suspended, and issued if they're
+  reinstated.
 - A skipped cutoff counts for nothing in the rules here. It costs no leftover its second chance, and
   a topic that's absent only then loses nothing.
 - An edition goes by the posts, comments, flags and what's hidden as they are when it's issued,

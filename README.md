@@ -18,8 +18,8 @@ Editors can hide a post or a comment, or suspend a member, which hides all that 
 What's hidden when an edition is issued counts for nothing in it, and only editors can read it.
 
 A cutoff that finds its reader suspended issues nothing, and uses up no number. They can still read
-their old editions, and change or stop their subscription. Once they're reinstated, their next cutoff
-brings the edition that it would have if the skipped ones had never been on their schedule.
+their old editions, and change or stop their subscription. Once they're reinstated, their next
+cutoff brings the edition that it would have if the skipped ones had never been on their schedule.
 
 SPEC.md is the brief, and NOTES.md has what was decided where it's silent.
 
@@ -139,12 +139,12 @@ writer and anyone whose comments there have each been hidden. That it does is on
   being issued, unless its reader is suspended. Both go by the machine's clock (see NOTES.md).
 - A new post or flag is put in order after all earlier ones.
 - A subscription or an edition is opened only for its reader, apart from the cutoff's time, which
-  the scheduler reads.
+  the scheduler and the health check read.
 
 **Proved of a cutoff,** in src/issuing.stet and what it calls
 - When it's run for a reader who's due, it saves the edition that's described here, and what the
-  next one needs. If they're suspended, it only moves their cutoff into the future. For anyone else it
-  does nothing. That it's run on time, and when the next one falls, are only tested.
+  next one needs. If they're suspended, it only moves their cutoff into the future. For anyone else
+  it does nothing. That it's run on time, and when the next one falls, are only tested.
 - The edition has the cutoff that was due, the time that it was issued and the reader's `length`.
 - The posts on offer are exactly those of the reader's topics that they haven't had, from where the
   last edition said to look, apart from ordinary leftovers that nobody has discussed, and posts that
