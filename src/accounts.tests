@@ -102,3 +102,21 @@ test "a name is refused just if it mixes alphabets or has a full-width character
     }
   })
 }
+
+test "a member whose name looks like an email address can't be appointed" {
+  with_server(() => {
+    (root, eve) = (scenes.admin_with_topics(["news", "art"]), sign_up("eve@example.org"))
+    expect root.put("/editors/eve@example.org", "").status() == 404
+    expect eve.post("/topics", `{"name":"cars"}`).status() == 403
+  })
+}
+
+test "a weak password gives bad_password, unless the name is a look-alike" {
+  with_server(() => {
+    for (name, code) in [("dee", "bad_password"), ("r\u{43e}\u{43e}t", "bad_name")] {
+      reply =
+        anonymous().post("/join", json.object().put("name", name).put("password", "x").finish())
+      expect reply.status() == 400 and reply.text_at("error") == code
+    }
+  })
+}

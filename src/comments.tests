@@ -1,3 +1,4 @@
+import json
 import tasks
 import server/scenarios
 import ./scenes { admin_with_topics, comment_on, sign_up, with_server, write_post }
@@ -36,5 +37,17 @@ test "a comment needs a post that exists, and some text" {
     expect admin.post("/posts/{id}/comments", `{"text":""}`).status() == 400
     expect admin.post("/posts/nothing/comments", `{"text":"Yes"}`).status() == 404
     expect admin.get("/posts/nothing/comments").status() == 404
+  })
+}
+
+test "a comment may have 2,000 characters, and a longer one saves nothing" {
+  with_server(() => {
+    admin = admin_with_topics(["news", "art"])
+    comments = "/posts/{write_post(admin, "news", "Hi")}/comments"
+    for (size, status, saved) in [(2_001, 400, 0), (2_000, 201, 1)] {
+      comment = json.object().put("text", "é".repeat(size)).finish()
+      expect admin.post(comments, comment).status() == status
+      expect admin.get(comments).int_at("items.size") == saved
+    }
   })
 }

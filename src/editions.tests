@@ -197,3 +197,17 @@ test "setting the machine's clock back neither repeats a post nor hides one" {
     expect titles(ann, 1) == "first" and titles(ann, 2) == "second"
   })
 }
+
+test "editions are listed newest first, and only a number that's been issued is found" {
+  with_server(() => {
+    (_, ann) = (admin_with_topics(["news", "art"]), sign_up("ann"))
+    subscribe(ann, [("news", 1)], 5)
+    for _ in 0..3 { skip_ahead(day) }
+
+    first = "/editions?limit=2"
+    second = "{first}&from={ann.get(first).text_at("next")}"
+    expect scenes.listed(ann, first, "number") == "3 2"
+    expect scenes.listed(ann, second, "number") == "1" and ann.get(second).json_at("next") == "null"
+    for number in ["0", "4", "x"] { expect ann.get("/editions/{number}").status() == 404 }
+  })
+}

@@ -320,6 +320,21 @@ test "a suspension covers all that a member wrote, and lifting it leaves what's 
   })
 }
 
+test "a topic stays, and takes new posts, when the member who added it is suspended" {
+  with_server(() => {
+    (root, ann, bob, cyd) = cast(2)
+    expect root.put("/editors/bob", "").status() == 204
+    expect bob.post("/topics", `{"name":"cars"}`).status() == 201
+    _ = write_post(bob, "cars", "A")
+    expect root.delete("/editors/bob").status() == 204
+    suspend(root, "bob")
+
+    expect listed(ann, "/topics", "name") == "art cars news"
+    expect listed(ann, "/topics/cars/posts", "title") == ""
+    expect cyd.post("/topics/cars/posts", `{"title":"B"}`).status() == 201
+  })
+}
+
 test "an issued edition stays as it is, and its post doesn't come again" {
   with_server(() => {
     (root, ann, bob, _) = cast(2)

@@ -1,5 +1,6 @@
+import json
 import server/scenarios { day, kill, start, wait }
-import ./scenes { admin_with_topics, sign_up, with_server, write_post }
+import ./scenes { admin_with_topics, listed, sign_up, skip_ahead, with_server, write_post }
 
 with scenarios
 
@@ -57,5 +58,45 @@ test "an editor flags a post as essential, and takes the flag off" {
     expect ann.delete("/posts/{id}/essential").status() == 403
     expect editor.delete("/posts/{id}/essential").status() == 204
     expect ann.get("/posts/{id}").json_at("essential") == "false"
+  })
+}
+
+test "a title may have 200 characters and a body 10,000, and a longer one saves nothing" {
+  (title_size, body_size, status) =
+    each((201, 0, 400), (1, 10_001, 400), (200, 0, 201), (1, 10_000, 201))
+  with_server(() => {
+    admin = admin_with_topics(["news", "art"])
+    post = json.object().put("title", "é".repeat(title_size)).put("body", "é".repeat(body_size))
+    expect admin.post("/topics/news/posts", post.finish()).status() == status
+    expect admin.get("/topics/news/posts").int_at("items.size") == if status == 201 { 1 } else { 0 }
+  })
+}
+
+test "a page has 50 posts, unless its limit asks for 1 to 200" {
+  with_server(() => {
+    (_, bob) = (admin_with_topics(["news", "art"]), sign_up("bob"))
+    written = List.filled_by(51, i => "P{i + 1}")
+    for title in written { _ = write_post(bob, "news", title) }
+
+    first = "/topics/news/posts"
+    expect listed(bob, first, "title") == written[1..].reversed().join(" ")
+    expect listed(bob, "{first}?from={bob.get(first).text_at("next")}", "title") == "P1"
+    expect listed(bob, "{first}?limit=200", "title") == written.reversed().join(" ")
+    expect bob.get("{first}?limit=200").json_at("next") == "null"
+    for limit in [0, 201] { expect bob.get("{first}?limit={limit}").status() == 400 }
+  })
+}
+
+test "a day's quota ends at midnight in UTC" {
+  with_server(() => {
+    (_, bob) = (admin_with_topics(["news", "art"]), sign_up("bob"))
+    skip_ahead(14h + 50m)
+    for _ in 0..100 { _ = write_post(bob, "news", "Hi") }
+    expect bob.get("/topics/news/posts")
+      .text_at("items.0.posted_at")
+      .starts_with("2027-03-01T23:50")
+    expect bob.post("/topics/news/posts", `{"title":"Hi"}`).status() == 409
+    wait(11m)
+    expect bob.post("/topics/news/posts", `{"title":"Hi"}`).status() == 201
   })
 }

@@ -101,3 +101,23 @@ test "a change that comes just after the cutoff doesn't cost the reader that edi
     expect titles(ann, 1) == "one two" and ann.get("/editions").int_at("items.size") == 1
   })
 }
+
+test "a reader may follow 50 topics, and a change that's refused leaves them as they were" {
+  with_server(() => {
+    names = List.filled_by(51, i => "topic-{i}")
+    _ = admin_with_topics(["news", "art"])
+    _ = admin_with_topics(names.map(name => name[..]))
+    (ann, topics) = (sign_up("ann"), names.map(name => (name[..], 1)))
+    accepted = ann.put("/subscription", subscription(topics[..50], 5))
+    expect accepted.status() == 200 and accepted.int_at("topics.size") == 50
+
+    for (body, code) in [
+      (subscription(topics, 5), "bad_request"),
+      (subscription([("news", 1), ("nope", 1)], 5), "unknown_topic"),
+    ] {
+      refused = ann.put("/subscription", body)
+      expect refused.status() == 400 and refused.text_at("error") == code
+      expect ann.get("/subscription").body == accepted.body
+    }
+  })
+}

@@ -1,7 +1,7 @@
 // Who gets the odd place, and what each topic is shown as being owed, through the real server.
 import server/scenarios { TestClient, day, kill, start }
 import ./scenes {
-  admin_with_topics, log_in, skip_ahead, split, subscribe, titles, with_server, write_post,
+  admin_with_topics, log_in, sign_up, skip_ahead, split, subscribe, titles, with_server, write_post,
 }
 
 with scenarios
@@ -101,4 +101,15 @@ test "a tie between essential posts goes by the list too" {
 test "nearly equal weights are no tie" {
   topics = [("news", 99), ("art", 100), ("sport", 99)]
   expect_first_split(topics, 1, [5, 5, 5], "0 0.332215, 1 -0.664430, 0 0.332215")
+}
+
+test "half a millionth of a place is rounded upward, on either side of nothing" {
+  with_server(() => {
+    (_, ann, bob) = (admin_with_topics(["news", "art", "sport"]), sign_up("ann"), sign_up("bob"))
+    topics = [("news", 1), ("art", 28), ("sport", 99)]
+    subscribe(ann, topics, 1)
+    pass_day(bob, topics, [1, 1, 1])
+    expect titles(ann, 1) == "sport" and ann.get("/editions/1").int_at("left_out") == 2
+    expect split(ann, 1) == "0 0.007813, 0 0.218750, 1 -0.226562"
+  })
 }

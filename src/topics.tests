@@ -1,5 +1,5 @@
 import server/scenarios { anonymous, kill, start }
-import ./scenes { admin_with_topics, sign_up, with_server }
+import ./scenes { admin_with_topics, listed, sign_up, with_server }
 
 with scenarios
 
@@ -24,6 +24,17 @@ test "a topic needs an editor, and a valid name that's free" {
     expect admin.post("/topics", `{"name":"news"}`).status() == 409
     for name in ["", "News", "a/b", "a".repeat(41)] {
       expect admin.post("/topics", json.object().put("name", name).finish()).status() == 400
+    }
+  })
+}
+
+test "a description may have 500 characters, and a longer one saves nothing" {
+  with_server(() => {
+    admin = admin_with_topics(["news", "art"])
+    for (size, status, names) in [(501, 400, "art news"), (500, 201, "art cars news")] {
+      topic = json.object().put("name", "cars").put("description", "é".repeat(size)).finish()
+      expect admin.post("/topics", topic).status() == status
+      expect listed(admin, "/topics", "name") == names
     }
   })
 }
