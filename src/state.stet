@@ -1,4 +1,6 @@
 // The stored data, and the rules that every change to it has to obey.
+part state/topics, state/writers, state/posts, state/queues
+
 import error
 import time
 import server/members { Members }
@@ -8,88 +10,6 @@ import server/store
 import ./access
 import ./digest { Digest }
 import ./edition { Edition }
-
-const topic_characters = ascii_set("abcdefghijklmnopqrstuvwxyz0123456789-")
-
-pub type TopicName = Text
-  where 1 <= it.size <= 40 and it.bytes.all(byte => topic_characters.has(byte)),
-    "must be 1 to 40 lower-case letters, digits or hyphens"
-
-pub type Description = Text where it.char_count() <= 500, "must be at most 500 characters"
-
-pub data Topic { description: Description }
-
-pub type Title = Text
-  where not it.is_blank() and it.char_count() <= 200, "must be 1 to 200 characters, and not blank"
-
-pub type Body = Text where it.char_count() <= 10_000, "must be at most 10,000 characters"
-
-// Who wrote something, and when.
-pub data Byline { member_id: Text, name: Text, at: Moment }
-
-// Returns the byline for what's written in this change.
-pub fn byline_for(tx: Tx) -> Byline {
-  member = tx.members.get(tx.user_id) else panic("only a member writes")
-  Byline { member_id: tx.user_id, name: member.name, at: tx.now }
-}
-
-// The member and the day, in UTC, whose quota it counts toward.
-fn Byline.quota_key(self) -> (Text, time.Date) { (@member_id, time.date(@at)) }
-
-pub data Post { topic: TopicName, byline: Byline, title: Title, body: Body }
-pub data PostIndexes { topic: store.Index<Text>, quota: store.Index<(Text, time.Date)> }
-
-pub PostIndexes is store.Indexes<Text, Post> {
-  fn add_keys(edit self, _id: Text, post: Post) {
-    @topic.add(post.topic)
-    @quota.add(post.byline.quota_key())
-  }
-}
-
-// A place in the one sequence of posting and flagging. Editions go by these and not by times, so
-// that a change of schedule or of the machine's clock can't skip a post.
-pub type Position = Int where it >= 0
-
-// What ranks a post. It's kept apart from the post's text, since it changes, and every cutoff reads
-// many of them. `commenter_count` is how many rows it has in `State.commenters`.
-pub data Standing {
-  topic: TopicName,
-  posted: Position,
-  flagged: Position? = none,
-  commenter_count: Size = 0,
-  is_hidden_singly: Bool = false,
-  writer: WriterNumber = 0,  // It's 0 only in old data, until backfill.stet has run.
-}
-
-pub Standing is store.Row { commenter_count as "discussion" }
-
-// The rows that stay in memory have a number for each member, in place of their long id.
-pub type WriterNumber = u32
-
-pub data WriterIndexes { member: store.Index<Text> }
-
-pub WriterIndexes is store.Indexes<WriterNumber, Text> {
-  fn add_keys(edit self, _number: WriterNumber, member_id: Text) { @member.add_unique(member_id) }
-}
-
-pub fn Standing.is_essential(self) -> Bool { @flagged is not none }
-
-// A flag makes a post new again, so that it reaches the readers whose editions passed it over.
-pub fn Standing.position(self) -> Position { @flagged else @posted }
-
-// Each topic has a queue of essential posts and one of ordinary posts, in order of position.
-pub data StandingIndexes { queue: store.Index<(Text, Int)> }
-
-// The kind is in the name, since the prover can't follow a range of keys that have three parts.
-fn queue_name(topic: Str, is_essential: Bool) -> Text {
-  if is_essential { "e {topic}" } else { "o {topic}" }
-}
-
-pub StandingIndexes is store.Indexes<Text, Standing> {
-  fn add_keys(edit self, _id: Text, standing: Standing) {
-    @queue.add((queue_name(standing.topic, standing.is_essential()), standing.position()))
-  }
-}
 
 pub type CommentText = Text
   where not it.is_blank() and it.char_count() <= 2_000,
@@ -182,8 +102,8 @@ pub State is saved_state.Stored {
   fn rules(before: State, after: State, edit tx: Tx) {
     // A new table won't compile until it's listed here.
     State {
-      topics,
-      posts,
+      topics: _,
+      posts: _,
       standings,
       comments,
       hidden_comments: _,
@@ -194,57 +114,13 @@ pub State is saved_state.Stored {
       deliveries,
       suspensions: _,
       decisions: _,
-      latest,
+      latest: _,
     } = after
 
-    is_editor = tx.role >= access.editor_role
-
-    editors_add_topics = topics.all_changes(before.topics, (_, was, _) => is_editor and was is none)
-    tx.guard_rule("only an editor adds a topic, and it stays", editors_add_topics)
-
-    posts_stay = posts.all_changes(before.posts, (_, was, post) => {
-      was is none and post?.byline.member_id == tx.user_id
-    })
-
-    tx.guard_rule("a post is added by its writer, and never changes", posts_stay)
-
-    few_posts = posts.all_new_values(
-      before.posts,
-      post => post.byline.quota_key(),
-      key => posts.count_by(it => it.quota, key) <= 100,
-    )
-    tx.guard_rule(
-      "a member's posts are limited",
-      few_posts,
-      message: "You may post 100 times a day.",
-    )
-
-    standings_match = posts.all_changes(before.posts, (id, _, _) => standings.has(id))
-      and standings.all_changes(before.standings, (id, _, standing) => {
-        standing is some(kept) and posts.get(id)?.topic == kept.topic
-      })
-
-    tx.guard_rule("each post has a standing in its own topic", standings_match)
-
-    // Digests may have got as far as `before.latest`, and would miss anything that's put behind it.
-    positions_are_new = latest >= before.latest
-      and standings.all_changes(before.standings, (_, was, standing) => {
-        kept = standing else return true
-        (was?.posted == kept.posted or (was is none and before.latest < kept.posted <= latest))
-          and (kept.flagged is none
-            or was?.flagged == kept.flagged
-            or before.latest < kept.position() <= latest)
-      })
-
-    kept_positions_are_new =
-      tx.keeps_rule("a post or a flag comes after all earlier ones", positions_are_new)
-    proved require kept_positions_are_new
-
-    editors_flag = standings.all_changes(before.standings, (_, was, standing) => {
-      is_editor or was?.flagged == standing?.flagged
-    })
-
-    tx.guard_rule("only an editor flags a post, or takes the flag off", editors_flag)
+    guard_topics(before, after, edit tx)
+    guard_writers(before, after, edit tx)
+    guard_posts(before, after, edit tx)
+    guard_queues(before, after, edit tx)
 
     comments_stay = comments.all_changes(before.comments, ((post_id, _), was, comment) => {
       was is none and comment?.byline.member_id == tx.user_id and standings.has(post_id)
@@ -355,28 +231,10 @@ pub State is saved_state.Stored {
 
 // The rules about what's hidden, and about the rows that a suspension goes by.
 fn guard_moderation(before: State, after: State, edit tx: Tx) {
-  State {
-    posts,
-    standings,
-    comments,
-    hidden_comments,
-    writers,
-    editions,
-    suspensions,
-    decisions,
-    ..,
-  } = after
+  State { posts, standings, comments, hidden_comments, editions, suspensions, decisions, .. } =
+    after
 
   is_editor = tx.role >= access.editor_role
-
-  writers_match = writers.all_old_rows(before.writers, _ => false)
-    and standings.all_changes(before.standings, (id, was, standing) => {
-      kept = standing else return true
-      was?.writer == kept.writer
-        or writers.get(kept.writer) == posts.read(id, post => post.byline.member_id)
-    })
-
-  tx.guard_rule("a standing has the number of its post's writer", writers_match)
 
   comments_listed = comments.all_changes(before.comments, ((post_id, _), _, comment) => {
     kept = comment else return true
@@ -429,31 +287,6 @@ fn guard_moderation(before: State, after: State, edit tx: Tx) {
   })
 
   tx.guard_rule("an edition shows no post that's hidden", nothing_hidden)
-}
-
-pub fn State.add_post(edit self, id: Str, take post: Post) {
-  @latest += 1
-  writer = @number_writer(post.byline.member_id)
-  @standings.insert(id, Standing { topic: post.topic, posted: @latest, writer })
-  @posts.insert(id, post)
-}
-
-// Returns the member's number, after giving them one if they have none.
-pub fn State.number_writer(edit self, member_id: Str) -> WriterNumber {
-  if @writers.find(it => it.member, member_id) is some((known, _)) { return known }
-  number = u32(@writers.size() + 1)
-  @writers.insert(number, member_id)
-  number
-}
-
-pub fn State.set_essential(edit self, post_id: Str, is_essential: Bool) {
-  standing = error.found(@standings.get(post_id))
-  if standing.is_essential() == is_essential { return }
-  @latest += 1
-  @standings.put(post_id, Standing {
-    ..standing,
-    flagged: if is_essential { @latest } else { none },
-  })
 }
 
 pub fn State.add_comment(edit self, post_id: Str, id: Str, take comment: Comment) {
@@ -655,31 +488,6 @@ spec fn State.commenters_of(self, standing: Standing) -> [(Int, WriterNumber)] {
 
 spec fn State.suspends(self, writer: WriterNumber) -> Bool {
   @writers.row(writer) is some(id) and @suspensions.row(id) is not none
-}
-
-pub fn State.standing(self, post_id: Str) -> Standing {
-  @standings.get(post_id) else panic("each post has a standing")
-}
-
-// Returns a walk over a topic's posts of one kind that come after this position, by their ids.
-pub inline fn State.queue_after(
-  self,
-  topic: Str,
-  is_essential: Bool,
-  start: Int,
-) -> store.Iter<Text, Standing, store.InMemory, store.ByIndex<(Text, Int)>> {
-  claim every id: Text {
-    if @standings.row(id) is some(it) and it.is_queued_after(topic, is_essential, start) {
-      result.rows_left().has(id)
-    }
-  }
-
-  name = queue_name(topic, is_essential)
-  @standings.all_by(it => it.queue).under(name).after((name, start))
-}
-
-spec fn Standing.is_queued_after(self, topic: Str, is_essential: Bool, start: Int) -> Bool {
-  @topic == topic and @is_essential() == is_essential and @position() > start
 }
 
 // Returns the highest id of a post that the reader has had, or "" if they've had none.

@@ -75,60 +75,6 @@ fn is_allowed_from(before: State, now: Moment, user_id: Str, make_edit: fn(edit 
   tx.broken_rule is none
 }
 
-test "only an editor adds a topic, and it stays" {
-  expect is_allowed("ed", state => state.topics.insert("art", Topic { description: "" }))
-  expect not is_allowed("ann", state => state.topics.insert("art", Topic { description: "" }))
-  expect not is_allowed("ed", state => state.topics.remove("news"))
-}
-
-test "a post is added by its writer, and never changes" {
-  expect is_allowed("bo", state => state.add_post("second", post_by("bo")))
-  expect not is_allowed("bo", state => state.add_post("second", post_by("ann")))
-  expect not is_allowed("ann", state => state.posts.put("first", Post {
-    ..post_by("ann"),
-    body: "!",
-  }))
-
-  expect not is_allowed("ann", state => state.posts.remove("first"))
-}
-
-test "each post has a standing in its own topic" {
-  expect not is_allowed("bo", state => state.posts.insert("second", post_by("bo")))
-  expect not is_allowed("bo", state => state.standings.remove("first"))
-  expect not is_allowed("bo", state => state.standings.put("first", Standing {
-    ..state.standing("first"),
-    topic: "art",
-  }))
-}
-
-test "a post or a flag comes after all earlier ones" {
-  position = each(4, 5, 6)
-  is_post_allowed = is_allowed("ed", state => {
-    state.add_post("second", post_by("ed"))
-    state.standings.put("second", Standing { ..state.standing("second"), posted: position })
-  })
-
-  is_flag_allowed = is_allowed("ed", state => {
-    state.set_essential("first", true)
-    state.standings.put("first", Standing { ..state.standing("first"), flagged: position })
-  })
-
-  expect is_post_allowed == (position == 5) and is_flag_allowed == (position == 5)
-}
-
-test "a post keeps its position, and none is handed out again" {
-  expect not is_allowed("ed", state => { state.latest = 0 })
-  expect not is_allowed("ed", state => {
-    state.latest = 5
-    state.standings.put("first", Standing { ..state.standing("first"), posted: 5 })
-  })
-}
-
-test "only an editor flags a post" {
-  expect is_allowed("ed", state => state.set_essential("first", true))
-  expect not is_allowed("ann", state => state.set_essential("first", true))
-}
-
 test "a comment is added to a post by its writer, and never changes" {
   expect is_allowed("bo", state => state.comments.insert(("first", "2"), comment_by("bo")))
   expect not is_allowed("bo", state => state.add_comment("first", "2", comment_by("ann")))
@@ -143,12 +89,6 @@ test "a member may comment 1,000 times a day" {
   })
 
   expect is_within == (count == 1_000)
-}
-
-test "a standing has the number of its post's writer" {
-  expect not is_allowed("bo", state => state.writers.put(1, "cy"))
-  expect not is_allowed("bo", state => _ =
-    state.standings.update("first", it => { it.writer = each(0, 2) }))
 }
 
 test "a post's commenters follow its comments" {
