@@ -1,5 +1,6 @@
 // The stored data, and the rules that every change to it has to obey.
 part state/topics, state/writers, state/posts, state/queues
+part state/comments, state/commenters, state/latest_comment
 
 import error
 import time
@@ -10,25 +11,6 @@ import server/store
 import ./access
 import ./digest { Digest }
 import ./edition { Edition }
-
-pub type CommentText = Text
-  where not it.is_blank() and it.char_count() <= 2_000,
-    "must be 1 to 2,000 characters, and not blank"
-
-pub data Comment { byline: Byline, text: CommentText }
-
-// `commenter` is by post and member.
-pub data CommentIndexes {
-  commenter: store.Index<(Text, Text)>,
-  quota: store.Index<(Text, time.Date)>,
-}
-
-pub CommentIndexes is store.Indexes<(Text, Text), Comment> {
-  fn add_keys(edit self, key: (Text, Text), comment: Comment) {
-    @commenter.add((key.0, comment.byline.member_id))
-    @quota.add(comment.byline.quota_key())
-  }
-}
 
 // A hidden comment's row is its writer's id. `commenter` is by post and member.
 pub data HiddenCommentIndexes { commenter: store.Index<(Text, Text)> }
@@ -104,8 +86,8 @@ pub State is saved_state.Stored {
     State {
       topics: _,
       posts: _,
-      standings,
-      comments,
+      standings: _,
+      comments: _,
       hidden_comments: _,
       commenters: _,
       writers: _,
@@ -121,23 +103,8 @@ pub State is saved_state.Stored {
     guard_writers(before, after, edit tx)
     guard_posts(before, after, edit tx)
     guard_queues(before, after, edit tx)
-
-    comments_stay = comments.all_changes(before.comments, ((post_id, _), was, comment) => {
-      was is none and comment?.byline.member_id == tx.user_id and standings.has(post_id)
-    })
-
-    tx.guard_rule("a comment is added to a post by its writer, and never changes", comments_stay)
-
-    few_comments = comments.all_new_values(
-      before.comments,
-      comment => comment.byline.quota_key(),
-      key => comments.count_by(it => it.quota, key) <= 1_000,
-    )
-    tx.guard_rule(
-      "a member's comments are limited",
-      few_comments,
-      message: "You may comment 1,000 times a day.",
-    )
+    guard_comments(before, after, edit tx)
+    guard_commenters(before, after, edit tx)
 
     own_digest = digests.all_changes(before.digests, (reader, _, digest) => {
       reader == tx.user_id and (digest is none or digest?.owner == reader)
@@ -236,24 +203,6 @@ fn guard_moderation(before: State, after: State, edit tx: Tx) {
 
   is_editor = tx.role >= access.editor_role
 
-  comments_listed = comments.all_changes(before.comments, ((post_id, _), _, comment) => {
-    kept = comment else return true
-    after.is_listed_rightly(post_id, kept.byline.member_id)
-  })
-
-  hiding_listed = hidden_comments.all_changes(before.hidden_comments, (key, _, member_id) => {
-    comment = comments.get(key) else return false
-    (member_id is none or member_id == comment.byline.member_id)
-      and after.is_listed_rightly(key.0, comment.byline.member_id)
-  })
-
-  counts_match = standings.all_changes(before.standings, (id, was, standing) => {
-    (was?.commenter_count else 0) == standing?.commenter_count or after.is_counted_rightly(id)
-  })
-
-  commenters_match = comments_listed and hiding_listed and counts_match
-  tx.guard_rule("a post's commenters follow its comments", commenters_match)
-
   editors_decide = decisions.all_changes(before.decisions, (_, was, decision) => {
     is_editor and was is none and decision?.byline.member_id == tx.user_id
   })
@@ -287,51 +236,6 @@ fn guard_moderation(before: State, after: State, edit tx: Tx) {
   })
 
   tx.guard_rule("an edition shows no post that's hidden", nothing_hidden)
-}
-
-pub fn State.add_comment(edit self, post_id: Str, id: Str, take comment: Comment) {
-  member_id = comment.byline.member_id
-  @comments.insert((post_id, id), comment)
-  @update_commenter(post_id, member_id)
-}
-
-// Call this whenever the member's comments on the post have changed.
-fn State.update_commenter(edit self, post_id: Str, member_id: Str) {
-  @list_commenter(post_id, member_id)
-  standing = @standing(post_id)
-  commenter_count = @commenters.count_under(standing.posted)
-  if commenter_count != standing.commenter_count {
-    @standings.put(post_id, Standing { ..standing, commenter_count })
-  }
-}
-
-// Adds the member to the post's `commenters`, or takes them off, as their comments call for.
-pub fn State.list_commenter(edit self, post_id: Str, member_id: Str) {
-  number = @number_writer(member_id)
-  key = (Int(@standing(post_id).posted), number)
-  if not @is_commenter(post_id, member_id) {
-    @commenters.remove(key)
-  } else if not @commenters.has(key) {
-    @commenters.insert(key, true)
-  }
-}
-
-fn State.is_commenter(self, post_id: Str, member_id: Str) -> Bool {
-  key = (post_id, member_id)
-  @comments.count_by(it => it.commenter, key) > @hidden_comments.count_by(it => it.commenter, key)
-    and @posts.read(post_id, post => post.byline.member_id != member_id) == true
-}
-
-fn State.is_listed_rightly(self, post_id: Str, member_id: Str) -> Bool {
-  standing = @standings.get(post_id) else return false
-  (number, _) = @writers.find(it => it.member, member_id) else return false
-  @commenters.has((standing.posted, number)) == @is_commenter(post_id, member_id)
-    and @is_counted_rightly(post_id)
-}
-
-fn State.is_counted_rightly(self, post_id: Str) -> Bool {
-  @standings.get(post_id) is some(standing)
-    and standing.commenter_count == @commenters.count_under(standing.posted)
 }
 
 // Carries out the decision and lists it, unless it asks for what's already so.
@@ -392,62 +296,6 @@ pub fn State.is_comment_hidden(self, key: (Text, Text), comment: Comment) -> Boo
   @suspensions.has(comment.byline.member_id) or @hidden_comments.has(key)
 }
 
-// Returns how many of the post's commenters aren't suspended.
-pub fn State.discussion(self, standing: Standing) -> Size {
-  claim result == @discussion_of(standing)
-
-  if standing.commenter_count == 0 or @suspensions.size() == 0 { return standing.commenter_count }
-  keys = @commenters.all().under(standing.posted).keys()
-  prove keys.all_distinct(key => key)
-  prove every key in keys { @commenters_of(standing).has(key) }
-  prove every key in @commenters_of(standing) { keys.has(key) }
-  prove is_permutation(keys, @commenters_of(standing))
-  prove keys.count(key => not @suspends(key.1)) == @discussion_of(standing)
-  keys.count(key => not @is_suspended(key.1))
-}
-
-// About how many comments can be read in order, in the time that it takes to look one up.
-const steps_per_lookup = 10
-
-// Returns the post's newest comment that isn't hidden or by its own writer. That's usually near the
-// end, but it may be under a flood of spam, which every reader's cutoff would have to step over. So
-// this stops walking once it would have been as quick to look up each commenter.
-pub fn State.latest_comment(self, post_id: Str, post: Post) -> Comment? {
-  claim if result is some(comment) {
-    any id: Text {
-      @comments.row((post_id, id)) == comment and @is_quotable(post, post_id, id)
-    }
-  }
-
-  standing = @standing(post_id)
-  most_steps = steps_per_lookup * @discussion(standing)
-  for row in @comments.all().under(post_id).reversed().limit(most_steps) {
-    comment = row.value()
-    if @may_quote(post, row.key(), comment) { return comment }
-  }
-
-  commenters = @commenters.all().under(standing.posted).keys()
-  id = try commenters.filter_map(((_, number)) => @last_comment_by(post_id, number)).max()
-  comment = @comments.get((post_id, id)) else panic("it was just found")
-  if not @may_quote(post, (post_id, id), comment) { panic("commenters follow the comments") }
-  comment
-}
-
-fn State.may_quote(self, post: Post, key: (Text, Text), comment: Comment) -> Bool {
-  comment.byline.member_id != post.byline.member_id and not @is_comment_hidden(key, comment)
-}
-
-// Returns the id of this commenter's newest comment on the post that isn't hidden.
-fn State.last_comment_by(self, post_id: Str, commenter: WriterNumber) -> Text? {
-  if @is_suspended(commenter) { return none }
-  member_id = @writers.get(commenter) else panic("each writer has a number")
-  for row in @comments.all_with_key(it => it.commenter, (post_id, member_id)).reversed() {
-    if not @hidden_comments.has(row.key()) { return row.key().1 }
-  }
-
-  none
-}
-
 fn State.is_suspended(self, writer: WriterNumber) -> Bool {
   claim result == @suspends(writer)
 
@@ -458,32 +306,6 @@ fn State.is_suspended(self, writer: WriterNumber) -> Bool {
 pub spec fn State.hides(self, standing: Standing) -> Bool {
   opaque
   standing.is_hidden_singly or @suspends(standing.writer)
-}
-
-pub spec fn State.is_quotable(self, post: Post, post_id: Text, id: Text) -> Bool {
-  comment = @comments.row((post_id, id)) else return false
-  comment.byline.member_id != post.byline.member_id
-    and @hidden_comments.row((post_id, id)) is none
-    and @suspensions.row(comment.byline.member_id) is none
-}
-
-pub spec fn State.discussion_of(self, standing: Standing) -> Size {
-  opaque
-  if standing.commenter_count == 0 or @suspensions.contents().size() == 0 {
-    return standing.commenter_count
-  }
-
-  // A proof's tables have no limit, so this says that the count fits in a Size.
-  min(@commenters_of(standing).count(key => not @suspends(key.1)), 1 << 56)
-}
-
-spec fn State.commenters_of(self, standing: Standing) -> [(Int, WriterNumber)] {
-  claim result.all_distinct(key => key)
-  claim every key: (Int, WriterNumber) {
-    result.has(key) == (key.0 == standing.posted and @commenters.row(key) is not none)
-  }
-
-  @commenters.contents().keys().filter(key => key.0 == standing.posted)
 }
 
 spec fn State.suspends(self, writer: WriterNumber) -> Bool {

@@ -75,38 +75,6 @@ fn is_allowed_from(before: State, now: Moment, user_id: Str, make_edit: fn(edit 
   tx.broken_rule is none
 }
 
-test "a comment is added to a post by its writer, and never changes" {
-  expect is_allowed("bo", state => state.comments.insert(("first", "2"), comment_by("bo")))
-  expect not is_allowed("bo", state => state.add_comment("first", "2", comment_by("ann")))
-  expect not is_allowed("bo", state => state.comments.insert(("nothing", "2"), comment_by("bo")))
-  expect not is_allowed("bo", state => state.comments.remove(("first", "1")))
-}
-
-test "a member may comment 1,000 times a day" {
-  count = each(1_000, 1_001)
-  is_within = is_allowed("cy", state => {
-    for i in 0..count { state.add_comment("first", "cy {i}", comment_by("cy")) }
-  })
-
-  expect is_within == (count == 1_000)
-}
-
-test "a post's commenters follow its comments" {
-  expect is_allowed("cy", state => state.add_comment("first", "2", comment_by("cy")))
-  expect not is_allowed("cy", state => state.comments.insert(("first", "2"), comment_by("cy")))
-  expect not is_allowed("cy", state => _ =
-    state.standings.update("first", it => { it.commenter_count = 2 }))
-  expect not is_allowed("cy", state => {
-    state.comments.insert(("first", "2"), comment_by("cy"))
-    state.list_commenter("first", "cy")
-  })
-
-  expect not is_allowed("ed", state => {
-    state.decisions.insert("2", decision_by("ed", :comment("first", "1")))
-    state.hidden_comments.insert(("first", "1"), each("bo", "cy"))
-  })
-}
-
 fn decision_by(member_id: Str, target: Target, reason: Reason? = "Spam") -> Decision {
   Decision { byline: byline_of(member_id), target, reason }
 }

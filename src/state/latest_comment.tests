@@ -1,5 +1,4 @@
 // Finding a post's latest comment when it's under many that can't be quoted.
-import ./state { Byline, Comment, Decision, Post, State, Target }
 
 // Al writes the post, and Eve is suspended once everyone has commented.
 type Member = al | bo | cy | di | eve
