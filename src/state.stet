@@ -1,6 +1,6 @@
 // The stored data, and the rules that every change to it has to obey.
 part state/topics, state/writers, state/posts, state/queues
-part state/comments, state/commenters, state/latest_comment
+part state/comments, state/commenters, state/latest_comment, state/digests, state/editions
 
 import error
 import time
@@ -27,14 +27,6 @@ pub type Target = post(id: Text) | comment(post_id: Text, id: Text) | member(id:
 // What an editor did. With a reason it hides or suspends its target, and without one it undoes
 // that.
 pub data Decision { byline: Byline, target: Target, reason: Reason? }
-
-pub data DigestIndexes { cutoff: store.Due }
-
-pub DigestIndexes is store.Indexes<Text, Private<Digest>> {
-  fn add_keys(edit self, _reader: Text, stored: Private<Digest>) {
-    @cutoff.add(stored.read_for_index(@cutoff).next_cutoff)
-  }
-}
 
 // The tables that hold long texts, or that grow for every reader, are on disk.
 pub type State {
@@ -91,9 +83,9 @@ pub State is saved_state.Stored {
       hidden_comments: _,
       commenters: _,
       writers: _,
-      digests,
-      editions,
-      deliveries,
+      digests: _,
+      editions: _,
+      deliveries: _,
       suspensions: _,
       decisions: _,
       latest: _,
@@ -105,101 +97,16 @@ pub State is saved_state.Stored {
     guard_queues(before, after, edit tx)
     guard_comments(before, after, edit tx)
     guard_commenters(before, after, edit tx)
-
-    own_digest = digests.all_changes(before.digests, (reader, _, digest) => {
-      reader == tx.user_id and (digest is none or digest?.owner == reader)
-    })
-
-    kept_own_digest = tx.keeps_rule("a digest is changed only for its reader", own_digest)
-    proved require kept_own_digest
-
-    editions_stay = editions.all_old_rows(before.editions, _ => false)
-    kept_editions_stay = tx.keeps_rule("an edition never changes once issued", editions_stay)
-    proved require kept_editions_stay
-
-    in_sequence = editions.all_changes(before.editions, ((reader, number), _, stored) => {
-      reader == tx.user_id
-        and stored?.owner == reader
-        and (number == 1 or editions.has((reader, number - 1)))
-    })
-
-    kept_in_sequence =
-      tx.keeps_rule("an edition is issued for its reader, with the next number", in_sequence)
-    proved require kept_in_sequence
-
-    viewer = access.writer_for(tx)
-    within_length = editions.all_changes(before.editions, (key, _, _) => {
-      viewer.edition(after, key.1) is some(edition)
-        and viewer.digest(before) is some(digest)
-        and edition.size() <= digest.subscription.length
-    })
-
-    kept_within_length =
-      tx.keeps_rule("an edition is no longer than its reader asked for", within_length)
-    proved require kept_within_length
-
-    issues_edition = not editions.all_changes(before.editions, (_, _, _) => false)
-    is_suspended = before.suspensions.has(tx.user_id)
-    kept_none_while_suspended = tx.keeps_rule(
-      "a suspended reader is issued no edition",
-      not (is_suspended and issues_edition),
-    )
-    proved require kept_none_while_suspended
-
-    memory_stays = digests.all_changes(before.digests, (_, _, _) => {
-      was = viewer.digest(before) else return true
-      digest = viewer.digest(after) else return true
-      issues_edition or (digest.seen_through == was.seen_through and digest.memory == was.memory)
-    })
-
-    kept_memory_stays =
-      tx.keeps_rule("a digest keeps its debts and its place until its next edition", memory_stays)
-    proved require kept_memory_stays
-
-    cutoffs_have_editions = digests.all_changes(before.digests, (_, _, _) => {
-      was = viewer.digest(before) else return true
-      tx.now < was.next_cutoff or issues_edition or is_suspended
-    })
-
-    kept_cutoffs_have_editions = tx.keeps_rule(
-      "only a suspended reader's cutoff passes without an edition",
-      cutoffs_have_editions,
-    )
-    proved require kept_cutoffs_have_editions
-
-    editions_have_cutoffs = editions.all_changes(before.editions, (_, _, _) => {
-      was = viewer.digest(before) else return false
-      if tx.now < was.next_cutoff { return false }
-      digest = viewer.digest(after) else return true
-      digest.next_cutoff > tx.now
-    })
-
-    kept_editions_have_cutoffs =
-      tx.keeps_rule("an edition uses up a cutoff that has come", editions_have_cutoffs)
-    proved require kept_editions_have_cutoffs
-
-    deliveries_stay = deliveries.all_old_rows(before.deliveries, _ => false)
-    kept_deliveries_stay = tx.keeps_rule("a delivery is never forgotten", deliveries_stay)
-    proved require kept_deliveries_stay
-
-    no_repeats = editions.all_changes(before.editions, ((reader, number), _, _) => {
-      viewer.edition(after, number) is some(edition) and edition.post_ids().all(post_id => {
-        not before.deliveries.has((reader, post_id)) and deliveries.get((reader, post_id)) == number
-      })
-    })
-
-    kept_no_repeats =
-      tx.keeps_rule("an edition delivers only posts that its reader hasn't had", no_repeats)
-    proved require kept_no_repeats
-
+    guard_digests(before, after, edit tx)
+    guard_editions(before, after, edit tx)
+    guard_deliveries(before, after, edit tx)
     guard_moderation(before, after, edit tx)
   }
 }
 
 // The rules about what's hidden, and about the rows that a suspension goes by.
 fn guard_moderation(before: State, after: State, edit tx: Tx) {
-  State { posts, standings, comments, hidden_comments, editions, suspensions, decisions, .. } =
-    after
+  State { posts, standings, comments, hidden_comments, suspensions, decisions, .. } = after
 
   is_editor = tx.role >= access.editor_role
 
@@ -227,15 +134,6 @@ fn guard_moderation(before: State, after: State, edit tx: Tx) {
     "a suspended member neither posts nor comments",
     writes_nothing or not suspensions.has(tx.user_id),
   )
-
-  viewer = access.writer_for(tx)
-  nothing_hidden = editions.all_changes(before.editions, ((_, number), _, _) => {
-    viewer.edition(after, number) is some(edition) and edition.post_ids().all(post_id => {
-      not (standings.get(post_id) is some(standing) and after.is_post_hidden(standing))
-    })
-  })
-
-  tx.guard_rule("an edition shows no post that's hidden", nothing_hidden)
 }
 
 // Carries out the decision and lists it, unless it asks for what's already so.
@@ -310,38 +208,4 @@ pub spec fn State.hides(self, standing: Standing) -> Bool {
 
 spec fn State.suspends(self, writer: WriterNumber) -> Bool {
   @writers.row(writer) is some(id) and @suspensions.row(id) is not none
-}
-
-// Returns the highest id of a post that the reader has had, or "" if they've had none.
-pub fn State.newest_delivered(self, reader: Str) -> Text {
-  claim every post_id: Text {
-    if post_id > result { @deliveries.row((reader, post_id)) is none }
-  }
-
-  last = @deliveries.all().under(reader).reversed().limit(1).keys().first()
-  if last is some((_, post_id)) { post_id } else { "" }
-}
-
-// Returns the edition's number.
-pub fn State.add_edition(edit self, reader: Str, take edition: Edition) -> Int {
-  claim result == 1 or @editions.row((reader, result - 1)) is not none
-
-  last = @editions.all().under(reader).reversed().limit(1).keys().first()
-  number = if last is some((_, last_number)) { last_number + 1 } else { 1 }
-  @record_deliveries(reader, edition.post_ids(), number)
-  @editions.insert((reader, number), Private(reader, edition))
-  number
-}
-
-fn State.record_deliveries(edit self, reader: Str, post_ids: [Text], number: Int) {
-  claim every post_id in post_ids {
-    (old @deliveries).row((reader, post_id)) is none
-      and @deliveries.row((reader, post_id)) == number
-  }
-
-  claim every key: (Text, Text) {
-    if (old @deliveries).row(key) is some(was) { @deliveries.row(key) == was }
-  }
-
-  for post_id in post_ids { @deliveries.insert((reader, post_id), number) }
 }

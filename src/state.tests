@@ -119,26 +119,11 @@ test "a suspended member neither posts nor comments" {
   expect is_allowed("eve", state => state.digests.insert("eve", digest_of("eve")))
 }
 
-test "a digest is changed only for its reader" {
-  expect is_allowed("ann", state => state.digests.remove("ann"))
-  expect is_allowed("bo", state => state.digests.insert("bo", digest_of("bo")))
-  expect not is_allowed(each("bo", "ed", ""), state => state.digests.remove("ann"))
-  expect not is_allowed("bo", state => state.digests.insert("bo", digest_of("ann")))
-}
-
 fn change_digest(edit state: State, change: fn(edit Digest)) {
   viewer = access.writer_for(saved_state.fake_tx("ann", Moment.epoch()))
   var changed = viewer.digest(state) else panic("Ann subscribes")
   change(edit changed)
   state.digests.put("ann", Private("ann", changed))
-}
-
-test "a digest keeps its debts and its place until its next edition" {
-  expect is_allowed("ann", state => change_digest(edit state, it => { it.subscription.length = 5 }))
-  expect not is_allowed("ann", state => change_digest(edit state, it => { it.seen_through = 1 }))
-  expect not is_allowed("ann", state => change_digest(edit state, it => {
-    it.memory["news"] = it.memory_of("news")
-  }))
 }
 
 const anns_cutoff = Moment.epoch() + 8h
@@ -155,16 +140,6 @@ fn is_allowed_at_cutoff(make_edit: fn(edit State)) -> Bool {
   })
 }
 
-test "only a suspended reader's cutoff passes without an edition" {
-  (stops, issues) = (each(false, true), each(false, true))
-  is_passed = is_allowed_at(anns_cutoff, "ann", state => {
-    if issues { force_edition(edit state, 2, []) }
-    if stops { state.digests.remove("ann") } else { move_cutoff(edit state) }
-  })
-
-  expect is_passed == issues
-}
-
 // Like `is_allowed_at_cutoff`, while Ann is suspended.
 fn is_allowed_at_skipped_cutoff(make_edit: fn(edit State)) -> Bool {
   var before = sample_state()
@@ -173,63 +148,4 @@ fn is_allowed_at_skipped_cutoff(make_edit: fn(edit State)) -> Bool {
     make_edit(edit state)
     move_cutoff(edit state)
   })
-}
-
-test "a suspended reader is issued no edition" {
-  expect not is_allowed_at_skipped_cutoff(state => force_edition(edit state, 2, []))
-}
-
-test "a skipped cutoff leaves a digest's debts and its place as they were" {
-  expect is_allowed_at_skipped_cutoff(_ => {})
-  expect not is_allowed_at_skipped_cutoff(state => change_digest(edit state, it => {
-    it.seen_through = 1
-  }))
-
-  expect not is_allowed_at_skipped_cutoff(state => change_digest(edit state, it => {
-    it.memory["news"] = it.memory_of("news")
-  }))
-}
-
-test "an edition uses up a cutoff that has come" {
-  expect not is_allowed_at(anns_cutoff, "ann", state => force_edition(edit state, 2, []))
-  expect not is_allowed_at(anns_cutoff - 1ms, "ann", state => {
-    force_edition(edit state, 2, [])
-    move_cutoff(edit state)
-  })
-}
-
-test "an edition never changes once issued" {
-  expect not is_allowed_at_cutoff(state => force_edition(edit state, 1, []))
-  expect not is_allowed_at_cutoff(state => state.editions.remove(("ann", 1)))
-}
-
-test "an edition is issued for its reader, with the next number" {
-  expect is_allowed_at_cutoff(state => force_edition(edit state, 2, []))
-  expect not is_allowed_at(anns_cutoff, "bo", state => force_edition(edit state, 2, []))
-  expect not is_allowed_at_cutoff(state => force_edition(edit state, each(0, 3), []))
-}
-
-test "an edition is no longer than its reader asked for" {
-  expect is_allowed_at_cutoff(state => _ = state.add_edition("ann", edition_of(["a", "b"])))
-  expect not is_allowed_at_cutoff(state => _ =
-    state.add_edition("ann", edition_of(["a", "b", "c"])))
-}
-
-test "an edition delivers only posts that its reader hasn't had" {
-  expect not is_allowed_at_cutoff(state => force_edition(edit state, 2, ["first"]))
-  expect not is_allowed_at_cutoff(state => force_edition(edit state, 2, ["unrecorded"]))
-  expect not is_allowed_at_cutoff(state => {
-    _ = state.add_edition("ann", edition_of(["a"]))
-    force_edition(edit state, 3, ["a"])
-  })
-}
-
-test "an edition shows no post that's hidden" {
-  expect is_allowed_at_cutoff(state => _ = state.add_edition("ann", edition_of(["fine"])))
-  expect not is_allowed_at_cutoff(state => _ =
-    state.add_edition("ann", edition_of([each("spam", "pills")])))
-}
-
-test "a delivery is never forgotten" {
-  expect not is_allowed("ann", state => state.deliveries.remove(("ann", "first")))
 }
