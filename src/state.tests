@@ -1,5 +1,5 @@
-// These tests break each rule in `State.rules` on purpose. The routes never do, so nothing else
-// would notice if a rule were weakened or removed.
+// Helpers for the tests in state/, which break each rule in `State.rules` on purpose. The routes
+// never do, so nothing else would notice if a rule were weakened or removed.
 import ./digest { Interest, Subscription }
 import ./edition { Item, Section }
 import ./schedule { Schedule }
@@ -28,6 +28,10 @@ fn post_by(member_id: Str) -> Post {
 }
 
 fn comment_by(member_id: Str) -> Comment { Comment { byline: byline_of(member_id), text: "Yes" } }
+
+fn decision_by(member_id: Str, target: Target, reason: Reason? = "Spam") -> Decision {
+  Decision { byline: byline_of(member_id), target, reason }
+}
 
 fn digest_of(owner: Str) -> Private<Digest> {
   subscription = Subscription {
@@ -73,50 +77,6 @@ fn is_allowed_from(before: State, now: Moment, user_id: Str, make_edit: fn(edit 
   make_edit(edit after)
   saved_state.run_rules(before, after, edit tx)
   tx.broken_rule is none
-}
-
-fn decision_by(member_id: Str, target: Target, reason: Reason? = "Spam") -> Decision {
-  Decision { byline: byline_of(member_id), target, reason }
-}
-
-test "a decision is added by its editor, and never changes" {
-  target = Target.post("first")
-  expect is_allowed("ed", state => state.decide("2", decision_by("ed", target)))
-  expect not is_allowed("ann", state => state.decide("2", decision_by("ann", target)))
-  expect not is_allowed("ed", state => state.decide("2", decision_by("ann", target)))
-  expect not is_allowed("ed", state => state.decisions.put("1", decision_by("ed", target)))
-  expect not is_allowed("ed", state => state.decisions.remove("1"))
-}
-
-test "nothing is hidden or brought back without a decision" {
-  decision = each(
-    decision_by("ed", :post("first")),
-    decision_by("ed", :post("spam"), none),
-    decision_by("ed", :comment("first", "1")),
-    decision_by("ed", :comment("spam", "1"), none),
-    decision_by("ed", :member("bo")),
-    decision_by("ed", :member("eve"), none),
-  )
-  reversed = decision_by("ed", decision.target, if decision.reason is none { "Spam" } else { none })
-  listed = each(
-    none,
-    some(decision),
-    some(reversed),
-    some(Decision { ..decision, target: :post("other") }),
-  )
-  is_decided = is_allowed("ed", state => {
-    state.decide("2", decision)
-    state.decisions.remove("2")
-    if listed is some(entry) { state.decisions.insert("2", entry) }
-  })
-
-  expect is_decided == (listed == decision)
-}
-
-test "a suspended member neither posts nor comments" {
-  expect not is_allowed("eve", state => state.add_post("second", post_by("eve")))
-  expect not is_allowed("eve", state => state.add_comment("first", "2", comment_by("eve")))
-  expect is_allowed("eve", state => state.digests.insert("eve", digest_of("eve")))
 }
 
 fn change_digest(edit state: State, change: fn(edit Digest)) {
