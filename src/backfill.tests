@@ -1,14 +1,16 @@
 // before-moderation/record.py shows what's in the data that these scenes start on.
 import server/saved_state
-import server/scenarios { kill, start, wait }
-import ./scenes { comment_on, listed, log_in, skip_ahead, titles }
+import server/scenarios { wait }
+import ./scenes {
+  hide, listed, log_in, restart, skip_ahead, suspend, titles, with_server_on, write_comment,
+}
 import ./state { Byline, Comment, Post, Standing, Topic }
 
 const saved_files = embed "../before-moderation/data/"
 
 fn with_old_data(scene: fn()) {
   files = saved_files.map(((name, bytes)) => ("data/{name}", bytes))
-  scenes.with_server_on(files.map(it => (it.0[..], it.1[..])), () => {
+  with_server_on(files.map(it => (it.0[..], it.1[..])), () => {
     wait(1m)  // The data was saved a little way into its scene.
     scene()
   })
@@ -16,15 +18,12 @@ fn with_old_data(scene: fn()) {
 
 test "a member who commented before the upgrade isn't counted again" with scenarios {
   with_old_data(() => {
-    if each(false, true) {
-      kill()
-      start([])
-    }
+    if each(false, true) { restart() }
 
     (ann, cyd) = (log_in("ann"), log_in("cyd"))
     art = listed(ann, "/topics/art/posts", "id")
     for (member, discussion) in [(cyd, 2), (ann, 3)] {
-      comment_on(art, member)
+      _ = write_comment(member, art)
       expect ann.get("/posts/{art}").int_at("discussion") == discussion
     }
   })
@@ -33,7 +32,7 @@ test "a member who commented before the upgrade isn't counted again" with scenar
 test "a suspension covers the posts and comments from before the upgrade" with scenarios {
   with_old_data(() => {
     (root, ann) = (log_in("root"), log_in("ann"))
-    scenes.suspend(root, "eve")
+    suspend(root, "eve")
     skip_ahead(24h)
     edition = ann.get("/editions/1")
     expect titles(ann, 1) == "A B" and edition.int_at("left_out") == 0
@@ -45,7 +44,7 @@ test "a suspension covers the posts and comments from before the upgrade" with s
     art = "/posts/{listed(ann, "/topics/art/posts", "id")}"
     comments = listed(ann, "{art}/comments", "id").words().list()
     for (comment, discussion) in [(comments[0], 1), (comments[1], 1), (comments[2], 0)] {
-      scenes.hide(root, "{art}/comments/{comment}")
+      hide(root, "{art}/comments/{comment}")
       expect ann.get(art).int_at("discussion") == discussion
     }
   })

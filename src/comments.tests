@@ -1,7 +1,7 @@
 import json
 import tasks
 import server/scenarios
-import ./scenes { admin_with_topics, comment_on, sign_up, with_server, write_post }
+import ./scenes { admin_with_topics, sign_up, with_server, write_comment, write_post }
 
 with scenarios
 
@@ -10,8 +10,8 @@ test "a post's discussion counts each member once, and never its writer" {
     writer = admin_with_topics(["news"])
     (ann, bo) = (sign_up("ann"), sign_up("bo"))
     (id, other) = (write_post(writer, "news", "Hi"), write_post(writer, "news", "Other"))
-    comment_on(other, ann)
-    for member in [ann, writer, ann, bo] { comment_on(id, member) }
+    _ = write_comment(ann, other)
+    for member in [ann, writer, ann, bo] { _ = write_comment(member, id) }
 
     expect bo.get("/posts/{id}").int_at("discussion") == 2
     comments = bo.get("/posts/{id}/comments")
@@ -25,7 +25,7 @@ test "members who comment at the same time are each counted once" {
   with_server(() => {
     id = write_post(admin_with_topics(["news"]), "news", "Hi")
     members = [sign_up("ann"), sign_up("bo")]
-    _ = simulate(only: [], () => tasks.map_index(4, i => comment_on(id, members[i % 2])))
+    _ = simulate(only: [], () => tasks.map_index(4, i => write_comment(members[i % 2], id)))
     expect members[0].get("/posts/{id}").int_at("discussion") == 2
   })
 }

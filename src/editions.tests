@@ -1,8 +1,8 @@
 import tasks
-import server/scenarios { day, kill, move_clock, start, wait }
+import server/scenarios { day, move_clock, wait }
 import ./scenes {
-  admin_with_topics, comment_on, sign_up, skip_ahead, subscribe, subscription, titles, with_server,
-  write_post,
+  admin_with_topics, flag, listed, restart, sign_up, skip_ahead, subscribe, subscription, titles,
+  with_server, write_comment, write_post,
 }
 
 with scenarios
@@ -15,8 +15,8 @@ test "an edition comes at the cutoff, and says how much was left out" {
     news = ["n1", "n2", "n3", "n4", "n5"].map(title => write_post(editor, "news", title))
     for title in ["a1", "a2"] { _ = write_post(editor, "art", title) }
     _ = write_post(editor, "cars", "unfollowed")
-    comment_on(news[2], ann)
-    expect editor.put("/posts/{news[4]}/essential", "").status() == 204
+    _ = write_comment(ann, news[2])
+    flag(editor, news[4])
 
     wait(2h + 59m)
     expect ann.get("/editions/1").status() == 404
@@ -40,8 +40,7 @@ test "the topic that was shortchanged gets the next place, even after a restart"
     for number in 1..=4 {
       for topic in ["news", "art"] { _ = write_post(writer, topic, "{topic}{number}") }
       skip_ahead(day)
-      kill()
-      start([])
+      restart()
     }
 
     expect [1, 2, 3, 4].map(number => titles(ann, number)).join(" ") == "news1 art2 news3 art4"
@@ -68,9 +67,7 @@ test "one edition covers the cutoffs that an outage missed" {
     ann = admin_with_topics(["news"])
     subscribe(ann, [("news", 1)], 5)
     _ = write_post(ann, "news", "only")
-    kill()
-    move_clock(day * 3)
-    start([])
+    restart(clock_moves_by: day * 3)
     wait(5s)
     expect ann.get("/editions").int_at("items.size") == 1 and titles(ann, 1) == "only"
     expect ann.get("/subscription").text_at("next_cutoff") == "2027-03-04T12:00:00.000Z"
@@ -85,12 +82,12 @@ test "a leftover is carried once, if it's been discussed by then" {
     good = write_post(writer, "news", "good")
     late = write_post(writer, "news", "late")
     _ = write_post(writer, "news", "dull")
-    for id in [best, good] { comment_on(id, ann) }
+    for id in [best, good] { _ = write_comment(ann, id) }
     skip_ahead(day)
     expect titles(ann, 1) == "best" and ann.get("/editions/1").int_at("left_out") == 3
     expect ann.get("/editions/1").json_at("sections.0.items.0.carried") == "false"
 
-    for member in [ann, sign_up("bo")] { comment_on(late, member) }
+    for member in [ann, sign_up("bo")] { _ = write_comment(member, late) }
     skip_ahead(day)
     expect titles(ann, 2) == "late" and ann.get("/editions/2").int_at("left_out") == 1
     expect ann.get("/editions/2").json_at("sections.0.items.0.carried") == "true"
@@ -104,9 +101,7 @@ test "essential posts wait until each has had a place" {
   with_server(() => {
     editor = admin_with_topics(["news"])
     subscribe(editor, [("news", 1)], 1)
-    for title in ["e1", "e2", "e3", "e4"] {
-      expect editor.put("/posts/{write_post(editor, "news", title)}/essential", "").status() == 204
-    }
+    for title in ["e1", "e2", "e3", "e4"] { flag(editor, write_post(editor, "news", title)) }
 
     for _ in 0..5 { skip_ahead(day) }
     expect [1, 2, 3, 4, 5].map(number => titles(editor, number)) == ["e1", "e2", "e3", "e4", ""]
@@ -118,9 +113,7 @@ test "of two essential posts, the one that was flagged first goes first, and the
     editor = admin_with_topics(["news"])
     subscribe(editor, [("news", 7)], 1)
     (older, newer) = (write_post(editor, "news", "older"), write_post(editor, "news", "newer"))
-    for id in [newer, older] {
-      expect editor.put("/posts/{id}/essential", "").status() == 204
-    }
+    for id in [newer, older] { flag(editor, id) }
 
     for _ in 0..2 { skip_ahead(day) }
 
@@ -142,8 +135,8 @@ test "a late flag reaches those who missed the post, and leaves old editions alo
     for _ in 0..3 { skip_ahead(day) }
     issued = bo.get("/editions/1").body
 
-    comment_on(second, ann)
-    expect editor.put("/posts/{second}/essential", "").status() == 204
+    _ = write_comment(ann, second)
+    flag(editor, second)
     skip_ahead(day)
     expect titles(ann, 4) == "second" and titles(bo, 4) == ""
     expect titles(bo, 1) == "first second" and bo.get("/editions/1").body == issued
@@ -206,8 +199,8 @@ test "editions are listed newest first, and only a number that's been issued is 
 
     first = "/editions?limit=2"
     second = "{first}&from={ann.get(first).text_at("next")}"
-    expect scenes.listed(ann, first, "number") == "3 2"
-    expect scenes.listed(ann, second, "number") == "1" and ann.get(second).json_at("next") == "null"
+    expect listed(ann, first, "number") == "3 2"
+    expect listed(ann, second, "number") == "1" and ann.get(second).json_at("next") == "null"
     for number in ["0", "4", "x"] { expect ann.get("/editions/{number}").status() == 404 }
   })
 }

@@ -2,11 +2,11 @@ import json
 import tasks
 import server/members
 import server/saved_state_disk
-import server/scenarios { TestClient, anonymous, day, kill, start }
+import server/scenarios { TestClient, anonymous, day }
 import ./accounts
 import ./scenes {
-  admin_with_topics, comment_on, grounds, hide, listed, reinstate, suspend, sign_up, skip_ahead,
-  split, subscribe, titles, unhide, with_server, write_comment, write_post,
+  admin_with_topics, flag, grounds, hide, listed, log_in, reinstate, restart, sign_up, skip_ahead,
+  split, subscribe, suspend, titles, unhide, with_server, write_comment, write_post,
 }
 
 with scenarios
@@ -27,12 +27,11 @@ test "only editors read a hidden post, and nobody comments on it" {
       (admin_with_topics(["news"]), sign_up("ann"), sign_up("bob"), sign_up("ed"))
     expect root.put("/editors/ed", "").status() == 204
     ids = ["A", "B", "C"].map(title => write_post(bob, "news", title))
-    comment_on(ids[2], ann)
+    _ = write_comment(ann, ids[2])
     c = "/posts/{ids[2]}"
     shown = ann.get(c).body
     hide(ed, c)
-    kill()
-    start([])
+    restart()
 
     for member in [ann, bob] {
       expect listed(member, "/topics/news/posts?limit=2", "title") == "B A"
@@ -75,8 +74,7 @@ test "only editors read a hidden comment, and pages of comments stay full" {
     id = write_post(root, "news", "A")
     paths = ["a", "b", "c"].map(text => write_comment(ann, id, text))
     for _ in 0..2 { hide(root, paths[0], "Rude") }
-    kill()
-    start([])
+    restart()
 
     comments = "/posts/{id}/comments"
     expect listed(ann, "{comments}?limit=2", "text") == "b c"
@@ -163,8 +161,7 @@ test "each decision that changes something is listed, newest first" {
     ]
 
     saved = root.get("/moderation").body
-    kill()
-    start([])
+    restart()
     expect root.get("/moderation").body == saved
     next = root.get("/moderation?limit=1").text_at("next")
     expect listed(root, "/moderation?from={next}", "action") == "suspend unhide hide"
@@ -176,10 +173,6 @@ fn cast(length: Int) -> (TestClient, TestClient, TestClient, TestClient) {
   (root, ann) = (admin_with_topics(["news", "art"]), sign_up("ann"))
   subscribe(ann, [("news", 1)], length)
   (root, ann, sign_up("bob"), sign_up("cyd"))
-}
-
-fn flag(editor: TestClient, id: Str) {
-  expect editor.put("/posts/{id}/essential", "").status() == 204
 }
 
 // Passes a cutoff, and returns its edition, as in "A 0 essential, B 1 carried, 2 left out". The
@@ -205,7 +198,7 @@ test "a hidden post takes no place and isn't counted, even if it's essential" {
     (root, ann, bob, cyd) = cast(2)
     subscribe(root, [("news", 1)], 2)
     ids = ["A", "B", "C"].map(title => write_post(bob, "news", title))
-    for id in ids[1..] { comment_on(id, cyd) }
+    for id in ids[1..] { _ = write_comment(cyd, id) }
     flag(root, ids[2])
     hide(root, "/posts/{ids[2]}")
     expect next_edition(ann) == "B 1, A 0, 0 left out" and last_edition(root) == last_edition(ann)
@@ -240,15 +233,14 @@ test "an unhidden post has the chances of one that was left out meanwhile" {
     (root, ann, bob, cyd) = cast(5)
     (a, b) = (write_post(bob, "news", "A"), write_post(bob, "news", "B"))
     (c, d) = (write_post(bob, "news", "C"), write_post(bob, "news", "D"))
-    for id in [a, d] { comment_on(id, cyd) }
+    for id in [a, d] { _ = write_comment(cyd, id) }
     flag(root, c)
     for id in [a, b, c, d] { hide(root, "/posts/{id}") }
     expect next_edition(ann) == "0 left out"
 
     for id in [a, b] { unhide(root, "/posts/{id}") }
     expect next_edition(ann) == "A 1 carried, 0 left out"
-    kill()
-    start([])
+    restart()
     expect next_edition(ann) == "0 left out"
 
     for id in [c, d] { unhide(root, "/posts/{id}") }
@@ -263,7 +255,7 @@ test "a hidden comment neither ranks a post nor gives it a second chance" {
   with_server(() => {
     (root, ann, bob, cyd) = cast(1)
     (a, b) = (write_post(bob, "news", "A"), write_post(bob, "news", "B"))
-    comment_on(a, cyd)
+    _ = write_comment(cyd, a)
     (first, last) = (write_comment(cyd, b), write_comment(cyd, b))
     for comment in [write_comment(sign_up("dee"), b), first] { hide(root, comment) }
     expect ann.get("/posts/{b}").int_at("discussion") == 1
@@ -282,12 +274,11 @@ test "a suspension covers all that a member wrote, and lifting it leaves what's 
     subscribe(eve, [("news", 1)], 3)
     (e1, e2) = (write_post(eve, "news", "E1"), write_post(eve, "news", "E2"))
     (_, b) = (write_post(bob, "news", "A"), write_post(bob, "news", "B"))
-    for id in [e1, e2] { comment_on(id, cyd) }
-    comment_on(b, eve)
+    for id in [e1, e2] { _ = write_comment(cyd, id) }
+    _ = write_comment(eve, b)
     hide(root, "/posts/{e2}")
     suspend(root, "eve@example.org", "Selling pills")
-    kill()
-    start([])
+    restart()
 
     refusals = [
       eve.post("/topics/news/posts", `{"title":"E3"}`),
@@ -303,7 +294,7 @@ test "a suspension covers all that a member wrote, and lifting it leaves what's 
     unhide(root, "/posts/{e1}")
     expect listed(root, "/moderation", "action") == "suspend hide"
     expect_hidden(ann, "/posts/{e1}")
-    expect listed(scenes.log_in("eve@example.org"), "/topics/news/posts", "title") == "B A"
+    expect listed(log_in("eve@example.org"), "/topics/news/posts", "title") == "B A"
     expect listed(root, "/topics/news/posts", "hidden") == "false false true true"
     expect listed(ann, "/posts/{b}/comments", "text") == ""
     expect listed(root, "/posts/{b}/comments", "hidden") == "true"
@@ -316,7 +307,7 @@ test "a suspension covers all that a member wrote, and lifting it leaves what's 
     expect ann.get("/posts/{b}").int_at("discussion") == 1
     expect_hidden(ann, "/posts/{e2}")
     expect next_edition(ann) == "E1 1 carried, 0 left out"
-    comment_on(b, eve)
+    _ = write_comment(eve, b)
   })
 }
 
@@ -404,7 +395,7 @@ test "a suspension that races with a comment and a cutoff is all in the edition,
   with_server(() => {
     (root, ann, bob, cyd) = cast(2)
     (_, b) = (write_post(cyd, "news", "C"), write_post(bob, "news", "B"))
-    comment_on(b, cyd)
+    _ = write_comment(cyd, b)
     (_, late, _) = simulate(only: [], () => {
       scenarios.move_clock(3h)
       tasks.all(
@@ -491,18 +482,15 @@ test "a suspended reader's cutoffs bring nothing, and their first edition has wh
 test "a suspended reader keeps their editions and their leftovers, through a restart" {
   with_server(() => {
     (root, ann, bob, cyd) = cast(1)
-    for title in ["A", "B"] { comment_on(write_post(bob, "news", title), cyd) }
+    for title in ["A", "B"] { _ = write_comment(cyd, write_post(bob, "news", title)) }
     expect next_edition(ann) == "A 1, 1 left out"
     issued = ann.get("/editions/1").body
     suspend(root, "ann")
     for days in 1..=3 {
       skip_ahead(day)
-      if days == 2 {
-        kill()
-        start([])
-      }
+      if days == 2 { restart() }
 
-      expect scenes.log_in("ann").get("/editions/1").body == issued
+      expect log_in("ann").get("/editions/1").body == issued
       expect ann.get("/editions/2").status() == 404
     }
 
@@ -646,7 +634,7 @@ fn overtaken_main() -> u8 {
 
 test "the list is from before or after a member joins and is suspended, whenever those fall" {
   scenarios.run(overtaken_main, settings: scenes.admin_settings, () => {
-    root = scenes.log_in("root")
+    root = log_in("root")
     before = root.get("/moderation").body
     _ = sign_up("eve")
     suspend(root, "eve")

@@ -1,6 +1,6 @@
 import json
-import server/scenarios { day, kill, start, wait }
-import ./scenes { admin_with_topics, listed, sign_up, skip_ahead, with_server, write_post }
+import server/scenarios { day, wait }
+import ./scenes { admin_with_topics, listed, restart, sign_up, skip_ahead, with_server, write_post }
 
 with scenarios
 
@@ -12,8 +12,7 @@ test "any member reads a post, and a topic lists its own, newest first" {
     expect created.status() == 201 and created.text_at("writer") == "ann"
     _ = write_post(ann, "art", "Elsewhere")
     _ = write_post(bo, "news", "New")
-    kill()
-    start([])
+    restart()
 
     expect bo.get("/posts/{created.text_at("id")}").body == created.body
     news = bo.get("/topics/news/posts")
@@ -49,9 +48,7 @@ test "an editor flags a post as essential, and takes the flag off" {
     id = write_post(ann, "news", "Hi")
     expect ann.put("/posts/{id}/essential", "").status() == 403
     expect editor.put("/posts/nothing/essential", "").status() == 404
-    for _ in 0..2 {
-      expect editor.put("/posts/{id}/essential", "").status() == 204
-    }
+    for _ in 0..2 { scenes.flag(editor, id) }
 
     expect ann.get("/posts/{id}").json_at("essential") == "true"
 

@@ -13,6 +13,13 @@ pub fn with_server_on(files: [(Str, [u8])], scene: fn()) {
   scenarios.run(main.main, settings: admin_settings, files: files, scene)
 }
 
+// Kills the server and starts it again. The machine's clock may move while it's down.
+pub fn restart(clock_moves_by: Duration = 0s) {
+  scenarios.kill()
+  if clock_moves_by != 0s { scenarios.move_clock(clock_moves_by) }
+  scenarios.start([])
+}
+
 pub fn sign_up(name: Str) -> TestClient {
   as_user(name).with_login(anonymous().post("/join", "name={name}&password={name}+password", :form))
 }
@@ -33,23 +40,22 @@ pub fn admin_with_topics(names: [Str]) -> TestClient {
 }
 
 // Returns the new post's id.
-pub fn write_post(writer: TestClient, topic: Str, title: Str) -> Text {
-  writer.post("/topics/{topic}/posts", json.object().put("title", title).finish()).text_at("id")
-}
-
-pub fn write_post_with_body(writer: TestClient, topic: Str, title: Str, body: Str) -> Text {
-  post = json.object().put("title", title).put("body", body).finish()
+pub fn write_post(writer: TestClient, topic: Str, title: Str, body: Str? = none) -> Text {
+  titled = json.object().put("title", title)
+  post = if body is some(text) { titled.put("body", text).finish() } else { titled.finish() }
   writer.post("/topics/{topic}/posts", post).text_at("id")
-}
-
-pub fn comment_on(post_id: Str, member: TestClient) {
-  expect member.post("/posts/{post_id}/comments", `{"text":"I agree."}`).status() == 201
 }
 
 // Returns the new comment's path.
 pub fn write_comment(member: TestClient, post_id: Str, text: Str = "I agree.") -> Text {
   path = "/posts/{post_id}/comments"
-  "{path}/{member.post(path, json.object().put("text", text).finish()).text_at("id")}"
+  reply = member.post(path, json.object().put("text", text).finish())
+  expect reply.status() == 201
+  "{path}/{reply.text_at("id")}"
+}
+
+pub fn flag(editor: TestClient, post_id: Str) {
+  expect editor.put("/posts/{post_id}/essential", "").status() == 204
 }
 
 pub fn grounds(reason: Str) -> Text { json.object().put("reason", reason).finish() }

@@ -1,7 +1,7 @@
 import server/scenarios { day, move_clock, wait }
 import ./scenes {
-  admin_with_topics, comment_on, sign_up, skip_ahead, subscribe, subscription, titles, with_server,
-  write_post,
+  admin_with_topics, flag, sign_up, skip_ahead, subscribe, subscription, titles, with_server,
+  write_comment, write_post,
 }
 
 with scenarios
@@ -52,7 +52,7 @@ test "a new schedule neither repeats a post nor skips one" {
   with_server(() => {
     (writer, ann) = (admin_with_topics(["news"]), sign_up("ann"))
     subscribe(ann, [("news", 1)], 5)
-    comment_on(write_post(writer, "news", "morning"), ann)
+    _ = write_comment(ann, write_post(writer, "news", "morning"))
     skip_ahead(3h + 30m)
 
     _ = write_post(writer, "news", "noon")
@@ -78,7 +78,7 @@ test "a reader who stops and begins again keeps their editions, and gets no repe
     skip_ahead(day * 2)
 
     subscribe(ann, [("news", 1)], 5)
-    expect ann.put("/posts/{id}/essential", "").status() == 204
+    flag(ann, id)
     _ = write_post(ann, "news", "back")
     skip_ahead(day)
     expect titles(ann, 1) == "first" and titles(ann, 2) == "back"

@@ -1,10 +1,10 @@
 // What an edition's items show of their posts and comments.
 import json
 import tasks
-import server/scenarios { TestClient, day, kill, start }
+import server/scenarios { TestClient, day }
 import ./scenes {
-  admin_with_topics, hide, reinstate, suspend, unhide, write_comment, sign_up, skip_ahead,
-  subscribe, titles, with_server, write_post, write_post_with_body,
+  admin_with_topics, flag, hide, reinstate, restart, sign_up, skip_ahead, subscribe, suspend,
+  titles, unhide, with_server, write_comment, write_post,
 }
 
 with scenarios
@@ -29,7 +29,7 @@ fn excerpts(reader: TestClient, number: Int) -> List<Text> {
 // Returns the excerpts in Ann's first edition, once Bob has posted these.
 fn excerpts_of(bodies: [Text]) -> List<Text> {
   (_, ann, bob) = cast()
-  for body in bodies { _ = write_post_with_body(bob, "news", "Hi", body) }
+  for body in bodies { _ = write_post(bob, "news", "Hi", body) }
   skip_ahead(day)
   excerpts(ann, 1)
 }
@@ -38,9 +38,9 @@ test "an excerpt has single spaces, and the post is still fetched as it was writ
   with_server(() => {
     (_, ann, bob) = cast()
     body = "  Cover the\r\n\r\ntomatoes.\t"
-    a = write_post_with_body(bob, "news", "A", body)
+    a = write_post(bob, "news", "A", body)
     _ = write_post(bob, "news", "B")
-    _ = write_post_with_body(bob, "news", "C", " \n ")
+    _ = write_post(bob, "news", "C", " \n ")
     skip_ahead(day)
     expect titles(ann, 1) == "A B C" and excerpts(ann, 1) == ["Cover the tomatoes.", "", ""]
     expect not ann.get("/editions/1").contains("latest_comment")
@@ -83,10 +83,10 @@ test "a text is cut within a word, if whole words would come to fewer than 70 ch
   with_server(() => {
     (_, ann, bob) = cast()
     for (start, letter) in [(Text("注意"), "字"), ("x".repeat(69), "y"), ("x".repeat(70), "y")] {
-      _ = write_post_with_body(bob, "news", "Hi", "{start} {letter.repeat(200)}")
+      _ = write_post(bob, "news", "Hi", "{start} {letter.repeat(200)}")
     }
 
-    d = write_post_with_body(bob, "news", "D", repeated("words", 30))
+    d = write_post(bob, "news", "D", repeated("words", 30))
     _ = write_comment(sign_up("cyd"), d, "a \n{"x".repeat(200)}")
     skip_ahead(day)
     expect excerpts(ann, 1) == [
@@ -139,16 +139,15 @@ test "a carried item has the comment that's latest when its own edition is issue
   with_server(() => {
     (_, ann, bob) = cast(length: 1)
     cyd = sign_up("cyd")
-    a = write_post_with_body(bob, "news", "A", "Alpha")
-    b = write_post_with_body(bob, "news", "B", "Beta")
+    a = write_post(bob, "news", "A", "Alpha")
+    b = write_post(bob, "news", "B", "Beta")
     for (id, text) in [(a, "One"), (b, "Two")] { _ = write_comment(cyd, id, text) }
     skip_ahead(day)
     expect tastes(ann, 1) == ["A 1 (Alpha) cyd: One"]
     expect ann.get("/editions/1").int_at("left_out") == 1
 
     _ = write_comment(sign_up("dee"), b, "Three\nand four")
-    kill()
-    start([])
+    restart()
     skip_ahead(day)
     expect tastes(ann, 2) == ["B 2 carried (Beta) dee: Three and four"]
   })
@@ -157,11 +156,11 @@ test "a carried item has the comment that's latest when its own edition is issue
 test "an essential item has its taste too, and the list of editions has no items" {
   with_server(() => {
     (root, ann, bob) = cast(length: 2)
-    _ = write_post_with_body(bob, "news", "A", "Alpha")
-    b = write_post_with_body(bob, "news", "B", "Beta")
-    c = write_post_with_body(bob, "news", "C", "Gamma")
+    _ = write_post(bob, "news", "A", "Alpha")
+    b = write_post(bob, "news", "B", "Beta")
+    c = write_post(bob, "news", "C", "Gamma")
     _ = write_comment(sign_up("cyd"), b, "One")
-    expect root.put("/posts/{c}/essential", "").status() == 204
+    flag(root, c)
     skip_ahead(day)
     expect tastes(ann, 1) == ["C 0 essential (Gamma)", "B 1 (Beta) cyd: One"]
     expect ann.get("/editions/1").int_at("left_out") == 1
@@ -212,8 +211,7 @@ test "a comment is found under a flood from the post's writer and a suspended me
     }
 
     suspend(root, "eve")
-    kill()
-    start([])
+    restart()
     skip_ahead(day)
     expect tastes(ann, 1) == ["A 2 () cyd: Three"]
   })
@@ -222,14 +220,13 @@ test "a comment is found under a flood from the post's writer and a suspended me
 test "an issued edition keeps its tastes, whatever is written or hidden later" {
   with_server(() => {
     (root, ann, bob) = cast()
-    (a, cyd) = (write_post_with_body(bob, "news", "A", "Alpha"), sign_up("cyd"))
+    (a, cyd) = (write_post(bob, "news", "A", "Alpha"), sign_up("cyd"))
     one = write_comment(cyd, a, "One")
     skip_ahead(day)
     _ = write_comment(cyd, a, "Two")
     for path in [one, "/posts/{a}"] { hide(root, path) }
     suspend(root, "cyd")
-    kill()
-    start([])
+    restart()
     expect tastes(ann, 1) == ["A 1 (Alpha) cyd: One"]
   })
 }
@@ -239,9 +236,7 @@ test "the newest comment is the last that was saved, even if the clock was set b
     (_, ann, bob) = cast()
     a = write_post(bob, "news", "A")
     _ = write_comment(sign_up("cyd"), a, "One")
-    kill()
-    scenarios.move_clock(-5h)
-    start([])
+    restart(clock_moves_by: -5h)
     _ = write_comment(ann, a, "Two")
     skip_ahead(day)
     expect tastes(ann, 1) == ["A 2 () ann: Two"]

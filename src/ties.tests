@@ -1,7 +1,8 @@
 // Who gets the odd place, and what each topic is shown as being owed, through the real server.
-import server/scenarios { TestClient, day, kill, start }
+import server/scenarios { TestClient, day }
 import ./scenes {
-  admin_with_topics, log_in, sign_up, skip_ahead, split, subscribe, titles, with_server, write_post,
+  admin_with_topics, flag, log_in, restart, sign_up, skip_ahead, split, subscribe, titles,
+  with_server, write_post,
 }
 
 with scenarios
@@ -57,10 +58,7 @@ test "a single place goes round equal topics for a month, across a restart" {
         expect split(reader, number) == "0 0.000000, 0 0.000000, 1 0.000000"
       }
 
-      if number == 1 {
-        kill()
-        start([])
-      }
+      if number == 1 { restart() }
     }
   })
 }
@@ -89,9 +87,7 @@ test "a tie for a quiet topic's places goes by the list too" {
 test "a tie between essential posts goes by the list too" {
   with_server(() => {
     reader = reader_of(even, 1)
-    for (topic, _) in even {
-      expect reader.put("/posts/{write_post(reader, topic, topic)}/essential", "").status() == 204
-    }
+    for (topic, _) in even { flag(reader, write_post(reader, topic, topic)) }
 
     for _ in 0..3 { skip_ahead(day) }
     expect [1, 2, 3].map(number => titles(reader, number)) == ["news", "art", "sport"]

@@ -1,5 +1,5 @@
-import server/scenarios { anonymous, kill, start }
-import ./scenes { admin_with_topics, listed, sign_up, with_server }
+import server/scenarios { anonymous }
+import ./scenes { admin_with_topics, listed, restart, sign_up, with_server }
 
 with scenarios
 
@@ -7,8 +7,7 @@ test "members see the topics in order of name, even after a crash" {
   with_server(() => {
     _ = admin_with_topics(["news", "art"])
     ann = sign_up("ann")
-    kill()
-    start([])
+    restart()
 
     first = ann.get("/topics?limit=1")
     expect first.json_at("items") == `[{"name":"art","description":""}]`

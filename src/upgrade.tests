@@ -1,7 +1,7 @@
 // Starts the server on data that the first version saved, with debts in whole millionths.
 // first-version/record.py shows what's in it. Each reader has had one edition.
-import server/scenarios { day, kill, start }
-import ./scenes { log_in, skip_ahead, split, titles }
+import server/scenarios { day }
+import ./scenes { log_in, restart, skip_ahead, split, titles, with_server_on }
 
 with scenarios
 
@@ -11,7 +11,7 @@ const bos_edition: [u8] = embed "../first-version/bo-1.json"
 
 fn with_old_data(scene: fn()) {
   files = saved_files.map(((name, bytes)) => ("data/{name}", bytes))
-  scenes.with_server_on(files.map(it => (it.0[..], it.1[..])), () => {
+  with_server_on(files.map(it => (it.0[..], it.1[..])), () => {
     skip_ahead(5h)  // The data was saved four hours into its scene.
     scene()
   })
@@ -26,18 +26,14 @@ test "the first version's editions stay byte for byte, through a cutoff and a re
   with_old_data(() => {
     expect_old_editions()
     skip_ahead(day)
-    kill()
-    start([])
+    restart()
     expect_old_editions()
   })
 }
 
 test "the next editions go on from the first version's debts, leftovers and deliveries" {
   with_old_data(() => {
-    if each(false, true) {
-      kill()
-      start([])
-    }
+    if each(false, true) { restart() }
 
     skip_ahead(day)
     (ann, bo) = (log_in("ann"), log_in("bo"))
