@@ -1,8 +1,8 @@
 import tasks
 import server/scenarios { day, move_clock, wait }
 import ./scenes {
-  admin_with_topics, flag, listed, restart, sign_up, skip_ahead, subscribe, subscription, titles,
-  with_server, write_comment, write_post,
+  admin_with_topics, edition_count, flag, listed, restart, sign_up, skip_ahead, subscribe,
+  subscription, titles, with_server, write_comment, write_post,
 }
 
 with scenarios
@@ -69,7 +69,7 @@ test "one edition covers the cutoffs that an outage missed" {
     _ = write_post(ann, "news", "only")
     restart(clock_moves_by: day * 3)
     wait(5s)
-    expect ann.get("/editions").int_at("items.size") == 1 and titles(ann, 1) == "only"
+    expect edition_count(ann) == 1 and titles(ann, 1) == "only"
     expect ann.get("/subscription").text_at("next_cutoff") == "2027-03-04T12:00:00.000Z"
   })
 }
@@ -153,7 +153,7 @@ test "whatever fails at the cutoff, each reader gets one whole edition" {
 
     wait(2m)
     for reader in readers {
-      expect reader.get("/editions").int_at("items.size") == 1 and titles(reader, 1) == "one two"
+      expect edition_count(reader) == 1 and titles(reader, 1) == "one two"
     }
   })
 }
@@ -173,7 +173,7 @@ test "a post and a new schedule that race with the cutoff lose and repeat nothin
     })
 
     skip_ahead(1h)
-    expect ann.get("/editions").int_at("items.size") == 2
+    expect edition_count(ann) == 2
     expect (titles(ann, 1), titles(ann, 2)) is ("early", "racing") | ("early racing", "")
   })
 }

@@ -5,8 +5,9 @@ import server/saved_state_disk
 import server/scenarios { TestClient, anonymous, day }
 import ./accounts
 import ./scenes {
-  admin_with_topics, flag, grounds, hide, listed, log_in, reinstate, restart, sign_up, skip_ahead,
-  split, subscribe, suspend, titles, unhide, with_server, write_comment, write_post,
+  admin_with_topics, cast, edition_count, flag, grounds, hide, last_edition, listed, log_in,
+  next_edition, reinstate, restart, sign_up, skip_ahead, split, subscribe, suspend, titles, unhide,
+  with_server, write_comment, write_post,
 }
 
 with scenarios
@@ -166,31 +167,6 @@ test "each decision that changes something is listed, newest first" {
     next = root.get("/moderation?limit=1").text_at("next")
     expect listed(root, "/moderation?from={next}", "action") == "suspend unhide hide"
   })
-}
-
-// Returns Root, Ann, Bob and Cyd, once Ann has subscribed to news.
-fn cast(length: Int) -> (TestClient, TestClient, TestClient, TestClient) {
-  (root, ann) = (admin_with_topics(["news", "art"]), sign_up("ann"))
-  subscribe(ann, [("news", 1)], length)
-  (root, ann, sign_up("bob"), sign_up("cyd"))
-}
-
-// Passes a cutoff, and returns its edition, as in "A 0 essential, B 1 carried, 2 left out". The
-// number after a title is its discussion.
-fn next_edition(reader: TestClient) -> Text {
-  skip_ahead(day)
-  last_edition(reader)
-}
-
-fn last_edition(reader: TestClient) -> Text {
-  edition =
-    json.parse(reader.get("/editions/{reader.get("/editions").int_at("items.0.number")}").body)
-  items = edition.at("sections").item(0).at("items").items().map(item => {
-    marks = ["essential", "carried"].filter(mark => item.at(mark).bool()).map(mark => " {mark}")
-    "{item.at("title").text()} {item.at("discussion").int()}{marks.join("")}, "
-  })
-
-  "{items.join("")}{edition.at("left_out").int()} left out"
 }
 
 test "a hidden post takes no place and isn't counted, even if it's essential" {
@@ -455,8 +431,6 @@ test "a repeated write shows a hidden post's words only to someone who sends the
     expect listed(root, "/topics/news/posts", "hidden") == "true"
   })
 }
-
-fn edition_count(reader: TestClient) -> Int { reader.get("/editions").int_at("items.size") }
 
 test "a suspended reader's cutoffs bring nothing, and their first edition has what they missed" {
   with_server(() => {

@@ -1,6 +1,6 @@
 // Helpers for the tests that run the real server on a simulated network, disk and clock. Each scene
 // begins on Monday 2027-03-01, just after 09:00 UTC.
-import json
+import json { Json }
 import server/scenarios { TestClient, anonymous, as_user }
 import ./main
 
@@ -103,30 +103,82 @@ pub fn subscribe(reader: TestClient, topics: [(Str, Int)], length: Int, hour: In
   expect reader.put("/subscription", subscription(topics, length, hour)).status() == 200
 }
 
+// Returns Root, Ann, Bob and Cyd, once there are the topics news and art, and Ann follows news.
+pub fn cast(length: Int = 10) -> (TestClient, TestClient, TestClient, TestClient) {
+  (root, ann) = (admin_with_topics(["news", "art"]), sign_up("ann"))
+  subscribe(ann, [("news", 1)], length)
+  (root, ann, sign_up("bob"), sign_up("cyd"))
+}
+
 // Moves the clock, and gives the server time to issue what's due.
 pub fn skip_ahead(time: Duration) {
   scenarios.move_clock(time - 5s)
   scenarios.wait(5s)
 }
 
+// An edition as a client reads it. These aren't the server's own types, so that a test fails if one
+// of the reply's fields is renamed.
+data ShownQuote { writer: Text, excerpt: Text }
+
+data ShownItem {
+  title: Text,
+  discussion: Int,
+  essential: Bool,
+  carried: Bool,
+  excerpt: Text?,
+  latest_comment: ShownQuote?,
+}
+
+data ShownSection { items: List<ShownItem>, owed: json.RawJson }
+data ShownEdition { sections: List<ShownSection>, left_out: Int }
+ShownEdition is Json { null_is_none = false }
+
+fn read_edition(reader: TestClient, number: Int) -> ShownEdition {
+  json.decode<ShownEdition>(reader.get("/editions/{number}").body)
+}
+
+fn ShownEdition.items(self) -> List<ShownItem> { @sections.flat_map(section => section.items) }
+
+// Returns its title, its discussion and its marks, as in "A 2 essential carried".
+fn ShownItem.heading(self) -> Text {
+  marks = [("essential", @essential), ("carried", @carried)].filter(mark => mark.1)
+  "{@title} {@discussion}{marks.map(mark => " {mark.0}").join("")}"
+}
+
+fn ShownItem.opening(self) -> Text { @excerpt else panic("a new item has an excerpt") }
+
 // Returns an edition's titles, in order.
 pub fn titles(reader: TestClient, number: Int) -> Text {
-  edition = json.parse(reader.get("/editions/{number}").body)
-  var found = List<Text>()
-  for section in edition.at("sections").items() {
-    for item in section.at("items").items() { found.push(item.at("title").text()) }
-  }
+  read_edition(reader, number).items().map(item => item.title).join(" ")
+}
 
-  found.join(" ")
+pub fn excerpts(reader: TestClient, number: Int) -> List<Text> {
+  read_edition(reader, number).items().map(item => item.opening())
+}
+
+// Returns each item's heading, excerpt and latest comment, as in "A 2 carried (Alpha) dee: Yes".
+pub fn full_items(reader: TestClient, number: Int) -> List<Text> {
+  read_edition(reader, number).items().map(item => {
+    quote = item.latest_comment.map(it => " {it.writer}: {it.excerpt}")
+    "{item.heading()} ({item.opening()}){quote else ""}"
+  })
 }
 
 // Returns each section's places and `owed`, as in "2 -0.500000, 1 0.500000".
 pub fn split(reader: TestClient, number: Int) -> Text {
-  edition = json.parse(reader.get("/editions/{number}").body)
-  var found = List<Text>()
-  for section in edition.at("sections").items() {
-    found.push("{section.at("items").items().count()} {section.at("owed").json()}")
-  }
-
-  found.join(", ")
+  read_edition(reader, number).sections.map(it => "{it.items.size} {it.owed.text()}").join(", ")
 }
+
+// Returns the newest edition's headings, as in "A 0 essential, B 1 carried, 2 left out".
+pub fn last_edition(reader: TestClient) -> Text {
+  edition = read_edition(reader, reader.get("/editions").int_at("items.0.number"))
+  (edition.items().map(item => item.heading()) + ["{edition.left_out} left out"]).join(", ")
+}
+
+// Passes a cutoff, and returns what `last_edition` then does.
+pub fn next_edition(reader: TestClient) -> Text {
+  skip_ahead(scenarios.day)
+  last_edition(reader)
+}
+
+pub fn edition_count(reader: TestClient) -> Int { reader.get("/editions").int_at("items.size") }

@@ -1,7 +1,7 @@
 import server/scenarios { day, move_clock, wait }
 import ./scenes {
-  admin_with_topics, flag, sign_up, skip_ahead, subscribe, subscription, titles, with_server,
-  write_comment, write_post,
+  admin_with_topics, edition_count, flag, sign_up, skip_ahead, subscribe, subscription, titles,
+  with_server, write_comment, write_post,
 }
 
 with scenarios
@@ -98,7 +98,7 @@ test "a change that comes just after the cutoff doesn't cost the reader that edi
     }
 
     wait(5s)
-    expect titles(ann, 1) == "one two" and ann.get("/editions").int_at("items.size") == 1
+    expect titles(ann, 1) == "one two" and edition_count(ann) == 1
   })
 }
 

@@ -1,34 +1,16 @@
 // What an edition's items show of their posts and comments.
-import json
 import tasks
-import server/scenarios { TestClient, day }
+import server/scenarios { day }
 import ./scenes {
-  admin_with_topics, flag, hide, reinstate, restart, sign_up, skip_ahead, subscribe, suspend,
-  titles, unhide, with_server, write_comment, write_post,
+  cast, excerpts, flag, full_items, hide, reinstate, restart, sign_up, skip_ahead, subscribe,
+  suspend, titles, unhide, with_server, write_comment, write_post,
 }
 
 with scenarios
 
-// Returns Root, Ann and Bob, once Ann has subscribed to news.
-fn cast(length: Int = 10) -> (TestClient, TestClient, TestClient) {
-  (root, ann) = (admin_with_topics(["news"]), sign_up("ann"))
-  subscribe(ann, [("news", 1)], length)
-  (root, ann, sign_up("bob"))
-}
-
-// Returns what `describe` makes of each of an edition's items.
-fn items(reader: TestClient, number: Int, describe: fn(json.Node) -> Text) -> List<Text> {
-  edition = json.parse(reader.get("/editions/{number}").body)
-  edition.at("sections").item(0).at("items").items().map(item => describe(item))
-}
-
-fn excerpts(reader: TestClient, number: Int) -> List<Text> {
-  items(reader, number, item => item.at("excerpt").text())
-}
-
 // Returns the excerpts in Ann's first edition, once Bob has posted these.
 fn excerpts_of(bodies: [Text]) -> List<Text> {
-  (_, ann, bob) = cast()
+  (_, ann, bob, _) = cast()
   for body in bodies { _ = write_post(bob, "news", "Hi", body) }
   skip_ahead(day)
   excerpts(ann, 1)
@@ -36,7 +18,7 @@ fn excerpts_of(bodies: [Text]) -> List<Text> {
 
 test "an excerpt has single spaces, and the post is still fetched as it was written" {
   with_server(() => {
-    (_, ann, bob) = cast()
+    (_, ann, bob, _) = cast()
     body = "  Cover the\r\n\r\ntomatoes.\t"
     a = write_post(bob, "news", "A", body)
     _ = write_post(bob, "news", "B")
@@ -81,13 +63,13 @@ test "a long body is cut after the last whole word that fits" {
 
 test "a text is cut within a word, if whole words would come to fewer than 70 characters" {
   with_server(() => {
-    (_, ann, bob) = cast()
+    (_, ann, bob, cyd) = cast()
     for (start, letter) in [(Text("注意"), "字"), ("x".repeat(69), "y"), ("x".repeat(70), "y")] {
       _ = write_post(bob, "news", "Hi", "{start} {letter.repeat(200)}")
     }
 
     d = write_post(bob, "news", "D", repeated("words", 30))
-    _ = write_comment(sign_up("cyd"), d, "a \n{"x".repeat(200)}")
+    _ = write_comment(cyd, d, "a \n{"x".repeat(200)}")
     skip_ahead(day)
     expect excerpts(ann, 1) == [
       "{repeated("words", 23)}…",
@@ -101,21 +83,10 @@ test "a text is cut within a word, if whole words would come to fewer than 70 ch
   })
 }
 
-// Returns each item, as in "A 2 carried (Alpha) dee: Yes", where 2 is its discussion.
-fn tastes(reader: TestClient, number: Int) -> List<Text> {
-  items(reader, number, item => {
-    marks = ["essential", "carried"].filter(mark => item.at(mark).bool()).map(mark => " {mark}")
-    heading = "{item.at("title").text()} {item.at("discussion").int()}{marks.join("")}"
-    quote =
-      item.get("latest_comment").map(it => " {it.at("writer").text()}: {it.at("excerpt").text()}")
-    "{heading} ({item.at("excerpt").text()}){quote else ""}"
-  })
-}
-
 test "the latest comment is the newest from anyone but the post's writer" {
   with_server(() => {
-    (_, ann, bob) = cast()
-    (cyd, dee) = (sign_up("cyd"), sign_up("dee"))
+    (_, ann, bob, cyd) = cast()
+    dee = sign_up("dee")
     [a, b, c] = ["A", "B", "C"].map(title => write_post(bob, "news", title)) else panic("three")
     long = "y".repeat(200)
     for (member, text) in [(cyd, "First"), (dee, "Second"), (bob, "Thanks")] {
@@ -128,7 +99,7 @@ test "the latest comment is the newest from anyone but the post's writer" {
     }
 
     skip_ahead(day)
-    expect tastes(ann, 1) == ["A 2 () dee: Second", "C 2 () dee: {"y".repeat(139)}…", "B 0 ()"]
+    expect full_items(ann, 1) == ["A 2 () dee: Second", "C 2 () dee: {"y".repeat(139)}…", "B 0 ()"]
     expect ann.get("/editions/1").json_at("sections.0.items.0.latest_comment")
       == `{"writer":"dee","excerpt":"Second"}`
     expect ann.get("/posts/{c}/comments").text_at("items.2.text") == long
@@ -137,32 +108,31 @@ test "the latest comment is the newest from anyone but the post's writer" {
 
 test "a carried item has the comment that's latest when its own edition is issued" {
   with_server(() => {
-    (_, ann, bob) = cast(length: 1)
-    cyd = sign_up("cyd")
+    (_, ann, bob, cyd) = cast(length: 1)
     a = write_post(bob, "news", "A", "Alpha")
     b = write_post(bob, "news", "B", "Beta")
     for (id, text) in [(a, "One"), (b, "Two")] { _ = write_comment(cyd, id, text) }
     skip_ahead(day)
-    expect tastes(ann, 1) == ["A 1 (Alpha) cyd: One"]
+    expect full_items(ann, 1) == ["A 1 (Alpha) cyd: One"]
     expect ann.get("/editions/1").int_at("left_out") == 1
 
     _ = write_comment(sign_up("dee"), b, "Three\nand four")
     restart()
     skip_ahead(day)
-    expect tastes(ann, 2) == ["B 2 carried (Beta) dee: Three and four"]
+    expect full_items(ann, 2) == ["B 2 carried (Beta) dee: Three and four"]
   })
 }
 
 test "an essential item has its taste too, and the list of editions has no items" {
   with_server(() => {
-    (root, ann, bob) = cast(length: 2)
+    (root, ann, bob, cyd) = cast(length: 2)
     _ = write_post(bob, "news", "A", "Alpha")
     b = write_post(bob, "news", "B", "Beta")
     c = write_post(bob, "news", "C", "Gamma")
-    _ = write_comment(sign_up("cyd"), b, "One")
+    _ = write_comment(cyd, b, "One")
     flag(root, c)
     skip_ahead(day)
-    expect tastes(ann, 1) == ["C 0 essential (Gamma)", "B 1 (Beta) cyd: One"]
+    expect full_items(ann, 1) == ["C 0 essential (Gamma)", "B 1 (Beta) cyd: One"]
     expect ann.get("/editions/1").int_at("left_out") == 1
     expect ann.get("/editions").int_at("items.0.size") == 2
     expect not ann.get("/editions").contains("sections")
@@ -178,10 +148,10 @@ test "a hidden comment isn't quoted, even to an editor, unless it's been brought
   )
 
   with_server(() => {
-    (root, ann, bob) = cast()
+    (root, ann, bob, cyd) = cast()
     subscribe(root, [("news", 1)], 10)
     (a, dee) = (write_post(bob, "news", "A"), sign_up("dee"))
-    (one, two) = (write_comment(sign_up("cyd"), a, "One"), write_comment(dee, a, "Two"))
+    (one, two) = (write_comment(cyd, a, "One"), write_comment(dee, a, "Two"))
     three = write_comment(dee, a, "Three")
     _ = write_comment(sign_up("eve"), a, "Four")
     paths = [three, two, one][..hidden]
@@ -193,14 +163,14 @@ test "a hidden comment isn't quoted, even to an editor, unless it's been brought
     }
 
     skip_ahead(day)
-    for reader in [ann, root] { expect tastes(reader, 1) == [taste] }
+    for reader in [ann, root] { expect full_items(reader, 1) == [taste] }
   })
 }
 
 test "a comment is found under a flood from the post's writer and a suspended member" {
   with_server(() => {
-    (root, ann, bob) = cast()
-    (a, cyd, eve) = (write_post(bob, "news", "A"), sign_up("cyd"), sign_up("eve"))
+    (root, ann, bob, cyd) = cast()
+    (a, eve) = (write_post(bob, "news", "A"), sign_up("eve"))
     for (member, text) in [(cyd, "One"), (ann, "Two"), (cyd, "Three")] {
       _ = write_comment(member, a, text)
     }
@@ -213,47 +183,47 @@ test "a comment is found under a flood from the post's writer and a suspended me
     suspend(root, "eve")
     restart()
     skip_ahead(day)
-    expect tastes(ann, 1) == ["A 2 () cyd: Three"]
+    expect full_items(ann, 1) == ["A 2 () cyd: Three"]
   })
 }
 
 test "an issued edition keeps its tastes, whatever is written or hidden later" {
   with_server(() => {
-    (root, ann, bob) = cast()
-    (a, cyd) = (write_post(bob, "news", "A", "Alpha"), sign_up("cyd"))
+    (root, ann, bob, cyd) = cast()
+    a = write_post(bob, "news", "A", "Alpha")
     one = write_comment(cyd, a, "One")
     skip_ahead(day)
     _ = write_comment(cyd, a, "Two")
     for path in [one, "/posts/{a}"] { hide(root, path) }
     suspend(root, "cyd")
     restart()
-    expect tastes(ann, 1) == ["A 1 (Alpha) cyd: One"]
+    expect full_items(ann, 1) == ["A 1 (Alpha) cyd: One"]
   })
 }
 
 test "the newest comment is the last that was saved, even if the clock was set back" {
   with_server(() => {
-    (_, ann, bob) = cast()
+    (_, ann, bob, cyd) = cast()
     a = write_post(bob, "news", "A")
-    _ = write_comment(sign_up("cyd"), a, "One")
+    _ = write_comment(cyd, a, "One")
     restart(clock_moves_by: -5h)
     _ = write_comment(ann, a, "Two")
     skip_ahead(day)
-    expect tastes(ann, 1) == ["A 2 () ann: Two"]
+    expect full_items(ann, 1) == ["A 2 () ann: Two"]
   })
 }
 
 test "if a comment and a hiding race with the cutoff, the quote agrees with the discussion" {
   with_server(() => {
-    (root, ann, bob) = cast()
+    (root, ann, bob, cyd) = cast()
     (a, dee) = (write_post(bob, "news", "A"), sign_up("dee"))
-    one = write_comment(sign_up("cyd"), a, "One")
+    one = write_comment(cyd, a, "One")
     _ = simulate(only: [], () => {
       scenarios.move_clock(3h)
       tasks.all(() => hide(root, one), () => write_comment(dee, a, "Two"), () => scenarios.wait(5s))
     })
 
-    expect tastes(ann, 1).join("") is "A 1 () cyd: One" | "A 0 ()" | "A 1 () dee: Two"
+    expect full_items(ann, 1).join("") is "A 1 () cyd: One" | "A 0 ()" | "A 1 () dee: Two"
       | "A 2 () dee: Two"
   })
 }
