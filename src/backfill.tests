@@ -4,7 +4,7 @@ import server/scenarios { wait }
 import ./scenes {
   hide, listed, log_in, restart, skip_ahead, suspend, titles, with_server_on, write_comment,
 }
-import ./state { Byline, Comment, Post, Standing, Topic }
+import ./state { Standing, Topic, comment_by, post_by }
 
 const saved_files = embed "../before-moderation/data/"
 
@@ -63,20 +63,14 @@ test "an edition quotes the comments from before the upgrade" with scenarios {
 
 type Member = ann | bo | cy
 
-fn byline_of(member: Member) -> Byline {
-  Byline { member_id: member.name, name: "", at: Moment.epoch() }
-}
-
 // Returns the state that these posts and their comments leave today.
 fn state_with(posts: [(Member, List<Member>)]) -> State {
   var made = State()
   made.topics.insert("news", Topic { description: "" })
   for i, (writer, commenters) in posts {
     id = i.zero_pad(6)
-    made.add_post(id, Post { topic: "news", byline: byline_of(writer), title: "Hi", body: "" })
-    for j, member in commenters {
-      made.add_comment(id, "{j}", Comment { byline: byline_of(member), text: "Yes" })
-    }
+    made.add_post(id, post_by(writer.name))
+    for j, member in commenters { made.add_comment(id, "{j}", comment_by(member.name)) }
   }
 
   made

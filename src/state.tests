@@ -23,11 +23,13 @@ fn sample_state() -> State {
 
 fn byline_of(member_id: Str) -> Byline { Byline { member_id, name: member_id, at: Moment.epoch() } }
 
-fn post_by(member_id: Str) -> Post {
+pub fn post_by(member_id: Str) -> Post {
   Post { topic: "news", byline: byline_of(member_id), title: "Hi", body: "" }
 }
 
-fn comment_by(member_id: Str) -> Comment { Comment { byline: byline_of(member_id), text: "Yes" } }
+pub fn comment_by(member_id: Str, text: Str = "Yes") -> Comment {
+  Comment { byline: byline_of(member_id), text }
+}
 
 fn decision_by(member_id: Str, target: Target, reason: Reason? = "Spam") -> Decision {
   Decision { byline: byline_of(member_id), target, reason }

@@ -5,38 +5,26 @@ type Member = al | bo | cy | di | eve
 
 data Written { member: Member, is_hidden: Bool = false }
 
-fn byline_of(member: Member) -> Byline {
-  Byline { member_id: member.name, name: member.name, at: Moment.epoch() }
-}
-
-fn als_post() -> Post {
-  Post { topic: "news", byline: byline_of(:al), title: "Hi", body: "" }
-}
-
-fn hide(edit saved: State, id: Str, target: Target) {
-  saved.decide(id, Decision { byline: byline_of(:al), target, reason: "Spam" })
-}
-
 // Each comment's text is its place in the list. The posts on either side have later comments.
 fn state_with(comments: [Written]) -> State {
   var saved = State()
-  for id in ["a", "b", "c"] { saved.add_post(id, als_post()) }
+  for id in ["a", "b", "c"] { saved.add_post(id, post_by("al")) }
   for i, written in comments {
     id = i.zero_pad(6)
-    saved.add_comment("b", id, Comment { byline: byline_of(written.member), text: "{i}" })
-    if written.is_hidden { hide(edit saved, id, :comment("b", id)) }
+    saved.add_comment("b", id, comment_by(written.member.name, "{i}"))
+    if written.is_hidden { saved.decide(id, decision_by("ed", :comment("b", id))) }
   }
 
   for id in ["a", "c"] {
-    saved.add_comment(id, "999999", Comment { byline: byline_of(:bo), text: "Elsewhere" })
+    saved.add_comment(id, "999999", comment_by("bo", "Elsewhere"))
   }
 
-  hide(edit saved, "eve", :member("eve"))
+  saved.decide("eve", decision_by("ed", :member("eve")))
   saved
 }
 
 fn latest(saved: State) -> Text? {
-  saved.latest_comment("b", als_post()).map(it => Text(it.text))
+  saved.latest_comment("b", post_by("al")).map(it => Text(it.text))
 }
 
 type FloodSize = Int where 0 <= it <= 50
@@ -60,7 +48,7 @@ test "a flood of comments doesn't hold up each reader's cutoff" {
   member = each(Member.al, Member.eve)
   var saved = state_with([Written { member: :cy }, Written { member: :bo }, Written { member }])
   for i in 3..20_000 {
-    saved.comments.insert(("b", i.zero_pad(6)), Comment { byline: byline_of(member), text: "Spam" })
+    saved.comments.insert(("b", i.zero_pad(6)), comment_by(member.name, "Spam"))
   }
 
   for _ in 0..10_000 { expect latest(saved) == "1" }
