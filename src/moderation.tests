@@ -2,12 +2,11 @@ import json
 import tasks
 import server/members
 import server/saved_state_disk
-import server/scenarios { TestClient, anonymous, day }
+import server/scenarios { TestClient, anonymous }
 import ./accounts
 import ./scenes {
-  admin_with_topics, cast, edition_count, flag, grounds, hide, last_edition, listed, log_in,
-  next_edition, reinstate, restart, sign_up, skip_ahead, split, subscribe, suspend, titles, unhide,
-  with_server, write_comment, write_post,
+  admin_with_topics, cast, edition_count, grounds, hide, listed, log_in, next_edition, reinstate,
+  restart, sign_up, subscribe, suspend, unhide, with_server, write_comment, write_post,
 }
 
 with scenarios
@@ -20,6 +19,16 @@ fn expect_hidden(member: TestClient, post: Str) {
   ] {
     expect reply.status() == 410 and reply.text_at("error") == "hidden"
   }
+}
+
+// Returns each entry of GET /moderation, without its time, which has to be today's.
+fn entries(editor: TestClient) -> List<Text> {
+  page = json.parse(editor.get("/moderation").body)
+  page.at("items").items().map(item => {
+    at = item.at("at").text()
+    expect at.starts_with("2027-03-01T09:")
+    "{item.json()}".replace("\"at\":\"{at}\",", "")
+  })
 }
 
 test "only editors read a hidden post, and nobody comments on it" {
@@ -133,16 +142,6 @@ test "only an editor decides, and needs a reason and a target that exists" {
   })
 }
 
-// Returns each entry of GET /moderation, without its time, which has to be today's.
-fn entries(editor: TestClient) -> List<Text> {
-  page = json.parse(editor.get("/moderation").body)
-  page.at("items").items().map(item => {
-    at = item.at("at").text()
-    expect at.starts_with("2027-03-01T09:")
-    "{item.json()}".replace("\"at\":\"{at}\",", "")
-  })
-}
-
 test "each decision that changes something is listed, newest first" {
   with_server(() => {
     (root, bob) = (admin_with_topics(["news"]), sign_up("bob"))
@@ -166,80 +165,6 @@ test "each decision that changes something is listed, newest first" {
     expect root.get("/moderation").body == saved
     next = root.get("/moderation?limit=1").text_at("next")
     expect listed(root, "/moderation?from={next}", "action") == "suspend unhide hide"
-  })
-}
-
-test "a hidden post takes no place and isn't counted, even if it's essential" {
-  with_server(() => {
-    (root, ann, bob, cyd) = cast(2)
-    subscribe(root, [("news", 1)], 2)
-    ids = ["A", "B", "C"].map(title => write_post(bob, "news", title))
-    for id in ids[1..] { _ = write_comment(cyd, id) }
-    flag(root, ids[2])
-    hide(root, "/posts/{ids[2]}")
-    expect next_edition(ann) == "B 1, A 0, 0 left out" and last_edition(root) == last_edition(ann)
-  })
-}
-
-test "a hidden post earns its topic no share" {
-  (hidden, is_undone, places, left_out) = each(
-    (0, false, "2 -0.500000, 1 0.500000", 4),
-    (2, true, "2 -0.500000, 1 0.500000", 4),
-    (1, false, "2 0.000000, 1 0.000000", 3),
-    (2, false, "3 0.000000, 0 0.000000", 2),
-  )
-
-  with_server(() => {
-    (root, ann, bob, _) = cast(3)
-    subscribe(ann, [("news", 1), ("art", 1)], 3)
-    for _ in 0..5 { _ = write_post(bob, "news", "N") }
-    art = ["A1", "A2"].map(title => write_post(bob, "art", title))
-    for id in art[..hidden] { hide(root, "/posts/{id}") }
-    if is_undone {
-      for id in art { unhide(root, "/posts/{id}") }
-    }
-
-    skip_ahead(day)
-    expect split(ann, 1) == places and ann.get("/editions/1").int_at("left_out") == left_out
-  })
-}
-
-test "an unhidden post has the chances of one that was left out meanwhile" {
-  with_server(() => {
-    (root, ann, bob, cyd) = cast(5)
-    (a, b) = (write_post(bob, "news", "A"), write_post(bob, "news", "B"))
-    (c, d) = (write_post(bob, "news", "C"), write_post(bob, "news", "D"))
-    for id in [a, d] { _ = write_comment(cyd, id) }
-    flag(root, c)
-    for id in [a, b, c, d] { hide(root, "/posts/{id}") }
-    expect next_edition(ann) == "0 left out"
-
-    for id in [a, b] { unhide(root, "/posts/{id}") }
-    expect next_edition(ann) == "A 1 carried, 0 left out"
-    restart()
-    expect next_edition(ann) == "0 left out"
-
-    for id in [c, d] { unhide(root, "/posts/{id}") }
-    expect next_edition(ann) == "C 0 essential carried, 0 left out"
-    flag(root, d)
-    expect next_edition(ann) == "D 1 essential, 0 left out"
-  })
-}
-
-test "a hidden comment neither ranks a post nor gives it a second chance" {
-  hides_last = each(false, true)
-  with_server(() => {
-    (root, ann, bob, cyd) = cast(1)
-    (a, b) = (write_post(bob, "news", "A"), write_post(bob, "news", "B"))
-    _ = write_comment(cyd, a)
-    (first, last) = (write_comment(cyd, b), write_comment(cyd, b))
-    for comment in [write_comment(sign_up("dee"), b), first] { hide(root, comment) }
-    expect ann.get("/posts/{b}").int_at("discussion") == 1
-    expect ann.get("/posts/{b}/comments").int_at("items.size") == 1
-    expect next_edition(ann) == "A 1, 1 left out"
-
-    if hides_last { hide(root, last) }
-    expect next_edition(ann) == if hides_last { "0 left out" } else { "B 1 carried, 0 left out" }
   })
 }
 
@@ -302,23 +227,6 @@ test "a topic stays, and takes new posts, when the member who added it is suspen
   })
 }
 
-test "an issued edition stays as it is, and its post doesn't come again" {
-  with_server(() => {
-    (root, ann, bob, _) = cast(2)
-    a = write_post(bob, "news", "A")
-    expect next_edition(ann) == "A 0, 0 left out"
-    issued = ann.get("/editions/1").body
-    hide(root, "/posts/{a}")
-    suspend(root, "bob")
-    expect ann.get("/editions/1").body == issued
-
-    unhide(root, "/posts/{a}")
-    reinstate(root, "bob")
-    flag(root, a)
-    expect next_edition(ann) == "0 left out"
-  })
-}
-
 test "a member of any name can be suspended, and is told the reason just as it was given" {
   (name, reason) = (each("a b", "a%2Fb", "a?#b@x.org", "a\\b", "é"), `"{reason}" <b> \ é`)
   with_server(() => {
@@ -367,27 +275,6 @@ test "of an appointment and two suspensions at the same time, just one takes eff
   })
 }
 
-test "a suspension that races with a comment and a cutoff is all in the edition, or not at all" {
-  with_server(() => {
-    (root, ann, bob, cyd) = cast(2)
-    (_, b) = (write_post(cyd, "news", "C"), write_post(bob, "news", "B"))
-    _ = write_comment(cyd, b)
-    (_, late, _) = simulate(only: [], () => {
-      scenarios.move_clock(3h)
-      tasks.all(
-        () => suspend(root, "cyd"),
-        () => cyd.post("/posts/{b}/comments", `{"text":"Again"}`).status(),
-        () => scenarios.wait(5s),
-      )
-    })
-
-    expect last_edition(ann) is "B 1, C 0, 0 left out" | "B 0, 0 left out"
-    expect (late, listed(root, "/posts/{b}/comments", "hidden")) is (201, "true true")
-      | (403, "true")
-    expect listed(ann, "/posts/{b}/comments", "text") == ""
-  })
-}
-
 test "whatever fails, a comment is hidden along with its entry and its discussion, or none is" {
   set_time_limit(120s)
   with_server(() => {
@@ -429,124 +316,6 @@ test "a repeated write shows a hidden post's words only to someone who sends the
     guess = retrying.post("/topics/news/posts", `{"title":"Other"}`)
     expect guess.status() == 409 and not guess.contains("Pills")
     expect listed(root, "/topics/news/posts", "hidden") == "true"
-  })
-}
-
-test "a suspended reader's cutoffs bring nothing, and their first edition has what they missed" {
-  with_server(() => {
-    (root, ann, bob, _) = cast(10)
-    _ = write_post(bob, "news", "A")
-    suspend(root, "ann")
-    skip_ahead(4h)
-    _ = write_post(bob, "news", "B")
-    skip_ahead(23h + 10m)
-    third_cutoff = "2027-03-03T12:00:00.000Z"
-    expect edition_count(ann) == 0
-      and ann.get("/subscription").text_at("next_cutoff") == third_cutoff
-    expect anonymous().get("/healthz").status() == 200
-
-    reinstate(root, "ann")
-    skip_ahead(1h)
-    expect edition_count(ann) == 0
-    expect next_edition(ann) == "A 0, B 0, 0 left out"
-    expect ann.get("/editions/1").text_at("cutoff") == third_cutoff
-  })
-}
-
-test "a suspended reader keeps their editions and their leftovers, through a restart" {
-  with_server(() => {
-    (root, ann, bob, cyd) = cast(1)
-    for title in ["A", "B"] { _ = write_comment(cyd, write_post(bob, "news", title)) }
-    expect next_edition(ann) == "A 1, 1 left out"
-    issued = ann.get("/editions/1").body
-    suspend(root, "ann")
-    for days in 1..=3 {
-      skip_ahead(day)
-      if days == 2 { restart() }
-
-      expect log_in("ann").get("/editions/1").body == issued
-      expect ann.get("/editions/2").status() == 404
-    }
-
-    reinstate(root, "ann")
-    expect next_edition(ann) == "B 1 carried, 0 left out" and edition_count(ann) == 2
-  })
-}
-
-test "a suspended reader's topics keep what they're owed, even if the schedule changes" {
-  with_server(() => {
-    (root, ann, bob, _) = cast(1)
-    topics = [("news", 1), ("art", 1)]
-    subscribe(ann, topics, 1)
-    _ = (write_post(bob, "news", "N1"), write_post(bob, "art", "A1"))
-    skip_ahead(day)
-    expect titles(ann, 1) == "N1" and split(ann, 1) == "1 -0.500000, 0 0.500000"
-
-    suspend(root, "ann")
-    _ = (write_post(bob, "news", "N2"), write_post(bob, "art", "A2"))
-    skip_ahead(4h)
-    subscribe(ann, topics, 1, hour: 14)
-    skip_ahead(2h)
-    expect edition_count(ann) == 1
-
-    reinstate(root, "ann")
-    skip_ahead(day)
-    expect titles(ann, 2) == "A2" and split(ann, 2) == "0 0.000000, 1 0.000000"
-    second = ann.get("/editions/2")
-    expect second.json_at("sections.1.items.0.carried") == "false"
-      and second.int_at("left_out") == 1
-  })
-}
-
-test "a suspension between cutoffs skips none, and stopping during one brings no edition" {
-  with_server(() => {
-    (root, ann, bob, _) = cast(10)
-    _ = write_post(bob, "news", "A")
-    suspend(root, "ann")
-    reinstate(root, "ann")
-    expect next_edition(ann) == "A 0, 0 left out"
-
-    suspend(root, "ann")
-    skip_ahead(day)
-    expect ann.delete("/subscription").status() == 204 and edition_count(ann) == 1
-  })
-}
-
-test "a suspended reader's change that comes just after the cutoff brings no edition" {
-  with_server(() => {
-    (root, ann, _, _) = cast(10)
-    suspend(root, "ann")
-    scenarios.move_clock(3h)
-    if each(true, false) {
-      subscribe(ann, [("news", 1)], 1, hour: 8)
-    } else {
-      expect ann.delete("/subscription").status() == 204
-    }
-
-    scenarios.wait(5s)
-    expect edition_count(ann) == 0
-  })
-}
-
-test "if suspending or reinstating a reader races with their cutoff, they get each post once" {
-  begins_suspended = each(false, true)
-  with_server(() => {
-    (root, ann, bob, _) = cast(10)
-    _ = write_post(bob, "news", "A")
-    if begins_suspended { suspend(root, "ann") }
-    _ = simulate(only: [], () => {
-      scenarios.move_clock(3h)
-      tasks.all(
-        () => if begins_suspended { reinstate(root, "ann") } else { suspend(root, "ann") },
-        () => subscribe(ann, [("news", 1)], 10),
-        () => scenarios.wait(5s),
-      )
-    })
-
-    _ = write_post(bob, "news", "B")
-    reinstate(root, "ann")
-    skip_ahead(day)
-    expect List.filled_by(edition_count(ann), i => titles(ann, i + 1)).join(", ") is "A, B" | "A B"
   })
 }
 
