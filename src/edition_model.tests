@@ -63,54 +63,12 @@ data ModelPost {
   has_waited: Bool = false,  // There's been an edition since it was flagged.
   was_shown: Bool = false,
   is_hidden: Bool = false,
-  suspended: List<Member> = [],  // Each post has a copy of who is.
 }
 
 fn ModelComment.text(self) -> Text { " Re\t{@id}".repeat(1 + 20 * Int(@member)) }
 
-fn ModelPost.latest_comment(self) -> Quote? {
-  last = try @comments.last_where(
-    it => it.member != @writer and not @suspended.has(it.member) and not it.is_hidden
-  )
-  Quote { writer: "Mx {last.member.name}", excerpt: plain_excerpt.of(last.text()) }
-}
-
-fn ModelPost.discussion(self) -> Int {
-  Member.all.count(
-    member => member != @writer
-      and not @suspended.has(member)
-      and @comments.any(it => it.member == member and not it.is_hidden)
-  )
-}
-
-fn ModelPost.is_on_offer(self) -> Bool {
-  if @was_shown or @is_hidden or @suspended.has(@writer) { return false }
-  if @is_flagged { return @is_awaited }
-  @age is :new or (@age is :missed_once and @discussion() > 0)
-}
-
 fn ModelPost.turn(self) -> Int {
   if @is_flagged { @flagged_turn } else { @posted_turn }
-}
-
-// No two posts have the same turn, so just one of any two beats the other.
-fn ModelPost.beats(self, other: ModelPost) -> Bool {
-  if @is_flagged != other.is_flagged { return @is_flagged }
-  if @discussion() != other.discussion() { return @discussion() > other.discussion() }
-  @turn() < other.turn()
-}
-
-fn ModelPost.item(self) -> Item {
-  Item {
-    post_id: @id,
-    title: "About {@id}",
-    writer: "Mx {@writer.name}",
-    discussion: @discussion(),
-    is_essential: @is_flagged,
-    is_carried: if @is_flagged { @has_waited } else { @age is :missed_once },
-    excerpt: plain_excerpt.of(@body),
-    latest_comment: @latest_comment(),
-  }
 }
 
 type World {
@@ -123,6 +81,47 @@ type World {
   ledger: Ledger = Ledger(),
   suspended: List<Member> = [],
   is_reader_suspended: Bool = false,
+}
+
+fn World.latest_comment(self, post: ModelPost) -> Quote? {
+  last = try post.comments.last_where(
+    it => it.member != post.writer and not @suspended.has(it.member) and not it.is_hidden
+  )
+  Quote { writer: "Mx {last.member.name}", excerpt: plain_excerpt.of(last.text()) }
+}
+
+fn World.discussion(self, post: ModelPost) -> Int {
+  Member.all.count(
+    member => member != post.writer
+      and not @suspended.has(member)
+      and post.comments.any(it => it.member == member and not it.is_hidden)
+  )
+}
+
+fn World.is_on_offer(self, post: ModelPost) -> Bool {
+  if post.was_shown or post.is_hidden or @suspended.has(post.writer) { return false }
+  if post.is_flagged { return post.is_awaited }
+  post.age is :new or (post.age is :missed_once and @discussion(post) > 0)
+}
+
+// No two posts have the same turn, so just one of any two beats the other.
+fn World.beats(self, post: ModelPost, other: ModelPost) -> Bool {
+  if post.is_flagged != other.is_flagged { return post.is_flagged }
+  if @discussion(post) != @discussion(other) { return @discussion(post) > @discussion(other) }
+  post.turn() < other.turn()
+}
+
+fn World.item(self, post: ModelPost) -> Item {
+  Item {
+    post_id: post.id,
+    title: "About {post.id}",
+    writer: "Mx {post.writer.name}",
+    discussion: @discussion(post),
+    is_essential: post.is_flagged,
+    is_carried: if post.is_flagged { post.has_waited } else { post.age is :missed_once },
+    excerpt: plain_excerpt.of(post.body),
+    latest_comment: @latest_comment(post),
+  }
 }
 
 fn World.tx(self) -> Tx { saved_state.fake_tx("ann", @now) }
@@ -143,15 +142,7 @@ fn World.post(edit self, topic: TopicId, writer: Member) {
   })
 
   @turns += 1
-  @posts.push(ModelPost {
-    id,
-    topic: topic.name,
-    writer,
-    body,
-    age: :new,
-    posted_turn: @turns,
-    suspended: @suspended,
-  })
+  @posts.push(ModelPost { id, topic: topic.name, writer, body, age: :new, posted_turn: @turns })
 }
 
 fn World.recent(self, pick: u8) -> Int { @posts.size - 1 - Int(pick) % min(@posts.size, 8) }
@@ -198,7 +189,6 @@ fn World.suspend(edit self, member: Member, suspends: Bool) {
   @decide(:member(member.name), suspends)
   @suspended.retain(it => it != member)
   if suspends { @suspended.push(member) }
-  for edit post in @posts { post.suspended = @suspended }
 }
 
 fn World.suspend_reader(edit self, suspends: Bool) {
@@ -256,8 +246,8 @@ fn World.reach_cutoff(edit self, late_by: Duration) {
   followed = wanted.topics.map(interest => Text(interest.topic))
   expect edition.sections.map(section => section.topic) == followed
   expect edition.sections.map(section => section.weight) == wanted.topics.map(it => it.weight)
-  on_offer = @posts.filter(it => followed.has(it.topic) and it.is_on_offer())
-  check_edition(edition, wanted.length, on_offer)
+  on_offer = @posts.filter(it => followed.has(it.topic) and @is_on_offer(it))
+  @check_edition(edition, wanted.length, on_offer)
   @check_split(edition, wanted, on_offer)
 
   for edit post in @posts {
@@ -283,7 +273,7 @@ fn World.check_split(edit self, edition: Edition, wanted: Subscription, on_offer
   }
 }
 
-fn check_edition(edition: Edition, length: Int, on_offer: [ModelPost]) {
+fn World.check_edition(self, edition: Edition, length: Int, on_offer: [ModelPost]) {
   shown = on_offer.filter(post => edition.post_ids().has(post.id))
   expect edition.size() == shown.size and shown.size == min(length, on_offer.size)
   expect shown.count(it => it.is_flagged) == min(length, on_offer.count(it => it.is_flagged))
@@ -293,7 +283,7 @@ fn check_edition(edition: Edition, length: Int, on_offer: [ModelPost]) {
     expect section.left_out == offered.size - section.items.size
     for i, item in section.items {
       post = offered.first_where(it => it.id == item.post_id) else panic("it wasn't on offer")
-      expect item == post.item() and offered.count(other => other.beats(post)) == i
+      expect item == @item(post) and offered.count(other => @beats(other, post)) == i
     }
   }
 }
