@@ -213,14 +213,14 @@ writer and anyone whose comments there have each been hidden. That it does is on
 - That `GET /moderation` gives the list from before or after, wherever in the request a member joins
   and is suspended.
 - Which names may join, and that an account which already has a look-alike name works. The sample is
-  in before-look-alikes/.
+  in old_data/before_stricter_rules/.
 - That no editor is suspended, and no suspended member is appointed.
 - That posts and comments from before moderation can be hidden, and that a suspension covers them.
-  The sample is in before-moderation/.
+  The sample is in old_data/before_moderation/.
 - Each topic's places and `owed` against an exact model, for up to ten years, and that shortchanged
   topics catch up.
 - That data which the first version saved opens with its editions unchanged, and goes on from its
-  debts and leftovers. The sample is in first-version/.
+  debts and leftovers. The sample is in old_data/first_version/.
 - When cutoffs fall, across time zones, clock changes, outages and schedule changes.
 - That a cutoff takes little memory, however many posts are on offer, and that a flood of comments
   doesn't hold it up.

@@ -1,4 +1,4 @@
-// before-moderation/record.py shows what's in the data that these scenes start on.
+// old_data/before_moderation/scene.txt shows what's in the data that these scenes start on.
 import server/saved_state
 import server/scenarios { wait }
 import ./scenes {
@@ -6,7 +6,7 @@ import ./scenes {
 }
 import ./state { Standing, Topic, comment_by, post_by }
 
-const saved_files = embed "../before-moderation/data/"
+const saved_files = embed "../old_data/before_moderation/data/"
 
 fn with_old_data(scene: fn()) {
   files = saved_files.map(((name, bytes)) => ("data/{name}", bytes))

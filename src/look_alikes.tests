@@ -1,12 +1,12 @@
 // Starts the server on data from when any name could join, an excerpt could be one short word and a
-// suspended reader got editions. before-look-alikes/record.py shows what's in it.
+// suspended reader got editions. old_data/before_stricter_rules/scene.txt shows what's in it.
 import json
 import server/scenarios { anonymous, day }
 import ./scenes { log_in, reinstate, skip_ahead, suspend, titles, write_post }
 
 with scenarios
 
-const saved_files = embed "../before-look-alikes/data/"
+const saved_files = embed "../old_data/before_stricter_rules/data/"
 const look_alike = "r\u{43e}\u{43e}t"
 
 fn with_old_data(scene: fn()) {

@@ -1,13 +1,13 @@
 // Starts the server on data that the first version saved, with debts in whole millionths.
-// first-version/record.py shows what's in it. Each reader has had one edition.
+// old_data/first_version/scene.txt shows what's in it. Each reader has had one edition.
 import server/scenarios { day }
 import ./scenes { log_in, restart, skip_ahead, split, titles, with_server_on }
 
 with scenarios
 
-const saved_files = embed "../first-version/data/"
-const anns_edition: [u8] = embed "../first-version/ann-1.json"
-const bos_edition: [u8] = embed "../first-version/bo-1.json"
+const saved_files = embed "../old_data/first_version/data/"
+const anns_edition: [u8] = embed "../old_data/first_version/ann-1.json"
+const bos_edition: [u8] = embed "../old_data/first_version/bo-1.json"
 
 fn with_old_data(scene: fn()) {
   files = saved_files.map(((name, bytes)) => ("data/{name}", bytes))
