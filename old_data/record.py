@@ -1,5 +1,5 @@
 #!/usr/bin/env python3
-"""Records a sample of old data, for the tests in src/ to open. Run it only if one has to change.
+"""Records a sample of old data, which src/old_data/ opens. Run it only if one has to change.
 
     old_data/record.py SAMPLE
 

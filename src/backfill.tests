@@ -1,65 +1,6 @@
-// old_data/before_moderation/scene.txt shows what's in the data that these scenes start on.
+// old_data/before_moderation.tests runs the whole backfill, on data that an older version saved.
 import server/saved_state
-import server/scenarios { wait }
-import ./scenes {
-  hide, listed, log_in, restart, skip_ahead, suspend, titles, with_server_on, write_comment,
-}
 import ./state { Standing, Topic, comment_by, post_by }
-
-const saved_files = embed "../old_data/before_moderation/data/"
-
-fn with_old_data(scene: fn()) {
-  files = saved_files.map(((name, bytes)) => ("data/{name}", bytes))
-  with_server_on(files.map(it => (it.0[..], it.1[..])), () => {
-    wait(1m)  // The data was saved a little way into its scene.
-    scene()
-  })
-}
-
-test "a member who commented before the upgrade isn't counted again" with scenarios {
-  with_old_data(() => {
-    if each(false, true) { restart() }
-
-    (ann, cyd) = (log_in("ann"), log_in("cyd"))
-    art = listed(ann, "/topics/art/posts", "id")
-    for (member, discussion) in [(cyd, 2), (ann, 3)] {
-      _ = write_comment(member, art)
-      expect ann.get("/posts/{art}").int_at("discussion") == discussion
-    }
-  })
-}
-
-test "a suspension covers the posts and comments from before the upgrade" with scenarios {
-  with_old_data(() => {
-    (root, ann) = (log_in("root"), log_in("ann"))
-    suspend(root, "eve")
-    skip_ahead(24h)
-    edition = ann.get("/editions/1")
-    expect titles(ann, 1) == "A B" and edition.int_at("left_out") == 0
-    for i in 0..2 {
-      expect edition.int_at("sections.0.items.{i}.discussion") == 0
-    }
-
-    // Cyd has two comments here, and Eve and the writer have one each.
-    art = "/posts/{listed(ann, "/topics/art/posts", "id")}"
-    comments = listed(ann, "{art}/comments", "id").words().list()
-    for (comment, discussion) in [(comments[0], 1), (comments[1], 1), (comments[2], 0)] {
-      hide(root, "{art}/comments/{comment}")
-      expect ann.get(art).int_at("discussion") == discussion
-    }
-  })
-}
-
-test "an edition quotes the comments from before the upgrade" with scenarios {
-  with_old_data(() => {
-    ann = log_in("ann")
-    skip_ahead(24h)
-    expect titles(ann, 1) == "E B"
-    for i, writer in ["cyd", "eve"] {
-      expect ann.get("/editions/1").text_at("sections.0.items.{i}.latest_comment.writer") == writer
-    }
-  })
-}
 
 type Member = ann | bo | cy
 

@@ -1,24 +1,16 @@
-// Starts the server on data from when any name could join, an excerpt could be one short word and a
-// suspended reader got editions. old_data/before_stricter_rules/scene.txt shows what's in it.
+// This data is from when any name could join, an excerpt could be one short word and a suspended
+// reader got editions.
 import json
 import server/scenarios { anonymous, day }
-import ./scenes { log_in, reinstate, skip_ahead, suspend, titles, write_post }
+import ../scenes { log_in, reinstate, skip_ahead, suspend, titles, write_post }
+import ./samples { with_old_data }
 
 with scenarios
 
-const saved_files = embed "../old_data/before_stricter_rules/data/"
 const look_alike = "r\u{43e}\u{43e}t"
 
-fn with_old_data(scene: fn()) {
-  files = saved_files.map(((name, bytes)) => ("data/{name}", bytes))
-  scenes.with_server_on(files.map(it => (it.0[..], it.1[..])), () => {
-    skip_ahead(5h)  // The data was saved four hours into its scene.
-    scene()
-  })
-}
-
 test "an account that already has a look-alike name works, and can be suspended" {
-  with_old_data(() => {
+  with_old_data(:before_stricter_rules, () => {
     member = log_in(look_alike)
     expect member.get("/posts/{write_post(member, "news", "Hi")}").text_at("writer") == look_alike
     suspend(log_in("root"), look_alike)
@@ -30,7 +22,7 @@ test "an account that already has a look-alike name works, and can be suspended"
 }
 
 test "an older suspension stops editions too, and those already issued keep their excerpts" {
-  with_old_data(() => {
+  with_old_data(:before_stricter_rules, () => {
     (root, ann) = (log_in("root"), log_in("ann"))
     _ = write_post(root, "news", "B")
     skip_ahead(day)

@@ -1,21 +1,12 @@
-// Starts the server on data that the first version saved, with debts in whole millionths.
-// old_data/first_version/scene.txt shows what's in it. Each reader has had one edition.
+// The first version saved debts in whole millionths. Each of its readers has had one edition.
 import server/scenarios { day }
-import ./scenes { log_in, restart, skip_ahead, split, titles, with_server_on }
+import ../scenes { log_in, restart, skip_ahead, split, titles }
+import ./samples { with_old_data }
 
 with scenarios
 
-const saved_files = embed "../old_data/first_version/data/"
-const anns_edition: [u8] = embed "../old_data/first_version/ann-1.json"
-const bos_edition: [u8] = embed "../old_data/first_version/bo-1.json"
-
-fn with_old_data(scene: fn()) {
-  files = saved_files.map(((name, bytes)) => ("data/{name}", bytes))
-  with_server_on(files.map(it => (it.0[..], it.1[..])), () => {
-    skip_ahead(5h)  // The data was saved four hours into its scene.
-    scene()
-  })
-}
+const anns_edition: [u8] = embed "../../old_data/first_version/ann-1.json"
+const bos_edition: [u8] = embed "../../old_data/first_version/bo-1.json"
 
 fn expect_old_editions() {
   expect log_in("ann").get("/editions/1").bytes() == anns_edition
@@ -23,7 +14,7 @@ fn expect_old_editions() {
 }
 
 test "the first version's editions stay byte for byte, through a cutoff and a restart" {
-  with_old_data(() => {
+  with_old_data(:first_version, () => {
     expect_old_editions()
     skip_ahead(day)
     restart()
@@ -32,7 +23,7 @@ test "the first version's editions stay byte for byte, through a cutoff and a re
 }
 
 test "the next editions go on from the first version's debts, leftovers and deliveries" {
-  with_old_data(() => {
+  with_old_data(:first_version, () => {
     if each(false, true) { restart() }
 
     skip_ahead(day)
