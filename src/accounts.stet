@@ -57,7 +57,8 @@ fn dismiss_editor(admin: Staff<Text>, request: Request, name: Str) -> Response {
 fn set_role(admin: Staff<Text>, request: Request, name: Str, role: Int) -> Response {
   permission = members.as_staff(admin)
   database.write(request, admin, (state, tx) => {
-    is_suspended = tx.members.any_by_name(name) is some(named) and state.suspensions.has(named.id)
+    is_suspended =
+      tx.members.any_by_name(name) is some(named) and state.is_member_suspended(named.id)
     if is_suspended and not access.may_be_suspended(role) {
       fail error.conflict("That member is suspended.", code: "suspended")
     }

@@ -44,13 +44,13 @@ fn list(
     access.permit_reading(caller, state, id)
     oldest_first = state.comments.all().under(id)
     listing(oldest_first.page(query.from, query.limit, (key, comment) => {
-      item_for(caller, state, key, comment)
+      view_if_readable(caller, state, key, comment)
     }))
   })
 }
 
 // Returns none if the caller's lists skip this comment.
-fn item_for(
+fn view_if_readable(
   caller: SignedIn<Text>,
   state: State,
   key: (Text, Text),

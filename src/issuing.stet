@@ -16,7 +16,7 @@ import ./offering
 // as after an outage, one edition covers them all. A suspended reader's cutoff just moves on.
 pub fn issue_if_due(edit state: State, tx: Tx) {
   claim if access.writer_for(tx).digest(old state) is some(due) and tx.now >= due.next_cutoff {
-    if is_suspended(old state, tx) {
+    if is_reader_suspended(old state, tx.user_id) {
       has_skipped(old state, state, tx, due)
     } else {
       any number: Int { has_issued(old state, state, tx, due, number) }
@@ -29,7 +29,7 @@ pub fn issue_if_due(edit state: State, tx: Tx) {
 
   digest = access.writer_for(tx).digest(state) else return
   if tx.now < digest.next_cutoff { return }
-  if state.suspensions.has(tx.user_id) {
+  if state.is_member_suspended(tx.user_id) {
     skip(edit state, tx, digest)
   } else {
     issue(edit state, tx, digest)
@@ -46,7 +46,7 @@ fn skip(edit state: State, tx: Tx, take digest: Digest) {
 
 fn issue(edit state: State, tx: Tx, take digest: Digest) {
   proved require identical(access.writer_for(tx).digest(state), some(digest))
-  proved require tx.now >= digest.next_cutoff and not is_suspended(state, tx)
+  proved require tx.now >= digest.next_cutoff and not is_reader_suspended(state, tx.user_id)
   claim any number: Int { has_issued(old state, state, tx, old digest, number) }
   claim edits_only_own_rows(old state, state, tx)
 
@@ -168,14 +168,14 @@ fn memory_after(
 ) -> TopicMemory {
   claim is_memory_after(result, state, reader, digest, topic, chosen)
 
-  horizon = offering.horizon(state, reader, digest, topic)
+  settled = offering.essentials_settled_through(state, reader, digest, topic)
   oldest_waiting = chosen.essential.left_out.earliest
   TopicMemory {
     owed: chosen.owed,
     essential_after: if oldest_waiting is some(position) {
-      min(position - 1, horizon)
+      min(position - 1, settled)
     } else {
-      horizon
+      settled
     },
     ordinary_after: digest.seen_through,
   }

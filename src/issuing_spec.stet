@@ -18,8 +18,8 @@ spec fn has_issued(before: State, after: State, tx: Tx, due: Digest, number: Int
     and moved_on.next_cutoff > tx.now
 }
 
-pub spec fn is_suspended(state: State, tx: Tx) -> Bool {
-  state.suspensions.row(tx.user_id) is not none
+pub spec fn is_reader_suspended(state: State, reader: Str) -> Bool {
+  state.suspensions.row(reader) is not none
 }
 
 // Whether nothing was issued, and the digest is as it was but for a cutoff that's still to come.
@@ -39,13 +39,15 @@ pub spec fn edits_only_own_rows(before: State, after: State, tx: Tx) -> Bool {
     and every key: (Text, Text) {
       if before.deliveries.row(key) is some(was) { after.deliveries.row(key) == was }
     }
-    and if digest is some(due) and tx.now >= due.next_cutoff and not is_suspended(before, tx) {
-      any number: Int {
-        has_added_edition(before, after, tx, due.subscription.length, number)
-      }
-    } else {
-      identical(after.editions, before.editions)
-    }
+    and if digest is some(due)
+        and tx.now >= due.next_cutoff
+        and not is_reader_suspended(before, tx.user_id) {
+          any number: Int {
+            has_added_edition(before, after, tx, due.subscription.length, number)
+          }
+        } else {
+          identical(after.editions, before.editions)
+        }
 }
 
 // Whether the only new edition is the reader's next, and delivers posts that they haven't had.
@@ -164,12 +166,12 @@ spec fn is_item_for(
     and item.discussion == candidate.discussion
     and item.is_essential == is_essential
     and item.is_carried == (candidate.position <= digest.seen_through)
-    and is_taste_of(item, state, candidate.post_id)
+    and has_excerpts_of(item, state, candidate.post_id)
 }
 
 // Whether the item has its post's excerpt, and quotes nothing but a comment on it that may be
 // shown.
-spec fn is_taste_of(item: Item, state: State, post_id: Text) -> Bool {
+spec fn has_excerpts_of(item: Item, state: State, post_id: Text) -> Bool {
   opaque
   post = state.posts.row(post_id) else return false
   opening = item.excerpt else return false

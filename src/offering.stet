@@ -106,9 +106,15 @@ fn candidates(
   best
 }
 
-// Returns how far this edition can settle the topic's essential posts. That's all the way, unless
-// the reader is waiting for one that's hidden, and then it's to just before the first of those.
-pub fn horizon(state: State, reader: Str, digest: Digest, topic: Str) -> Position {
+// Returns the position up to which this edition can settle the topic's essential posts. That's the
+// latest, unless the reader is waiting for any that are hidden, and then it's just before the
+// first.
+pub fn essentials_settled_through(
+  state: State,
+  reader: Str,
+  digest: Digest,
+  topic: Str,
+) -> Position {
   claim result <= state.latest
   claim every id: Text {
     if withheld_at(state, reader, digest, topic, id) is some(position) { position > result }

@@ -65,13 +65,13 @@ fn list(
     _ = error.found(state.topics.get(topic))
     newest_first = state.posts.all_with_key(it => it.topic, topic).reversed()
     listing(newest_first.page(query.from, query.limit, (id, post) => {
-      item_for(caller, state, id, post)
+      view_if_readable(caller, state, id, post)
     }))
   })
 }
 
 // Returns none if the caller's lists skip this post.
-fn item_for(caller: SignedIn<Text>, state: State, id: Str, post: Post) -> PostView? {
+fn view_if_readable(caller: SignedIn<Text>, state: State, id: Str, post: Post) -> PostView? {
   claim state.standings.row(id) is some(standing)
     and (result is none) == (caller.role < access.editor_role and state.hides(standing))
 

@@ -60,7 +60,7 @@ pub fn set_subscription(edit state: State, tx: Tx, wanted: Subscription) -> Dige
   claim if succeeds { issuing.edits_only_own_rows(old state, state, tx) }
   claim if succeeds
       and access.writer_for(tx).digest(old state) is some(was)
-      and (tx.now < was.next_cutoff or issuing.is_suspended(old state, tx)) {
+      and (tx.now < was.next_cutoff or issuing.is_reader_suspended(old state, tx.user_id)) {
     result.seen_through == was.seen_through and result.memory == was.memory
   }
 

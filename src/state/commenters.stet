@@ -73,7 +73,7 @@ pub fn State.discussion(self, standing: Standing) -> Size {
   prove every key in @commenters_of(standing) { keys.has(key) }
   prove is_permutation(keys, @commenters_of(standing))
   prove keys.count(key => not @suspends(key.1)) == @discussion_of(standing)
-  keys.count(key => not @is_suspended(key.1))
+  keys.count(key => not @is_writer_suspended(key.1))
 }
 
 pub spec fn State.discussion_of(self, standing: Standing) -> Size {

@@ -33,7 +33,7 @@ fn guard_digests(before: State, after: State, edit tx: Tx) {
 
   cutoffs_have_editions = digests.all_changes(before.digests, (_, _, _) => {
     was = viewer.digest(before) else return true
-    tx.now < was.next_cutoff or issues_edition or before.suspensions.has(tx.user_id)
+    tx.now < was.next_cutoff or issues_edition or before.is_member_suspended(tx.user_id)
   })
 
   kept_cutoffs_have_editions = tx.keeps_rule(

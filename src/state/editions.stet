@@ -31,7 +31,7 @@ fn guard_editions(before: State, after: State, edit tx: Tx) {
 
   kept_none_while_suspended = tx.keeps_rule(
     "a suspended reader is issued no edition",
-    not (before.suspensions.has(tx.user_id) and changes_editions(before, after)),
+    not (before.is_member_suspended(tx.user_id) and changes_editions(before, after)),
   )
   proved require kept_none_while_suspended
 

@@ -34,7 +34,7 @@ fn State.may_quote(self, post: Post, key: (Text, Text), comment: Comment) -> Boo
 
 // Returns the id of this commenter's newest comment on the post that isn't hidden.
 fn State.last_comment_by(self, post_id: Str, commenter: WriterNumber) -> Text? {
-  if @is_suspended(commenter) { return none }
+  if @is_writer_suspended(commenter) { return none }
   member_id = @writers.get(commenter) else panic("each writer has a number")
   for row in @comments.all_with_key(it => it.commenter, (post_id, member_id)).reversed() {
     if not @hidden_comments.has(row.key()) { return row.key().1 }

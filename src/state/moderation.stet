@@ -43,14 +43,14 @@ fn guard_moderation(before: State, after: State, edit tx: Tx) {
     and comments.all_changes(before.comments, (_, _, _) => false)
   tx.guard_rule(
     "a suspended member neither posts nor comments",
-    writes_nothing or not suspensions.has(tx.user_id),
+    writes_nothing or not after.is_member_suspended(tx.user_id),
   )
 }
 
 // Returns whether the target is as it was before this change, or as a new decision says.
 fn State.follows_decision(self, before: State, target: Target) -> Bool {
-  hides = @is_singled_out(target)
-  hides == before.is_singled_out(target)
+  hides = @is_hidden_singly(target)
+  hides == before.is_hidden_singly(target)
     or not @decisions.all_changes(before.decisions, (_, _, decision) => {
       decision?.target != target or (decision?.reason is not none) != hides
     })
@@ -59,7 +59,7 @@ fn State.follows_decision(self, before: State, target: Target) -> Bool {
 // Carries out the decision and lists it, unless it asks for what's already so.
 pub fn State.decide(edit self, id: Str, take decision: Decision) {
   hides = decision.reason is not none
-  if @is_singled_out(decision.target) == hides { return }
+  if @is_hidden_singly(decision.target) == hides { return }
 
   match decision.target {
     :post(post_id) =>
@@ -85,12 +85,12 @@ fn State.set_comment_hidden(edit self, post_id: Str, id: Str, hides: Bool) {
   @update_commenter(post_id, member_id)
 }
 
-// Returns whether a decision about just this target is in force.
-fn State.is_singled_out(self, target: Target) -> Bool {
+// Returns whether a decision about just this target is in force. For a member, that's a suspension.
+fn State.is_hidden_singly(self, target: Target) -> Bool {
   match target {
     :post(id) => @standings.get(id)?.is_hidden_singly == true
     :comment(post_id, id) => @hidden_comments.has((post_id, id))
-    :member(id) => @suspensions.has(id)
+    :member(id) => @is_member_suspended(id)
   }
 }
 
@@ -99,18 +99,25 @@ fn State.is_singled_out(self, target: Target) -> Bool {
 pub fn State.is_post_hidden(self, standing: Standing) -> Bool {
   claim result == @hides(standing)
 
-  standing.is_hidden_singly or @is_suspended(standing.writer)
+  standing.is_hidden_singly or @is_writer_suspended(standing.writer)
 }
 
 pub fn State.is_comment_hidden(self, key: (Text, Text), comment: Comment) -> Bool {
-  @suspensions.has(comment.byline.member_id) or @hidden_comments.has(key)
+  @is_member_suspended(comment.byline.member_id) or @hidden_comments.has(key)
 }
 
-fn State.is_suspended(self, writer: WriterNumber) -> Bool {
+pub fn State.is_member_suspended(self, member_id: Str) -> Bool {
+  claim result == (@suspensions.row(member_id) is not none)
+
+  @suspensions.has(member_id)
+}
+
+fn State.is_writer_suspended(self, writer: WriterNumber) -> Bool {
   claim result == @suspends(writer)
 
   @suspensions.size() > 0
-    and (@writers.read(writer, id => @suspensions.has(id)) else panic("each writer has a number"))
+    and (@writers.read(writer, id => @is_member_suspended(id))
+      else panic("each writer has a number"))
 }
 
 pub spec fn State.hides(self, standing: Standing) -> Bool {

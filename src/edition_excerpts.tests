@@ -123,7 +123,7 @@ test "a carried item has the comment that's latest when its own edition is issue
   })
 }
 
-test "an essential item has its taste too, and the list of editions has no items" {
+test "an essential item has its excerpt too, and the list of editions has no items" {
   with_server(() => {
     (root, ann, bob, cyd) = cast(length: 2)
     _ = write_post(bob, "news", "A", "Alpha")
@@ -140,7 +140,7 @@ test "an essential item has its taste too, and the list of editions has no items
 }
 
 test "a hidden comment isn't quoted, even to an editor, unless it's been brought back" {
-  (hidden, is_undone, taste) = each(
+  (hidden, is_undone, item) = each(
     (1, false, "A 2 () dee: Two"),
     (2, false, "A 1 () cyd: One"),
     (3, false, "A 0 ()"),
@@ -163,7 +163,7 @@ test "a hidden comment isn't quoted, even to an editor, unless it's been brought
     }
 
     skip_ahead(day)
-    for reader in [ann, root] { expect full_items(reader, 1) == [taste] }
+    for reader in [ann, root] { expect full_items(reader, 1) == [item] }
   })
 }
 
@@ -187,7 +187,7 @@ test "a comment is found under a flood from the post's writer and a suspended me
   })
 }
 
-test "an issued edition keeps its tastes, whatever is written or hidden later" {
+test "an issued edition keeps its excerpts, whatever is written or hidden later" {
   with_server(() => {
     (root, ann, bob, cyd) = cast()
     a = write_post(bob, "news", "A", "Alpha")
