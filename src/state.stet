@@ -86,5 +86,9 @@ pub State is saved_state.Stored {
     guard_digests(before, after, edit tx)
     guard_editions(before, after, edit tx)
     guard_deliveries(before, after, edit tx)
+
+    // Some of those have a `proved require`, which each route and job has to meet. A function hands
+    // such lines on to its callers only if it has one of its own.
+    proved require true
   }
 }
