@@ -2,6 +2,7 @@
 import error
 import server/http { Anyone, NoLimit, Request, Response, SignedIn, Staff }
 import server/members
+import server/saved_state { Tx }
 import server/verbs { Verbs }
 import ./access
 import ./state { database }
@@ -47,24 +48,26 @@ fn log_out(caller: SignedIn<Text>, request: Request) -> Response {
 }
 
 fn appoint_editor(admin: Staff<Text>, request: Request, name: Str) -> Response {
-  set_role(admin, request, name, access.editor_role)
-}
-
-fn dismiss_editor(admin: Staff<Text>, request: Request, name: Str) -> Response {
-  set_role(admin, request, name, access.member_role)
-}
-
-fn set_role(admin: Staff<Text>, request: Request, name: Str, role: Int) -> Response {
   permission = members.as_staff(admin)
   database.write(request, admin, (state, tx) => {
-    is_suspended =
-      tx.members.any_by_name(name) is some(named) and state.is_member_suspended(named.id)
-    if is_suspended and not access.may_be_suspended(role) {
+    // A member of any name can be suspended, so this also finds those whom `set_role` doesn't.
+    if tx.members.any_by_name(name) is some(member) and state.is_member_suspended(member.id) {
       fail error.conflict("That member is suspended.", code: "suspended")
     }
 
-    member = error.found(tx.members.by_name(name))
-    members.set_role(edit tx, member.id, role, permission, database)
-    http.empty(204)
+    set_role(edit tx, name, access.editor_role, permission)
   })
+}
+
+fn dismiss_editor(admin: Staff<Text>, request: Request, name: Str) -> Response {
+  permission = members.as_staff(admin)
+  database.write(request, admin, (_, tx) => set_role(edit tx, name, access.member_role, permission))
+}
+
+// A name that looks like an email address isn't found. Anyone could have joined under it, since
+// nothing confirms that the address is theirs.
+fn set_role(edit tx: Tx, name: Str, role: Int, permission: members.Permission) -> Response {
+  member = error.found(tx.members.by_name(name))
+  members.set_role(edit tx, member.id, role, permission, database)
+  http.empty(204)
 }

@@ -52,6 +52,8 @@ pub spec fn edits_only_own_rows(before: State, after: State, tx: Tx) -> Bool {
 
 // Whether the only new edition is the reader's next, and delivers posts that they haven't had.
 spec fn has_added_edition(before: State, after: State, tx: Tx, length: Int, number: Int) -> Bool {
+  // A proof's numbers have no limit, but `number` and `number - 1` go into keys, and so have to fit
+  // in an Int. No real edition fails this test.
   if not (Int.min_value() < number <= Int.max_value()) { return false }
   reader = tx.user_id
   stored = after.editions.row((reader, number)) else return false
