@@ -1,67 +1,76 @@
 # Personal Digest Editions
 
-An HTTP service that gives each reader one short daily or weekly roundup. Members post under topics
-and comment, editors flag what's essential, and each reader chooses weighted topics, a length and a
-local hour. At each cutoff the service issues that reader a numbered edition:
+This HTTP service is for busy members who would rather have one short roundup than a constant feed.
+Members write posts, each under one topic, and comment on them. Editors add the topics, and flag the
+posts that are essential. Each reader chooses weighted topics, a length, and a local hour on every
+day or on one day a week. That time is their *cutoff*, when the service issues them a numbered
+*edition*:
 
-1. Essential posts from their topics go first.
-2. The other places are shared by weight. What a quiet topic can't fill goes to the rest, and a topic
-   that got less than its share is owed the difference next time. Of two topics that are owed the
-   same, the one that the reader listed first gets the place, whether it's essential or ordinary.
+1. Essential posts from their topics go first, and count toward the length.
+2. The other places are shared among the topics by weight. What a quiet topic can't fill goes to the
+   rest, and a topic that got less than its share is owed the difference next time. Of two topics
+   that are owed the same, the one that the reader listed first gets the place, whether it's
+   essential or ordinary.
 3. Each topic fills its places with the posts that the most members have commented on.
-4. What's left out is counted. A discussed leftover gets another chance in the next edition, and an
-   essential one waits until it has a place, for as long as the reader follows its topic.
+4. What's left out is counted. An ordinary leftover gets one more chance, in the next edition, if
+   anyone has discussed it by then. An essential one waits until it has a place, for as long as the
+   reader follows its topic.
 
-Each item has an excerpt of its post, and of its latest comment.
+No post, comment, topic or account can be edited or erased, but an editor can hide a post or a
+comment, or suspend a member. A suspension hides all of that member's posts and comments, though a
+topic that they added stays. Only editors can read what's hidden, and it counts for nothing in a new
+edition.
 
-Editors can hide a post or a comment, or suspend a member, which hides all that they've written.
-What's hidden when an edition is issued counts for nothing in it, and only editors can read it.
+A suspended member can't post or comment, and their cutoffs are skipped. They can still read their
+old editions, and change or stop their subscription.
 
-A cutoff that finds its reader suspended issues nothing, and uses up no number. They can still read
-their old editions, and change or stop their subscription. Once they're reinstated, their next
-cutoff brings the edition that it would have if the skipped ones had never been on their schedule.
+SPEC.md is the brief, NOTES.md has the finer rules, and AGENTS.md is for programmers.
 
-SPEC.md is the brief, and NOTES.md has what was decided where it's silent.
+## Getting a first edition
 
-## Running it
+Build the server, and start it with a name and a password for its admin, who is also an editor.
 
     stet build
     ADMIN_NAME=root ADMIN_PASSWORD='a long password' tmp/main
 
 It listens on `HOST` and `PORT` (127.0.0.1:8080), and keeps its data in the folder `DATA` (data).
-In another terminal:
+In another terminal, have the admin add a topic, and have Ann join and subscribe to it. Her cutoff
+is at the start of the next hour in UTC, and she gets what's posted between now and then.
 
     url=127.0.0.1:8080
-    token() { sed 's/.*"token":"\([^"]*\)".*/\1/'; }
-    root=$(curl -s $url/login --json '{"name": "root", "password": "a long password"}' | token)
-    ann=$(curl -s $url/join --json '{"name": "ann", "password": "another long one"}' | token)
+    field() { sed "s/.*\"$1\":\"\([^\"]*\)\".*/\1/"; }
+    root=$(curl -s $url/login --json '{"name": "root", "password": "a long password"}' | field token)
+    ann=$(curl -s $url/join --json '{"name": "ann", "password": "another long one"}' | field token)
+    hour=$(( ($(date +%s) / 3600 + 1) % 24 ))
 
     curl $url/topics --oauth2-bearer $root --json '{"name": "gardens"}'
     curl $url/subscription --oauth2-bearer $ann -X PUT --json '{
       "topics": [{"topic": "gardens", "weight": 3}], "length": 10,
-      "schedule": {"repeat": "daily", "hour": 7, "time_zone": "Europe/Paris"}}'
+      "schedule": {"repeat": "daily", "hour": '$hour', "time_zone": "UTC"}}'
     post=$(curl -s $url/topics/gardens/posts --oauth2-bearer $root --json '{
-      "title": "Frost tonight", "body": "Cover the\ntomatoes."}' | sed 's/.*"id":"\([^"]*\)".*/\1/')
+      "title": "Frost tonight", "body": "Cover the\ntomatoes."}' | field id)
     curl $url/posts/$post/comments --oauth2-bearer $ann --json '{"text": "And the beans."}'
-    curl $url/editions --oauth2-bearer $ann
 
-That list is empty until 7:00 in Paris. Then `GET /editions/1` has something like this:
+    until curl -sf $url/editions/1 --oauth2-bearer $ann; do sleep 10; done
 
-    {"number": 1, "cutoff": "2027-01-07T06:00:00.000Z", "issued_at": "2027-01-07T06:00:00.004Z",
+The last line waits for the cutoff, which can take up to an hour. Then it prints this edition, with
+your own times and id:
+
+    {"number": 1, "cutoff": "2027-01-07T18:00:00.000Z", "issued_at": "2027-01-07T18:00:00.004Z",
      "length": 10, "size": 1, "left_out": 0,
-     "sections": [{"topic": "gardens", "weight": 3, "left_out": 0, "owed": 0.000000,
-       "items": [{"post": "0664…", "title": "Frost tonight", "writer": "root",
-                  "discussion": 1, "essential": false, "carried": false,
-                  "excerpt": "Cover the tomatoes.",
-                  "latest_comment": {"writer": "ann", "excerpt": "And the beans."}}]}]}
+     "sections": [{"topic": "gardens", "weight": 3, "items": [
+       {"post": "0664…", "title": "Frost tonight", "writer": "root", "discussion": 1,
+        "essential": false, "carried": false, "excerpt": "Cover the tomatoes.",
+        "latest_comment": {"writer": "ann", "excerpt": "And the beans."}}],
+       "left_out": 0, "owed": 0.000000}]}
 
-`owed` is the places that the topic is owed after this edition, and is negative if it's had extra.
-It's the topic's exact shares so far, less the places it got, shown to the nearest millionth. Places
-go by the exact amounts, so two that differ at all are no tie, even if they're shown alike.
+`carried` marks a leftover from an earlier edition. `owed` is how many places the topic is now owed,
+and is negative if it's had extra. It's shown to the nearest millionth, with a half rounded upward,
+but places go by the exact amounts.
 
 `excerpt` is the opening of the post's body, or `""` if it has none. `latest_comment` is the newest
-comment that isn't hidden or by the post's writer, and is absent if there's none. Both are fixed when
-the edition is issued. Each excerpt is made like this:
+comment that isn't hidden or by the post's writer, and is absent if there's none. Each excerpt is
+made like this:
 
 1. Each run of spaces, tabs, carriage returns and line feeds becomes one space, and any at either end
    is dropped.
@@ -93,9 +102,9 @@ the edition is issued. Each excerpt is made like this:
 | `GET /editions`, `GET /editions/:number` | Their reader | |
 | `GET /healthz` | Anyone | |
 
-A list is `{"items": […], "next": …}`. Pass `next` back as `?from=`, and set the page's size with
-`?limit=`. An error is `{"error": code, "message": …}`. A write that repeats an `idempotency-key`
-header isn't done twice.
+A list is `{"items": […], "next": …}`. Pass `next` back as `?from=` to get the next page. A page has
+50 items, unless `?limit=` asks for 1 to 200. An error is `{"error": code, "message": …}`. A write
+that repeats an `idempotency-key` header isn't done twice.
 
 Joining gives 400 `bad_name` if the name has one of a to z or A to Z together with a Greek, Cyrillic
 or Armenian character (U+0370 to U+058F), or has any full-width character (U+FF01 to U+FF5E).
@@ -106,155 +115,92 @@ and fetching a hidden post or its comments gives them 410 `hidden`. Commenting o
 everybody that. A suspended member who posts or comments gets 403 `suspended`, with the reason in
 the message.
 
-`GET /moderation` lists the editors' changes, newest first. Each has `at`, `editor`, `action`
+`GET /moderation` lists all the editors' changes, newest first. Each has `at`, `editor`, `action`
 (`hide`, `unhide`, `suspend` or `reinstate`), any `reason`, and its target: `post`, `post` and
 `comment`, or `member`.
 
 `GET /healthz` gives 503 while any reader's cutoff has been waiting for more than five minutes, and
-200 again once none has. So a 503 means that editions aren't going out on time: the data can't be
-saved, or the server is still working through a backlog, as after an outage. The log says which
-cutoffs are stuck and why, but the reply doesn't, and other routes go on as usual. A cutoff that was
-skipped for a suspension isn't waiting. The check also gives 503 while the server is shutting down,
-blocked or nearly out of memory, and may not answer at all if the disk hangs. Its answer may be a
-quarter of a second old.
+200 again once none has. A 503 means that the data can't be saved, or that the server is working
+through a backlog, as after an outage. The log says which cutoffs are stuck, and other routes go on
+as usual. The check also gives 503 while the server is shutting down, blocked or nearly out of
+memory, and may not answer at all if the disk hangs. Its answer may be a quarter of a second old.
 
-## What's proved, and what isn't
+## What's proved, and what's only tested
 
-The proofs cover calls that return, and trust the library's store, its indexes and sign-in. Those
-about an edition's contents stop at the edition that's stored.
+`stet prove` checks the proofs, which hold for every input on which the code doesn't panic. They
+trust the library's storage and sign-in. They go as far as the edition that's stored, so turning it
+into a reply is only tested.
 
-A post's `discussion`, its rank and its second chance all come from a stored list of its commenters,
-and the proofs trust that list. It should have everyone who has commented, apart from the post's
-writer and anyone whose comments there have each been hidden. That it does is only tested.
+**These are proved.**
+- No post appears in two of a reader's editions. An edition is never longer than its reader asked
+  for, never changes, and is numbered without gaps.
+- An edition is issued only when its reader's cutoff has come, and never while they're suspended.
+  Only a suspended reader's cutoff is skipped, and that changes neither what their topics are owed
+  nor where their next edition begins.
+- The posts on offer to an edition are just the new ones and the leftovers in its reader's topics,
+  apart from any that are hidden or that they've had. Each is shown or counted as left out, and no
+  place stays empty while one is left out. That none is counted twice is checked on every call.
+- No essential post loses its place to an ordinary one, and one that doesn't fit is kept for the next
+  edition. Among a topic's posts of each kind, the most discussed are picked.
+- Each topic's share follows its weight, unless it can't fill that many places. What it's owed is
+  handed on exactly, and a tie goes to the topic that's listed first.
+- An excerpt is just what the four steps give, and the words of posts and comments make no difference
+  to which posts are picked.
+- A quoted comment is on that post, and is neither hidden nor by the post's writer. If the search has
+  to skip a flood of comments, this is checked on every call instead.
+- A subscription that's accepted is saved as it was asked for, and only its reader or their cutoff
+  changes it.
+- A subscription or an edition is opened only for its reader, though the server reads each cutoff's
+  time. What other readers have makes no difference to fetching your own. That doesn't cover timing,
+  so `issued_at` hints at how many readers share a cutoff.
 
-**Proved of every route and job**
-- No post appears in two of a reader's editions.
-- No edition is longer than its reader asked for, none is changed or removed once issued, and each
-  reader's are numbered from 1 without gaps.
-- No edition is issued to a reader who's suspended.
-- A subscription is changed only by its reader or their cutoff. Unless it's stopped, only an edition
-  alters what its topics are owed or where its next edition begins, so a skipped cutoff doesn't.
-- An edition is issued only when its reader's saved cutoff has come, and any next one is then in the
-  future. Once a cutoff has come, the subscription can't be changed or stopped without an edition
-  being issued, unless its reader is suspended. Both go by the machine's clock (see NOTES.md).
-- A new post or flag is put in order after all earlier ones.
-- A subscription or an edition is opened only for its reader, apart from the cutoff's time, which
-  the scheduler and the health check read.
+**These are checked at every change,** which saves nothing if one fails.
+- No post is twice in one edition.
+- Only editors add topics, flag posts, hide and suspend, and each hiding, suspension or undoing is
+  listed for good.
+- Posts and comments never change, stay within their quotas, and don't come from a suspended member.
 
-**Proved of a cutoff,** in src/issuing.stet and what it calls
-- When it's run for a reader who's due, it saves the edition that's described here, and what the
-  next one needs. If they're suspended, it only moves their cutoff into the future. For anyone else
-  it does nothing. That it's run on time, and when the next one falls, are only tested.
-- The edition has the cutoff that was due, the time that it was issued and the reader's `length`.
-- The posts on offer are exactly those of the reader's topics that they haven't had, from where the
-  last edition said to look, apart from ordinary leftovers that nobody has discussed, and posts that
-  are hidden or by a suspended member. That the search meets none twice is checked on every call.
-- Each post on offer is either shown or counted in its section's `left_out`. An edition is either
-  full or leaves nothing out, so a quiet topic's places go to the others.
-- No essential post loses its place to an ordinary one. If one doesn't fit, or is hidden, the next
-  edition is told to look back far enough for it. For ordinary posts, it's told to look back one
-  edition.
-- Within a topic and a kind, the most discussed posts are picked and come first, and a tie goes to
-  the one that was posted or flagged first. While anyone is suspended, a post's discussion leaves
-  them out.
-- The places are divided twice, for essential posts and then for ordinary ones, by the reader's
-  weights, in the order of their list, starting from the debts that their last edition left. The
-  debts that result are handed on exactly, and shown to the nearest millionth, or as 0 if nothing.
-- In each division, no topic with a post left ends up owed over a place more than a topic that was
-  given one, and a tie goes to the topic that's listed first.
-- A division's shares add up to the places that it fills, and follow the weights exactly, unless a
-  topic can fill no more. Each topic is then owed exactly what it was before, plus its share, less
-  its places. One with nothing on offer keeps just what it was owed.
-- Each item has the excerpt of its own post's body.
-- A `latest_comment` has the writer and the excerpt of a comment on that post. That it's the newest,
-  and is there whenever there's one to show, is only tested.
-- No comment is quoted that's hidden, by a suspended member or by the post's writer. If the search
-  has to skip a flood of those, this is checked on every call instead.
-- Which posts are picked, and their order, don't depend on any post's or comment's words.
+**These are only tested,** by `stet test --scripts`.
+- Each post's discussion counts the right members. The proofs trust a stored list of them.
+- The quoted comment is the newest, and is there whenever there's one to show.
+- Cutoffs fall at the right local time, and are run on time, through clock changes, outages, crashes
+  and races. They take little memory, and the health check tells when they're late.
+- Over long histories, editions agree with a plain model of the rules. Shortchanged topics catch up,
+  and hiding that's undone before a cutoff leaves the editions as they would have been.
+- No reply gives an ordinary member the words of what's hidden, apart from editions already issued.
+  The check on who may read those is proved, but not that each route uses it.
+- No other reply, such as the list of editions, gives away another reader's subscription or editions.
+- The right names and subscriptions are accepted, no editor is suspended, no suspended member is
+  appointed, and editors can read the moderation list while it's changing.
+- Data that older versions saved still opens, and the largest inputs work.
 
-**Proved of an excerpt,** in src/excerpt.stet
-- It's exactly what the four steps above give.
-- It's never longer than 140 characters. Apart from its spacing and a closing "…", it's just the
-  opening of what was written.
-- One that's cut short has 70 to 139 characters before its "…".
-
-**Proved of a change of subscription,** in src/subscriptions.stet
-- One that's accepted is saved as it was asked for, with a cutoff that's still to come. Which ones
-  are accepted is only tested.
-
-**Proved of reading,** in src/access.stet, src/posts.stet and src/comments.stet
-- The check on fetching a post or its comments passes just if the post exists, and either it isn't
-  hidden or the caller is an editor.
-- A list's filter drops a post or a comment just if it's hidden and the caller isn't an editor. That
-  the routes use the check and the filters is only tested.
-
-**Proved of two replies,** in src/privacy.stet
-- Nothing in another reader's subscription or editions, or whether they have any, changes what
-  `GET /subscription` or `GET /editions/:number` finds or refuses. That trusts the handlers to pass
-  the real caller. It says nothing of timing, which shows in `issued_at` (see NOTES.md).
-
-**Checked at every change,** which saves nothing if one fails
-- No post is twice in one edition, and none in a new edition is hidden.
-- Only editors add topics and flag posts. Posts and comments never change, and stay within quota.
-  Each post is queued under its own topic, with its own writer.
-- Nothing is hidden, suspended or brought back without an editor's entry in the list, and no entry
-  changes. A suspended member neither posts nor comments.
-- Whenever a comment is added, hidden or unhidden, the post's list of commenters and their count
-  are brought up to date. The check decides who belongs there by the same code that keeps the list,
-  so it would catch a missed update, but not a wrong rule.
-
-**Only tested**
-- Reading and writing JSON.
-- Whole histories of posts, comments, flags, hiding, suspensions of writers and of the reader,
-  reordered topics, stops and outages, against a plain model that says exactly which items each
-  edition has, in what order, which were carried, and what they quote.
-- That hiding or suspending, undone before a cutoff, leaves every edition as it would have been.
-- That no reply to an ordinary member gives away a hidden post's or comment's words.
-- That `GET /moderation` gives the list from before or after, wherever in the request a member joins
-  and is suspended.
-- Which names may join, and that an account which already has a look-alike name works. The sample is
-  in old_data/before_stricter_rules/.
-- That no editor is suspended, and no suspended member is appointed.
-- That posts and comments from before moderation can be hidden, and that a suspension covers them.
-  The sample is in old_data/before_moderation/.
-- Each topic's places and `owed` against an exact model, for up to ten years, and that shortchanged
-  topics catch up.
-- That data which the first version saved opens with its editions unchanged, and goes on from its
-  debts and leftovers. The sample is in old_data/first_version/.
-- When cutoffs fall, across time zones, clock changes, outages and schedule changes.
-- That a cutoff takes little memory, however many posts are on offer, and that a flood of comments
-  doesn't hold it up.
-- Crashes, disk faults and races at a cutoff, and what `GET /healthz` says while one is held up.
-- That no other reply, such as the list of editions, gives away another's subscription or edition,
-  before a cutoff or after it.
-- The largest inputs, by test/run.stet, and a real cutoff under load, by slow/cutoff.py.
-
-## How long a cutoff takes
-
-Editions are issued one at a time, and other writes wait for each. One takes about 1.5 µs for each
-post on offer. With 50,000 on offer to each of 500 readers, the last came 34 s after the cutoff.
-
-While anyone is suspended, each commenter on a post that's on offer adds about 0.6 µs. An essential
-post that stays hidden makes its readers' cutoffs look again at the topic's essential posts since.
-
-Excerpts add 15 to 50 µs for each item. Stepping over a comment that can't be quoted takes 0.5 to
-1 µs. After ten of those for each of the post's commenters, the search looks up each commenter
-instead, so 100,000 comments by suspended members on a post with one other commenter add nothing.
-
-Each post keeps about 100 bytes of memory for good, and each of its commenters about 20. A cutoff
-only adds a shortlist for each topic.
+slow/cutoff.py tests a real cutoff under load, and has to be run by hand.
 
 ## Limits for an operator
 
+- **Editions are issued one at a time,** and other writes wait for each. One takes about 1.5 µs for
+  each post on offer, and 15 to 50 µs for each item's excerpts. With 50,000 posts on offer to each of
+  500 readers, the last edition came 34 s after the cutoff. While anyone is suspended, each commenter
+  on those posts adds about 0.6 µs. An essential post that stays hidden makes its readers' cutoffs
+  look again at the topic's essential posts since.
 - **Anyone may join, and nothing is erased.** One address can make 600 accounts an hour, and each
-  may write 100 posts and 1,000 comments a day. A flood makes cutoffs late, and in the end fills the
-  disk or the memory. Once three quarters of `STET_MEMORY` is in use, writes get 507 until you raise
-  it. So watch both, and limit `POST /join` at a proxy if you need to. Editors can still hide and
-  suspend then. Suspending stops an account's editions, but frees nothing, and doesn't stop someone
-  from joining again. A list has to step over what's hidden, which took 1.4 s for 300,000 posts in a
-  row.
+  may write 100 posts and 1,000 comments a day. Each post keeps about 100 bytes of memory for good,
+  and each of its commenters about 20. A flood makes cutoffs late, and in the end fills the disk or
+  the memory. Once three quarters of `STET_MEMORY` is in use, writes get 507 until you raise it,
+  though editors can still hide and suspend. So watch both, and limit `POST /join` at a proxy if you
+  need to.
+- **Suspending frees nothing,** and doesn't stop someone from joining again. A topic's list has to
+  step over what's hidden, which took 1.4 s for 300,000 posts in a row.
+- **A suspended flood of comments slows its post's list, and can delay a cutoff.** With 890,000
+  under one post, a page of its comments took about 1 s. With 40,000 under a post that had 2,000
+  other commenters, 500 editions of it took 22 s.
+- **Hiding doesn't take an excerpt back from an issued edition.** Its reader keeps those words, even
+  if the post or the comment is hidden later, or its writer is suspended.
 - **Other look-alike names, such as "r00t", can still join.** An edition shows only a writer's name,
   so readers may take one for somebody else's. An editor can suspend it.
+- **Appointing a member whose name looks like an email address gives 404,** since nothing confirms
+  that the address is theirs.
+- **The time zones' rules are built in,** so a change in the law needs a new build.
 - **Saved cutoffs stay if the machine's clock is set back.** If it was 20 days fast, nobody gets an
   edition for 20 days, unless they save their subscription again. Someone who saves theirs after
   it's gone back past their last cutoff gets a second edition for that cutoff, with no post

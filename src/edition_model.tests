@@ -1,4 +1,4 @@
-// Compares a reader's editions with a plain model, which is written from SPEC.md and NOTES.md and
+// Compares a reader's editions with a plain model, which is written from README.md and NOTES.md and
 // tracks each post by itself. Its Ledger says how the topics share the places.
 import random
 import server/saved_state { Tx }

@@ -1,5 +1,5 @@
-// A plain model of how topics share places, written from NOTES.md. It never divides: whenever it
-// has to split a place, it counts everything in smaller parts.
+// A plain model of how topics share places, written from README.md and NOTES.md. It never divides:
+// whenever it has to split a place, it counts everything in smaller parts.
 import big { Integer }
 
 // What a topic has on offer at one cutoff.

@@ -70,7 +70,7 @@ fn pass_cutoffs(edit worlds: two_worlds.Worlds, bo: Customer) {
 }
 
 // Her cutoff is an hour before Bo's. If they shared one, his `issued_at` would show that he'd
-// waited behind somebody (see NOTES.md), so the next test covers that case.
+// waited behind somebody (see README.md), so the next test covers that case.
 test "nobody else can tell that Ann was issued an edition" {
   set_time_limit(5m)
   stops = each(false, true)
